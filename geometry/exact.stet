@@ -1,0 +1,184 @@
+// Lines with whole-number coefficients, and positions along them.
+//
+// Every outline edge and every crack lies on such a line, and every junction is where two of them
+// cross. A crossing is kept as a fraction and never rounded, so the questions that decide the
+// pattern's structure ("which side?", "which comes first?") have answers that can't contradict each
+// other. Floats are only used for times, for choosing where to crack, and for the output.
+
+import vectors { Vec2 }
+
+must only panic explicitly
+
+pub type Point = Vec2<F64>
+
+// An outline is scaled to fit within 2^58 of the origin. The rest of the range is for the
+// differences between its corners, and for branches that are planned beyond its edge.
+pub const outline_bits = 58
+const max_coordinate = 1 << 60
+
+pub type Coordinate = Int where -max_coordinate <= it <= max_coordinate
+
+// A point or a direction on the lattice of whole numbers.
+pub data Lattice { x: Coordinate, y: Coordinate }
+
+pub fn Lattice.nearest(point: Point) -> Lattice {
+  Lattice { x: nearest_coordinate(point.x), y: nearest_coordinate(point.y) }
+}
+
+fn nearest_coordinate(value: F64) -> Coordinate {
+  value.round().to_int(-max_coordinate, max_coordinate) else panic("a point is near the outline")
+}
+
+// The direction of a vector of length 1. It keeps just 30 bits, which drops the noise in a sine or
+// a cosine, so that a right angle or a diagonal comes out exactly as that.
+pub fn Lattice.toward(unit: Point) -> Lattice { Lattice.nearest(unit * F64(1 << 30)) }
+
+pub fn Lattice.point(self) -> Point { Point { x: F64(@x), y: F64(@y) } }
+
+pub fn Lattice.reversed(self) -> Lattice { Lattice { x: -@x, y: -@y } }
+
+// Positive if other points to the left of this direction, with y up.
+pub fn Lattice.cross(self, other: Lattice) -> i128 { i128(@x) * other.y - i128(@y) * other.x }
+
+pub fn Lattice.dot(self, other: Lattice) -> i128 { i128(@x) * other.x + i128(@y) * other.y }
+
+pub fn Lattice.is_along(self, other: Lattice) -> Bool { @cross(other) == 0 and @dot(other) > 0 }
+
+// The points anchor + t * direction.
+pub data Line { anchor: Lattice, direction: Lattice }
+
+// Positive if the point is to the left of the line, and 0 if it's on it.
+pub fn Line.side_of(self, point: Lattice) -> Wide {
+  i128(@direction.x) * (point.y - @anchor.y) - i128(@direction.y) * (point.x - @anchor.x)
+}
+
+// Where another line crosses this one, as a position on this one. It's none if they're parallel.
+pub fn Line.crossing(self, other: Line) -> Position? {
+  claim (result is none) == (@direction.x * other.direction.y == @direction.y * other.direction.x)
+  claim if result is some(position) { lies_on(self, position, other) }
+
+  turn = @direction.cross(other.direction)
+  if turn == 0 { return none }
+  offset = other.side_of(@anchor)
+  if turn > 0 { Position.new(offset, turn) } else { Position.new(-offset, -turn) }
+}
+
+// Whether the point at this position on `line` is also on `other`, with no rounding at all.
+spec fn lies_on(line: Line, at: Position, other: Line) -> Bool {
+  x = (line.anchor.x - other.anchor.x) * at.denominator + line.direction.x * at.numerator
+  y = (line.anchor.y - other.anchor.y) * at.denominator + line.direction.y * at.numerator
+  x * other.direction.y == y * other.direction.x
+}
+
+// The position of a point on this line, or none if it's off the line.
+pub fn Line.position_of(self, point: Lattice) -> Position? {
+  if @side_of(point) != 0 { return none }
+  @crossing(Line { anchor: point, direction: Lattice { x: -@direction.y, y: @direction.x } })
+}
+
+pub fn Line.point_at(self, position: Position) -> Point {
+  @anchor.point() + @direction.point() * position.rounded()
+}
+
+const max_wide: i128 = i128(1) << 122
+
+pub type Wide = i128 where -max_wide <= it <= max_wide
+
+// The t of a point on a Line. The fraction isn't reduced, so use `compare` and not `==`.
+pub type Position { numerator: Wide, denominator: Wide } where denominator > 0
+
+pub fn Position.new(numerator: Wide, denominator: Wide) -> Position {
+  require denominator > 0
+
+  Position { numerator, denominator }
+}
+
+pub fn Position.zero() -> Position { Position.new(0, 1) }
+
+pub fn Position.one() -> Position { Position.new(1, 1) }
+
+// The same point, as a position on the line that has the opposite direction.
+pub fn Position.reversed(self) -> Position { Position.new(-@numerator, @denominator) }
+
+pub fn Position.rounded(self) -> F64 { F64(@numerator) / F64(@denominator) }
+
+// Returns -1, 0 or 1 as this position is before the other, the same, or after it.
+pub fn Position.compare(self, other: Position) -> Int {
+  claim (result < 0) == (@numerator * other.denominator < other.numerator * @denominator)
+  claim (result > 0) == (@numerator * other.denominator > other.numerator * @denominator)
+
+  compare_products(@numerator, other.denominator, other.numerator, @denominator)
+}
+
+const base: i128 = i128(1) << 61
+
+type Digit = Int where -(1 << 61) <= it <= 1 << 61
+
+fn digits(n: Wide) -> (Digit, Digit) {
+  claim n == result.0 * base + result.1
+
+  (Int(n >> 61), Int(n - (n >> 61) * base))
+}
+
+// The sign of a * b - c * d. That takes 246 bits, so it's worked out by long multiplication.
+fn compare_products(a: Wide, b: Wide, c: Wide, d: Wide) -> Int {
+  claim (result < 0) == (a * b < c * d)
+  claim (result > 0) == (a * b > c * d)
+
+  (a1, a0) = digits(a)
+  (b1, b0) = digits(b)
+  (c1, c0) = digits(c)
+  (d1, d0) = digits(d)
+  low = i128(a0) * b0 - i128(c0) * d0
+  middle = i128(a1) * b0 + i128(a0) * b1 - i128(c1) * d0 - i128(c0) * d1
+  high = i128(a1) * b1 - i128(c1) * d1
+  sign_in_base(high, middle, low)
+}
+
+type Column = i128 where -(i128(1) << 125) <= it <= i128(1) << 125
+
+fn sign_in_base(high: Column, middle: Column, low: Column) -> Int {
+  spec total = (high * base + middle) * base + low
+
+  claim (result < 0) == (total < 0)
+  claim (result > 0) == (total > 0)
+
+  carried_middle = middle + (low >> 61)
+  carried_high = high + (carried_middle >> 61)
+  if carried_high < 0 { return -1 }
+  Int(carried_high > 0 or carried_middle % base != 0 or low % base != 0)
+}
+
+pub fn Position.is_before(self, other: Position) -> Bool { @compare(other) < 0 }
+
+pub fn Position.is_same(self, other: Position) -> Bool { @compare(other) == 0 }
+
+// The part of a line between two positions, with `from` first.
+pub data Span { line: Line, from: Position, to: Position }
+
+// Whether the span includes this position on its line. It includes its ends.
+pub fn Span.covers(self, position: Position) -> Bool {
+  not position.is_before(@from) and not @to.is_before(position)
+}
+
+// Whether the spans cross or touch at one point. Parallel spans never do.
+pub fn Span.meets(self, other: Span) -> Bool {
+  here = @line.crossing(other.line) else return false
+  there = other.line.crossing(@line) else return false
+  @covers(here) and other.covers(there)
+}
+
+// Whether closed loops of spans surround the spot that's just past a position on the probe, and
+// just to its left. That spot is never on a span, so there's no third answer.
+pub fn surround(spans: [Span], probe: Line, past: Position) -> Bool {
+  crossings_ahead = spans.count(span => {
+    on_span = span.line.crossing(probe) else return false
+    on_probe = probe.crossing(span.line) else return false
+
+    // A span that only has an end on the probe counts if the rest of it is to the left.
+    left_end = if probe.direction.cross(span.line.direction) > 0 { span.to } else { span.from }
+    span.covers(on_span) and not on_span.is_same(left_end) and past.is_before(on_probe)
+  })
+
+  crossings_ahead % 2 == 1
+}
