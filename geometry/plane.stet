@@ -1,0 +1,48 @@
+// Measurements in floats.
+
+import ./exact { Point }
+
+// The vector of length 1 at this angle, in radians from the x axis toward the y axis.
+pub fn heading(angle: F64) -> Point {
+  Point { x: angle.cos_full_range(), y: angle.sin_full_range() }
+}
+
+pub data Bounds { low: Point, high: Point }
+
+pub fn Bounds.around(points: [Point]) -> Bounds {
+  require not points.is_empty()
+
+  var low = points[0], high = points[0]
+  for point in points { (low, high) = (low.min(point), high.max(point)) }
+  Bounds { low, high }
+}
+
+pub fn Bounds.diagonal(self) -> F64 { (@high - @low).length() }
+
+pub fn Bounds.holds(self, point: Point, slack: F64) -> Bool {
+  @low.x - slack <= point.x <= @high.x + slack and @low.y - slack <= point.y <= @high.y + slack
+}
+
+pub data Side { from: Point, to: Point }
+
+pub fn Side.length(self) -> F64 { (@to - @from).length() }
+
+pub data Mass { area: F64, center: Point }
+
+// The area and the centroid of the region that has these sides, each with the region on its left.
+pub fn Mass.of(sides: [Side]) -> Mass {
+  require not sides.is_empty()
+
+  // Measuring from one of its own corners keeps a small, distant region accurate.
+  origin = sides[0].from
+  var twice_area = 0.0, moment = Point.zero()
+  for side in sides {
+    (from, to) = (side.from - origin, side.to - origin)
+    twice_area += from.cross(to)
+    moment += (from + to) * from.cross(to)
+  }
+
+  // A region that's thinner than its corners' rounding has no area that floats can measure.
+  if twice_area <= 0.0 { return Mass { area: 0.0, center: origin } }
+  Mass { area: twice_area / 2.0, center: origin + moment / (3.0 * twice_area) }
+}

@@ -1,0 +1,15 @@
+fn loop_through(corners: [(F64, F64)]) -> List<Side> {
+  points = corners.map(((x, y)) => Point { x, y })
+  List.filled_by(points.size, i => Side { from: points[i], to: points[(i + 1) % points.size] })
+}
+
+test "a hole takes its area away, and pushes the center from it" {
+  square = loop_through([(0.0, 0.0), (4.0, 0.0), (4.0, 4.0), (0.0, 4.0)])
+  hole = loop_through([(1.0, 1.0), (1.0, 3.0), (2.0, 3.0), (2.0, 1.0)])
+  mass = Mass.of(square + hole)
+  expect mass.area == 14.0 and mass.center.y == 2.0 and mass.center.x.is_near(29.0 / 14.0, 1e-15)
+}
+
+test "a small triangle far from the origin keeps its area" {
+  expect Mass.of(loop_through([(1e12, 1e12), (1e12 + 1.0, 1e12), (1e12, 1e12 + 1.0)])).area == 0.5
+}
