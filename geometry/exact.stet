@@ -182,3 +182,21 @@ pub fn surround(spans: [Span], probe: Line, past: Position) -> Bool {
 
   crossings_ahead % 2 == 1
 }
+
+// Whether a closed loop that doesn't cross itself runs counterclockwise, with y up. It counts the
+// times that the loop's direction swings through the horizontal, each way. Turning back at a dead
+// end counts as a right turn.
+pub fn is_counterclockwise(spans: [Span]) -> Bool {
+  var half_turns = 0
+  for i, span in spans {
+    (before, after) = (span.line.direction, spans[(i + 1) % spans.size].line.direction)
+    if before.is_upward() != after.is_upward() {
+      half_turns += if before.cross(after) > 0 { 1 } else { -1 }
+    }
+  }
+
+  half_turns > 0
+}
+
+// Of a direction and its opposite, exactly one is upward.
+pub fn Lattice.is_upward(self) -> Bool { @y > 0 or (@y == 0 and @x > 0) }

@@ -1,0 +1,11 @@
+// Outlines that several modules' tests use.
+
+import ./geometry/exact { Point }
+
+pub fn polygon(corners: [(Int, Int)]) -> List<Point> { corners.map(((x, y)) => point(x, y)) }
+
+pub fn point(x: Int, y: Int) -> Point { Point { x: F64(x), y: F64(y) } }
+
+pub fn rectangle(left: Int, bottom: Int, right: Int, top: Int) -> List<Point> {
+  polygon([(left, bottom), (right, bottom), (right, top), (left, top)])
+}
