@@ -31,7 +31,7 @@ OutlineError is Shown {
 pub data Rim {
   line: Line,
   side: Side,  // Its ends as they were given, scaled but not rounded to the lattice.
-  next: Int,
+  next: Size,
 }
 
 pub fn Rim.span(self) -> Span {
