@@ -1,0 +1,229 @@
+// Advances crack tips in time order, and stops each where it meets something that's already there.
+//
+// A tip scouts one cell's length ahead at a time. Where its scouted path crosses another, both tips
+// get a waypoint. A tip visits its waypoints in their exact order along its line, and stops at the
+// first one that the other track already covers. Rounded times only decide which tip moves next, so
+// no rounding can let two cracks cross, or leave one hanging.
+//
+// Distances are in lattice steps, and a tip of speed 1 takes one unit of time for each.
+
+import ./geometry/cells { Cells, slack }
+import ./geometry/exact { Lattice, Line, Point, Position, Span }
+import ./mesh { Mesh }
+import ./outline { Outline }
+
+// What's known of a crack, apart from where it runs.
+pub data Trail {
+  began: F64,
+  speed: F64,
+  // The track that it ran into. It's none while the crack is growing.
+  stopped_by: Size? = none,
+}
+
+data Waypoint { at: Position, other: Size }
+
+type Tip { waypoints: Heap<Waypoint> = Heap(), scouted: F64 = 0.0, lane: Lane }
+
+// A line in its lowest terms, which is the same whatever its anchor and whichever way it points.
+data Lane { direction: Lattice, offset: i128 }
+
+// A time at which a tip may have something to do.
+data Turn { time: F64, track: Size }
+
+// Tracks are numbered as in the mesh, with the outline's edges before the cracks.
+pub type Growth {
+  pub readonly mesh: Mesh,
+  // How far each track is known to reach.
+  pub readonly spans: List<Span>,
+  trails: List<Trail> = [],
+  tips: Map<Size, Tip> = Map(),
+  // How many tips are growing along each line.
+  lanes: Map<Lane, Int> = Map(),
+  cells: Cells,
+  turns: Heap<Turn> = Heap(),
+}
+
+// The number of cracks to expect only affects speed.
+pub fn Growth.new(outline: Outline, expected_cracks: F64) -> Growth {
+  var cells = outline.cells_for(expected_cracks)
+  for track, rim in outline.rims { _ = cells.enter(track, rim.side.from, rim.side.to) }
+  Growth { mesh: Mesh(outline), spans: outline.rims.map(rim => rim.span()), cells }
+}
+
+pub fn Growth.trail(self, track: Size) -> Trail { @trails[track - @mesh.rim_count] }
+
+// How far a position on a crack's line is from the crack's start.
+pub fn Growth.distance_to(self, track: Size, at: Position) -> F64 {
+  span = @spans[track]
+  (at.rounded() - span.from.rounded()) * span.line.direction.point().length()
+}
+
+// When a crack's tip is at a position on its line.
+pub fn Growth.time_at(self, track: Size, at: Position) -> F64 {
+  @time_after(track, @distance_to(track, at))
+}
+
+fn Growth.time_after(self, track: Size, distance: F64) -> F64 {
+  @trail(track).began + distance / @trail(track).speed
+}
+
+// Starts a crack in each direction from one point, and returns their tracks. The directions have to
+// differ, and to lead into the material or along its edge. Growth has to have been run until
+// `time`.
+//
+// Nothing starts on an existing crack, and no crack starts that `can_leave` refuses.
+pub fn Growth.start(edit self, point: Lattice, time: F64, directions: [Lattice]) -> List<Size> {
+  vertex = @vertex_for_start(point) else return []
+  lines = directions.map(direction => Line { anchor: point, direction })
+  lines
+    .filter(line => @can_leave(vertex, line))
+    .map(line => @launch(vertex, line, Position.zero(), Trail { began: time, speed: 1.0 }))
+}
+
+fn Growth.vertex_for_start(edit self, point: Lattice) -> Size? {
+  var on_rim: (Size, Position)? = none
+  for track in @cells.near(point.point()) {
+    at = @spans[track].line.position_of(point) else continue
+    if track < @mesh.rim_count {
+      if @spans[track].covers(at) { on_rim = (track, at) }
+    } else if @tips.has(track) or @spans[track].covers(at) {
+      // A growing tip may be past its last waypoint, so all of its line counts.
+      return none
+    }
+  }
+
+  if on_rim is some((track, at)) {
+    @mesh.vertex_on(track, at)
+  } else {
+    @mesh.add_vertex(point.point())
+  }
+}
+
+// A crack can't run along an existing edge. Nor can it share a line with a tip that's still
+// growing, since the two could meet head on, where neither has a track across its path to stop it.
+fn Growth.can_leave(self, vertex: Size, line: Line) -> Bool {
+  not @mesh.has_edge_toward(vertex, line.direction) and not @lanes.has(Lane.of(line))
+}
+
+fn Lane.of(line: Line) -> Lane {
+  upward = if line.direction.is_upward() { line.direction } else { line.direction.reversed() }
+  factor = upward.x.gcd(upward.y)
+  direction = Lattice { x: upward.x / factor, y: upward.y / factor }
+  Lane { direction, offset: direction.cross(line.anchor) }
+}
+
+fn Growth.launch(edit self, vertex: Size, line: Line, from: Position, trail: Trail) -> Size {
+  track = @mesh.add_track(line, from, vertex)
+  lane = Lane.of(line)
+  @spans.push(Span { line, from, to: from })
+  @trails.push(trail)
+  @tips[track] = Tip { lane }
+  @lanes.increment(lane)
+  @scout(track)
+  track
+}
+
+// Moves every tip on to this time, or to where it stops.
+pub fn Growth.run(edit self, until: F64) {
+  while @turns.peek() is some(next) and next.time <= until {
+    turn = @turns.pop(goes_first) else panic("there's a next turn")
+
+    // A tip gets a new turn whenever its plans change, and the old one stays in the queue.
+    if not @tips.has(turn.track) or turn.time < @next_turn(turn.track).time { continue }
+    if @next_waypoint(turn.track) is some(at) {
+      @arrive(turn.track, at)
+    } else {
+      @scout(turn.track)
+    }
+  }
+}
+
+// In a dead heat, the crack that started first gets there first.
+fn goes_first(a: Turn, b: Turn) -> Bool {
+  a.time < b.time or (a.time == b.time and a.track < b.track)
+}
+
+fn is_nearer(a: Waypoint, b: Waypoint) -> Bool { a.at.is_before(b.at) }
+
+fn Growth.tip(self, track: Size) -> edit Tip { @tips.get(track) else panic("the crack is growing") }
+
+// The nearest waypoint, unless the tip has to scout further before it can go there.
+fn Growth.next_waypoint(self, track: Size) -> Position? {
+  at = (try @tip(track).waypoints.peek()).at
+  if @distance_to(track, at) <= @tip(track).scouted { at } else { none }
+}
+
+fn Growth.next_turn(self, track: Size) -> Turn {
+  distance = @next_waypoint(track).map(at => @distance_to(track, at)) else @tip(track).scouted
+  Turn { time: @time_after(track, distance), track }
+}
+
+fn Growth.schedule(edit self, track: Size) { @turns.push(@next_turn(track), goes_first) }
+
+fn Growth.point_after(self, track: Size, distance: F64) -> Point {
+  span = @spans[track]
+  direction = span.line.direction.point()
+  span.line.point_at(span.from) + direction * (distance / direction.length())
+}
+
+fn Growth.scout(edit self, track: Size) {
+  from = @point_after(track, @tip(track).scouted)
+  @tip(track).scouted += @cells.side
+  for other in @cells.enter(track, from, @point_after(track, @tip(track).scouted)) {
+    here = @spans[track].line.crossing(@spans[other].line) else continue
+    if not @may_reach(track, here) { continue }
+    there = @spans[other].line.crossing(@spans[track].line) else panic("crossing is mutual")
+    if not @may_reach(other, there) { continue }
+
+    _ = @add_waypoint(track, Waypoint { at: here, other })
+    if @add_waypoint(other, Waypoint { at: there, other: track }) { @schedule(other) }
+  }
+
+  @schedule(track)
+}
+
+// Whether a position is on a track, or on the path that its tip has scouted. A crossing that's
+// further on will be found when the tip scouts that far.
+fn Growth.may_reach(self, track: Size, at: Position) -> Bool {
+  tip = @tips.get(track) else return @spans[track].covers(at)
+  not at.is_before(@spans[track].from) and @distance_to(track, at) <= tip.scouted + slack
+}
+
+// Returns false if the track has stopped, or is already there.
+fn Growth.add_waypoint(edit self, track: Size, waypoint: Waypoint) -> Bool {
+  if not @spans[track].to.is_before(waypoint.at) { return false }
+  edit tip = @tips.get(track) else return false
+  tip.waypoints.push(waypoint, is_nearer)
+  true
+}
+
+// All of the waypoints at one position are taken together. Otherwise a tip could seem to have
+// passed a point where it's about to stop, and a third crack would join it at a second vertex.
+fn Growth.arrive(edit self, track: Size, at: Position) {
+  var obstacles = List<Size>()
+  while @tip(track).waypoints.peek() is some(next) and next.at.is_same(at) {
+    waypoint = @tip(track).waypoints.pop(is_nearer) else panic("there's a next waypoint")
+    if @spans[waypoint.other].covers(@meeting_on(waypoint.other, track)) {
+      obstacles.push(waypoint.other)
+    }
+  }
+
+  @spans[track].to = at
+  if obstacles.min() is some(obstacle) { @stop(track, obstacle) } else { @schedule(track) }
+}
+
+// Where another track's line crosses this one's, as a position on this one.
+fn Growth.meeting_on(self, track: Size, other: Size) -> Position {
+  @spans[track].line.crossing(@spans[other].line) else panic("tracks that meet aren't parallel")
+}
+
+fn Growth.stop(edit self, track: Size, obstacle: Size) {
+  vertex = @mesh.vertex_on(obstacle, @meeting_on(obstacle, track))
+  @mesh.extend(track, @spans[track].to, vertex)
+  @trails[track - @mesh.rim_count].stopped_by = obstacle
+
+  tip = @tips.swap_remove(track) else panic("the crack was growing")
+  edit growing = @lanes.get(tip.lane) else panic("each tip is counted in its lane")
+  growing -= 1
+  if growing == 0 { _ = @lanes.swap_remove(tip.lane) }
+}
