@@ -1,0 +1,115 @@
+// The pieces that a mesh divides the material into.
+
+import ./geometry/cells { slack }
+import ./geometry/exact { Span }
+import ./geometry/plane { Bounds, Side }
+import ./mesh { Mesh }
+
+// Halves that follow each other, with the piece on their left.
+pub type Loop = List<Size>
+
+pub data Face { outer: Loop, holes: List<Loop> }
+
+pub fn Face.halves(self) -> List<Size> { @outer + @holes.flatten() }
+
+pub fn Face.sides(self, mesh: Mesh) -> List<Side> { @halves().map(half => mesh.side(half)) }
+
+pub fn Face.spans(self, mesh: Mesh) -> List<Span> { spans_of(mesh, @halves()) }
+
+pub fn all(mesh: Mesh) -> List<Face> {
+  var is_seen = List.filled_by(mesh.half_count(), half => not mesh.borders_material(half))
+  var loops = List<Loop>()
+  for first in 0..is_seen.size {
+    if is_seen[first] { continue }
+    found = walk(mesh, first)
+    for half in found { is_seen[half] = true }
+    loops.push(found)
+  }
+
+  group(mesh, loops)
+}
+
+fn walk(mesh: Mesh, first: Size) -> Loop {
+  var halves: Loop = [first], half = mesh.next(first)
+  while half != first {
+    halves.push(half)
+    half = mesh.next(half)
+  }
+
+  halves
+}
+
+// Makes a face of each counterclockwise loop, and gives each other loop to the face that it's in.
+fn group(mesh: Mesh, take loops: List<Loop>) -> List<Face> {
+  var faces = List<Face>(), holes = List<Loop>()
+  for found in take loops {
+    if exact.is_counterclockwise(spans_of(mesh, found)) {
+      faces.push(Face { outer: found, holes: [] })
+    } else {
+      holes.push(found)
+    }
+  }
+
+  if holes.is_empty() { return faces }
+  bounds = faces.map(face => Bounds.around(face.outer.map(half => mesh.start_of(half))))
+  for hole in take holes {
+    owner = innermost_around(mesh, hole[0], faces, bounds)
+    faces[owner].holes.push(hole)
+  }
+
+  faces
+}
+
+// The face whose outer loop most closely surrounds the material beside a half.
+fn innermost_around(mesh: Mesh, half: Size, faces: [Face], bounds: [Bounds]) -> Size {
+  point = mesh.start_of(half)
+  var innermost: Size? = none
+  for index, face in faces {
+    if not bounds[index].holds(point, slack) or not surrounds(mesh, face.outer, half) { continue }
+    if innermost is some(best) and not surrounds(mesh, faces[best].outer, face.outer[0]) {
+      continue
+    }
+
+    innermost = index
+  }
+
+  innermost else panic("the outline surrounds every hole")
+}
+
+// Whether a loop surrounds the material on a half's left.
+fn surrounds(mesh: Mesh, outer: Loop, half: Size) -> Bool {
+  probe = mesh.span(half)
+  exact.surround(spans_of(mesh, outer), probe.line, probe.from)
+}
+
+fn spans_of(mesh: Mesh, halves: [Size]) -> List<Span> { halves.map(half => mesh.span(half)) }
+
+// A crack that reaches a hole may have the same piece on both sides. This takes such slits out of
+// a face's loops, so that the hole is a hole again and the outer loop is a plain polygon.
+pub fn Face.without_slits(take self, mesh: Mesh) -> Face {
+  var loops = cut_slits(mesh, @outer)
+  if loops.size == 1 and @holes.is_empty() { return Face { outer: loops.remove(0), holes: [] } }
+  for hole in @holes { loops.append(cut_slits(mesh, hole)) }
+
+  outer = loops.find_where(found => exact.is_counterclockwise(spans_of(mesh, found)))
+    else panic("a face has an outer loop")
+  Face { outer: loops.remove(outer), holes: loops }
+}
+
+// A loop walks a slit once each way, and what it walks in between is a loop of its own.
+fn cut_slits(mesh: Mesh, halves: Loop) -> List<Loop> {
+  var loops = List<Loop>(), open = Loop(), places = Map<Size, Size>()
+  for half in halves {
+    if places.get(mesh.twin(half)) is some(way_in) {
+      loops.push(open.split_off(way_in + 1))
+      open.truncate(way_in)
+    } else {
+      places[half] = open.size
+      open.push(half)
+    }
+  }
+
+  loops.push(open)
+  loops.retain(found => not found.is_empty())
+  loops
+}
