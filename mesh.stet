@@ -161,6 +161,10 @@ pub fn Mesh.borders_material(self, half: Size) -> Bool {
 
 pub fn Mesh.first_half(self, track: Size) -> Size { @tracks[track].forward[0] }
 
+pub fn Mesh.ends_of(self, track: Size) -> Side {
+  Side { from: @start_of(@first_half(track)), to: @point(@tracks[track].last.vertex) }
+}
+
 pub fn Mesh.point(self, vertex: Size) -> Point { @vertices[vertex].point }
 
 pub fn Mesh.start_of(self, half: Size) -> Point { @point(@halves[half].from.vertex) }

@@ -1,0 +1,98 @@
+import ./geometry/exact { Lattice }
+import ./outline { Outline }
+import ./rules { Plate, broken_rule }
+import ./shapes { point, polygon, rectangle }
+
+type Spot = Int where 0 <= it <= 12
+type Time = Int where 0 <= it <= 8
+
+// A crack that runs both ways from a point.
+data Start { x: Spot, y: Spot, slope: Slope, time: Time }
+
+table Slope | dx: Int | dy: Int {
+  level     | 1       | 0
+  upright   | 0       | 1
+  rising    | 1       | 1
+  falling   | 1       | -1
+  shallow   | 3       | 1
+}
+
+// Leaves out the starts that aren't well inside the plate.
+fn grown(plate: Plate, starts: [Start]) -> Pattern {
+  outline = Outline(plate.corners, plate.holes)
+  rim = outline.rims.map(edge => edge.span())
+  var growth = Growth(outline, F64(starts.size))
+  for start in starts.sorted_by(start => start.time) {
+    anchor = Lattice.nearest(point(start.x, start.y) / outline.step)
+    direction = Lattice { x: start.slope.dx, y: start.slope.dy }
+    both_ways = [direction, direction.reversed()]
+    growth.run(F64(start.time) / outline.step)
+    if both_ways.all(
+      way => exact.surround(rim, exact.Line { anchor, direction: way }, exact.Position.zero())
+    ) {
+      _ = growth.start(anchor, F64(start.time) / outline.step, both_ways)
+    }
+  }
+
+  growth.run(F64.infinity())
+  read(growth, Scale { length: outline.step, time: outline.step })
+}
+
+fn square() -> Plate { Plate { corners: rectangle(0, 0, 12, 12) } }
+
+fn tee() -> Pattern {
+  grown(square(), [
+    Start { x: 4, y: 2, slope: :upright, time: 0 },
+    Start { x: 9, y: 3, slope: :level, time: 1 },
+  ])
+}
+
+test "shards come in the order that they came free, with their neighbors" {
+  shards = tee().shards
+  expect shards.map(shard => (shard.freed_at, shard.area))
+    == [(6.0, 24.0), (10.0, 48.0), (10.0, 72.0)]
+  expect shards.map(shard => shard.neighbors) == [[1, 2], [0, 2], [0, 1]]
+  expect shards[0].center == Point { x: 8.0, y: 1.5 } and tee().duration == 10.0
+}
+
+test "a tip moves steadily from its start to its stop" {
+  crack = tee().cracks[3]
+  expect crack.stopped_by == 0 and crack.tip_at(0.5) is none
+  expect [1.0, 3.5, 6.0, 99.0].filter_map(time => crack.tip_at(time)).map(tip => tip.x)
+    == [9.0, 6.5, 4.0, 4.0]
+}
+
+// On so small a grid, cracks keep arriving together, hitting corners and lining up.
+test "the rules hold when everything coincides" (starts: List<Start>) {
+  notched = Plate {
+    corners: polygon([(0, 0), (12, 0), (12, 8), (10, 8), (8, 8), (8, 12), (0, 12)]),
+    holes: [rectangle(2, 2, 4, 4), polygon([(3, 7), (6, 7), (3, 10)])],
+  }
+
+  plate = each(square(), notched)
+  expect broken_rule(plate, grown(plate, starts)) is none
+}
+
+test "the check of the rules notices each kind of fault" {
+  expect broken_rule(square(), tee()) is none
+  var crossed = tee(), early = tee(), shrunk = tee(), doubled = tee(), lonely = tee(), late = tee()
+  crossed.cracks[3].to.x = 0.0
+  early.cracks[3].starts = 0.0
+  early.cracks[3].stops = 0.5
+  shrunk.shards[0].area -= 1e-9
+  doubled.shards[1] = doubled.shards[0]
+  doubled.shards.push(doubled.shards[0])
+  for edit edge in lonely.shards[0].outline {
+    if edge.neighbor == 1 { edge.neighbor = 2 }
+  }
+
+  lonely.shards[0].neighbors = [2]
+  late.shards[0].freed_at = 7.0
+
+  expect broken_rule(square(), crossed) == "cracks cross"
+  expect broken_rule(square(), early) == "the wrong tip stopped"
+  expect broken_rule(square(), shrunk) == "areas don't add up"
+  expect broken_rule(square(), doubled) == "shards overlap or leave a gap"
+  expect broken_rule(square(), lonely) == "an edge is listed wrongly"
+  expect broken_rule(square(), late) == "a shard came free at the wrong time"
+}
