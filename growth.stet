@@ -47,7 +47,7 @@ pub type Growth {
 pub fn Growth.new(outline: Outline, expected_cracks: F64) -> Growth {
   var cells = outline.cells_for(expected_cracks)
   for track, rim in outline.rims { _ = cells.enter(track, rim.side.from, rim.side.to) }
-  Growth { mesh: Mesh(outline), spans: outline.rims.map(rim => rim.span()), cells }
+  Growth { mesh: Mesh(outline), spans: outline.spans(), cells }
 }
 
 pub fn Growth.trail(self, track: Size) -> Trail { @trails[track - @mesh.rim_count] }

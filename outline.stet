@@ -40,12 +40,12 @@ pub fn Rim.span(self) -> Span {
 
 // Everything here is in lattice steps.
 pub type Outline {
-  pub readonly rims: List<Rim>,
-  pub readonly bounds: Bounds,
-  pub readonly area: F64,
-  pub readonly perimeter: F64,
+  internal readonly rims: List<Rim>,
+  internal readonly bounds: Bounds,
+  internal readonly area: F64,
+  internal readonly perimeter: F64,
   // The length of a step in the caller's units. It's a power of two, so scaling rounds nothing.
-  pub readonly step: F64,
+  internal readonly step: F64,
 }
 
 pub fn Outline.new(corners: [Point], holes: [List<Point>] = []) -> Outline fails OutlineError {
@@ -140,7 +140,9 @@ fn check_holes(outer: [Rim], holes: [List<Rim>]) fails OutlineError {
   }
 }
 
+internal fn Outline.spans(self) -> List<Span> { spans_of(@rims) }
+
 // An empty grid that suits the outline's edges and about this many cracks.
-pub fn Outline.cells_for(self, cracks: F64) -> Cells {
+internal fn Outline.cells_for(self, cracks: F64) -> Cells {
   Cells.new(@area, @perimeter, F64(@rims.size) + cracks)
 }

@@ -20,7 +20,7 @@ table Slope | dx: Int | dy: Int {
 // Leaves out the starts that aren't well inside the plate.
 fn grown(plate: Plate, starts: [Start]) -> Pattern {
   outline = Outline(plate.corners, plate.holes)
-  rim = outline.rims.map(edge => edge.span())
+  rim = outline.spans()
   var growth = Growth(outline, F64(starts.size))
   for start in starts.sorted_by(start => start.time) {
     anchor = Lattice.nearest(point(start.x, start.y) / outline.step)
