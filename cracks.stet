@@ -13,6 +13,7 @@ import ./geometry/exact
 import ./outline as outlines
 import ./pattern as patterns
 import ./styles/impact
+import ./styles/scatter
 import ./styles/settings
 
 pub type Point = exact.Point
@@ -21,7 +22,8 @@ pub type Point = exact.Point
 pub type Outline = outlines.Outline
 pub type OutlineError = outlines.OutlineError
 
-pub type Style = impact(Impact)
+pub type Style = scatter(Scatter) | impact(Impact)
+pub type Scatter = scatter.Scatter
 pub type Impact = impact.Impact
 pub type GrowError = settings.GrowError
 
@@ -36,6 +38,7 @@ pub fn grow(outline: Outline, style: Style, edit rng: Rng, speed: F64 = 1.0) -> 
     fails GrowError {
   settings.check("speed", speed > 0.0 and speed.is_finite())
   growth = match style {
+    :scatter(chosen) => scatter.grow(chosen, outline, edit rng)
     :impact(chosen) => impact.grow(chosen, outline, edit rng)
   }
 

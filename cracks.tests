@@ -96,3 +96,53 @@ test "the outline's corners come back exactly as they were given" {
   pattern = grow(Outline(corners), :impact(Impact { at: point(100, 100) }), edit rng)
   expect corners.all(corner => pattern.shards.any(shard => shard.corners().has(corner)))
 }
+
+test "scattered starts keep the rules" (
+  shape: Shape,
+  seed: Int,
+  starts: Few,
+  stagger: Few,
+  jitter: Jitter,
+) {
+  style = Scatter { starts: 2 * starts, stagger: F64(stagger), jitter: F64(jitter) / 4.0 }
+  pattern = grown(shape, :scatter(style), seed)
+  expect broken_rule(shape.plate(), pattern) is none and pattern.cracks.size == 4 * starts
+}
+
+test "without jitter, scattered cracks follow the grain, and each start adds a shard" {
+  pattern =
+    grown(:square, :scatter(Scatter { starts: 20, grain: F64(45).to_radians(), jitter: 0.0 }))
+  slopes = pattern.cracks.map(c => ((c.to.y - c.from.y) / (c.to.x - c.from.x)).round_to(9))
+  expect slopes.all(slope => slope.abs() == 1.0) and slopes.has(1.0) and slopes.has(-1.0)
+  expect pattern.shards.size == 21
+}
+
+test "stagger spreads the starts over time" {
+  // Four starts on an area of 144 have a spacing of 6.
+  pattern = grown(:square, :scatter(Scatter { starts: 4, stagger: 2.0 }))
+  expect pattern.cracks.map(crack => crack.starts) == [0.0, 0.0, 3.0, 3.0, 6.0, 6.0, 9.0, 9.0]
+}
+
+test "with no starts, the outline is one shard that's free from the beginning" {
+  pattern = grown(:sieve, :scatter(Scatter { starts: 0 }))
+  expect pattern.cracks.is_empty() and pattern.duration == 0.0
+  expect pattern.shards is [whole] and whole.holes.size == 3 and whole.freed_at == 0.0
+}
+
+test "a scatter's settings are checked" {
+  (style, name) = each(
+    (Scatter { starts: -1 }, "starts"),
+    (Scatter { stagger: -1.0 }, "stagger"),
+    (Scatter { stagger: 1e300 }, "stagger"),
+    (Scatter { grain: F64.infinity() }, "grain"),
+    (Scatter { jitter: F64.nan() }, "jitter"),
+  )
+
+  expect grown(:square, :scatter(style)) fails :bad_setting(wrong) and wrong == name
+}
+
+test "the same random numbers give the same pattern, and others don't" {
+  style = Style.scatter(Scatter { starts: 10 })
+  expect grown(:comb, style, 5) == grown(:comb, style, 5)
+  expect grown(:comb, style, 5) != grown(:comb, style, 6)
+}

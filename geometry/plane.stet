@@ -46,3 +46,20 @@ pub fn Mass.of(sides: [Side]) -> Mass {
   if twice_area <= 0.0 { return Mass { area: 0.0, center: origin } }
   Mass { area: twice_area / 2.0, center: origin + moment / (3.0 * twice_area) }
 }
+
+// The parts of a line that are inside a region, in order. The direction has length 1.
+pub fn chords(sides: [Side], origin: Point, direction: Point) -> List<Side> {
+  var crossings = List<F64>()
+  for side in sides {
+    (from, to) = (direction.cross(side.from - origin), direction.cross(side.to - origin))
+    if (from > 0.0) != (to > 0.0) {
+      crossings.push(direction.dot(side.from.mix(side.to, from / (from - to)) - origin))
+    }
+  }
+
+  crossings.sort()
+  List.filled_by(crossings.size / 2, i => Side {
+    from: origin + direction * crossings[2 * i],
+    to: origin + direction * crossings[2 * i + 1],
+  })
+}

@@ -13,3 +13,9 @@ test "a hole takes its area away, and pushes the center from it" {
 test "a small triangle far from the origin keeps its area" {
   expect Mass.of(loop_through([(1e12, 1e12), (1e12 + 1.0, 1e12), (1e12, 1e12 + 1.0)])).area == 0.5
 }
+
+test "a line through a notch has a chord on each side of it" {
+  notched = loop_through([(0.0, 0.0), (8.0, 0.0), (8.0, 4.0), (4.0, 0.0), (0.0, 4.0)])
+  found = chords(notched, Point { x: 1.0, y: 2.0 }, Point { x: 1.0, y: 0.0 })
+  expect found.map(chord => (chord.from.x, chord.to.x)) == [(0.0, 2.0), (6.0, 8.0)]
+}

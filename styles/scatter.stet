@@ -1,0 +1,50 @@
+// Scattered starts, as in a crazed glaze.
+
+import math { pi }
+import random { Rng }
+
+import ../geometry/exact { Lattice }
+import ../geometry/plane
+import ../growth { Growth }
+import ../outline { Outline }
+import ./sampling
+import ./settings { GrowError, check, within }
+
+// Lengths here are in spacings. One is the side of a square that has one start's share of the area.
+pub data Scatter {
+  // How many points a crack runs both ways from. At least 0.
+  starts: Int = 60,
+  // How many spacings a tip could run while the starts appear. At 0 they all appear together, and
+  // the cracks are alike. The more there are, the longer the first cracks get.
+  stagger: F64 = 12.0,
+  // Each crack runs along or across this angle, in radians from the x axis, as far as jitter
+  // allows.
+  grain: F64 = 0.0,
+  // From 0, where cracks follow the grain exactly, to 1, where all directions are equally likely.
+  jitter: F64 = 1.0,
+}
+
+pub fn grow(scatter: Scatter, outline: Outline, edit rng: Rng) -> Growth fails GrowError {
+  starts = Size.of(scatter.starts) else fail :bad_setting("starts")
+  spacing = (outline.area / F64(max(starts, 1))).sqrt()
+  period = scatter.stagger * spacing
+  check("stagger", scatter.stagger >= 0.0 and period.is_finite())
+  check("grain", scatter.grain.is_finite())
+  check("jitter", 0.0 <= scatter.jitter <= 1.0)
+
+  var growth = Growth(outline, 2.0 * F64(starts))
+  for index, point in sampling.points_in(outline, starts, edit rng) {
+    time = period * (F64(index) / F64(starts))
+    growth.run(time)
+    direction = scatter.direction(edit rng)
+    _ = growth.start(point, time, [direction, direction.reversed()])
+  }
+
+  growth.run(F64.infinity())
+  growth
+}
+
+fn Scatter.direction(self, edit rng: Rng) -> Lattice {
+  axis = if rng.chance(0.5) { plane.heading(@grain) } else { plane.heading(@grain).perpendicular() }
+  Lattice.toward(axis.rotate(plane.heading(within(edit rng, @jitter * pi / 4.0))))
+}
