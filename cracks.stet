@@ -15,6 +15,7 @@ import ./pattern as patterns
 import ./styles/impact
 import ./styles/scatter
 import ./styles/settings
+import ./styles/split
 
 pub type Point = exact.Point
 
@@ -22,9 +23,10 @@ pub type Point = exact.Point
 pub type Outline = outlines.Outline
 pub type OutlineError = outlines.OutlineError
 
-pub type Style = scatter(Scatter) | impact(Impact)
+pub type Style = scatter(Scatter) | impact(Impact) | split(Split)
 pub type Scatter = scatter.Scatter
 pub type Impact = impact.Impact
+pub type Split = split.Split
 pub type GrowError = settings.GrowError
 
 pub type Pattern = patterns.Pattern
@@ -40,6 +42,7 @@ pub fn grow(outline: Outline, style: Style, edit rng: Rng, speed: F64 = 1.0) -> 
   growth = match style {
     :scatter(chosen) => scatter.grow(chosen, outline, edit rng)
     :impact(chosen) => impact.grow(chosen, outline, edit rng)
+    :split(chosen) => split.grow(chosen, outline, edit rng)
   }
 
   pattern =

@@ -146,3 +146,49 @@ test "the same random numbers give the same pattern, and others don't" {
   expect grown(:comb, style, 5) == grown(:comb, style, 5)
   expect grown(:comb, style, 5) != grown(:comb, style, 6)
 }
+
+test "splitting keeps the rules, and gives just the pieces asked for" (
+  shape: Shape,
+  seed: Int,
+  pieces: Few,
+  jitter: Jitter,
+) {
+  pattern = grown(shape, :split(Split { pieces: 1 + 3 * pieces, jitter: F64(jitter) / 4.0 }), seed)
+  expect broken_rule(shape.plate(), pattern) is none and pattern.shards.size == 1 + 3 * pieces
+}
+
+test "one more piece comes from splitting the largest" (shape: Shape, seed: Int, pieces: Few) {
+  areas = grown(shape, :split(Split { pieces: 1 + pieces }), seed).shards.map(s => s.area).sorted()
+  after = grown(shape, :split(Split { pieces: 2 + pieces }), seed).shards.map(s => s.area)
+
+  // A piece gets new corners from its neighbor's crack, so its area is rounded differently.
+  total = areas.sum()
+  is_kept = areas.map(area => after.any(kept => (kept - area).abs() <= 1e-8 * total))
+  expect is_kept == List.filled(pieces, true) + [false]
+}
+
+test "without jitter, a square splits into a checkerboard" {
+  shards = grown(:square, :split(Split { pieces: 16, jitter: 0.0 })).shards
+  expect shards.all(shard => shard.area == 9.0)
+  expect shards.sum(shard => shard.neighbors.size) == 2 * 24
+}
+
+test "each split starts when the one before it has stopped" {
+  cracks = grown(:comb, :split(Split { pieces: 9 })).cracks
+  for i in 2..cracks.size by 2 {
+    expect cracks[i].starts == max(cracks[i - 2].stops, cracks[i - 1].stops)
+  }
+}
+
+test "a split's settings are checked" {
+  expect grown(:square, :split(Split { pieces: 0 })) fails :bad_setting("pieces")
+  expect grown(:square, :split(Split { jitter: -0.1 })) fails :bad_setting("jitter")
+}
+
+test "splitting gives up on pieces that are too small for floats" {
+  // Floats are an eighth apart out here.
+  far = 1_000_000_000_000_000
+  outline = Outline(rectangle(far, far, far + 1, far + 1))
+  var rng = random.new(1)
+  expect grow(outline, :split(Split { pieces: 5000 }), edit rng) fails :too_thin
+}

@@ -29,6 +29,19 @@ pub fn all(mesh: Mesh) -> List<Face> {
   group(mesh, loops)
 }
 
+// The faces that these halves border. There has to be at least one half from each of their loops.
+pub fn beside(mesh: Mesh, halves: [Size]) -> List<Face> {
+  var seen = Set<Size>(), loops = List<Loop>()
+  for first in halves {
+    if seen.has(first) { continue }
+    found = walk(mesh, first)
+    seen.extend(found)
+    loops.push(found)
+  }
+
+  group(mesh, loops)
+}
+
 fn walk(mesh: Mesh, first: Size) -> Loop {
   var halves: Loop = [first], half = mesh.next(first)
   while half != first {
@@ -50,6 +63,7 @@ fn group(mesh: Mesh, take loops: List<Loop>) -> List<Face> {
     }
   }
 
+  if faces.size == 1 { return [Face { outer: faces[0].outer, holes }] }
   if holes.is_empty() { return faces }
   bounds = faces.map(face => Bounds.around(face.outer.map(half => mesh.start_of(half))))
   for hole in take holes {

@@ -161,6 +161,10 @@ pub fn Span.covers(self, position: Position) -> Bool {
   not position.is_before(@from) and not @to.is_before(position)
 }
 
+pub fn Span.holds(self, point: Lattice) -> Bool {
+  @line.position_of(point) is some(position) and @covers(position)
+}
+
 // Whether the spans cross or touch at one point. Parallel spans never do.
 pub fn Span.meets(self, other: Span) -> Bool {
   here = @line.crossing(other.line) else return false

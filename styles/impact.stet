@@ -40,7 +40,7 @@ fn place(at: Point, outline: Outline) -> Lattice? {
   if not outline.bounds.holds(at / outline.step, 0.0) { return none }
   center = Lattice.nearest(at / outline.step)
   rim = outline.spans()
-  is_on_edge = rim.any(span => span.line.position_of(center) is some(spot) and span.covers(spot))
+  is_on_edge = rim.any(span => span.holds(center))
   probe = Line { anchor: center, direction: Lattice { x: 1, y: 0 } }
   if is_on_edge or exact.surround(rim, probe, Position.zero()) { center } else { none }
 }

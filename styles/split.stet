@@ -1,0 +1,118 @@
+// Repeated splitting of the largest piece, as in drying mud.
+
+import math { pi }
+import random { Rng }
+
+import ../faces { Face }
+import ../geometry/exact { Lattice, Line, Point, Position }
+import ../geometry/plane { Mass, Side }
+import ../growth { Growth }
+import ../mesh { Mesh }
+import ../outline { Outline }
+import ./settings { GrowError, check, max_misses, within }
+
+// Each crack starts inside the largest piece when the crack before it has stopped, and runs both
+// ways across that piece.
+pub data Split {
+  // Exactly how many shards there will be. At least 1.
+  pieces: Int = 60,
+  // From 0, where a crack goes through a piece's center and square to one of its sides, to 1.
+  jitter: F64 = 0.6,
+}
+
+// At full jitter, how far a cut may tilt in radians, and stray as a share of the piece's length.
+const max_tilt = 0.35
+const max_stray = 0.2
+
+// A piece's edges are divided as its neighbors crack, so this keeps just one half from each loop.
+data Piece { area: F64, halves: List<Size> }
+
+fn Piece.of(face: Face, mesh: Mesh) -> Piece {
+  Piece {
+    area: Mass.of(face.sides(mesh)).area,
+    halves: face.holes.map(hole => hole[0]) + [face.outer[0]],
+  }
+}
+
+fn is_larger(a: Piece, b: Piece) -> Bool { a.area > b.area }
+
+pub fn grow(split: Split, outline: Outline, edit rng: Rng) -> Growth fails GrowError {
+  check("pieces", split.pieces >= 1)
+  check("jitter", 0.0 <= split.jitter <= 1.0)
+
+  var growth = Growth(outline, 2.0 * F64(split.pieces)), time = 0.0, was_split = true
+  var pieces = Heap.of(faces.all(growth.mesh).map(face => Piece.of(face, growth.mesh)), is_larger)
+  while pieces.size < split.pieces {
+    largest = pieces.pop(is_larger) else panic("there's always a piece")
+    face = faces.beside(growth.mesh, largest.halves).remove(0)
+
+    // A crack that only reached a hole left the piece whole. The same cut again would run beside
+    // it.
+    cut = choose_cut(face, growth.mesh, split.jitter, is_aimed: was_split, edit rng)
+    tracks = growth.start(cut.anchor, time, [cut.direction, cut.direction.reversed()])
+    growth.run(F64.infinity())
+    for track in tracks {
+      time = max(time, growth.time_at(track, growth.spans[track].to))
+    }
+
+    // The crack's two tracks run opposite ways, so they have its two sides on their left.
+    parts =
+      faces.beside(growth.mesh, largest.halves + tracks.map(track => growth.mesh.first_half(track)))
+    for part in parts { pieces.push(Piece.of(part, growth.mesh), is_larger) }
+    was_split = parts.size == 2
+  }
+
+  growth
+}
+
+// Returns a line whose anchor is strictly inside the face. If an aimed cut has no such anchor, as
+// when it runs along an edge, the cut goes through the center in any direction.
+fn choose_cut(face: Face, mesh: Mesh, jitter: F64, is_aimed: Bool, edit rng: Rng) -> Line
+    fails GrowError {
+  (sides, spans) = (face.sides(mesh), face.spans(mesh))
+  center = Mass.of(sides).center
+  for attempt in 0..max_misses {
+    (through, direction) = if is_aimed and attempt == 0 {
+      aim(sides, center, jitter, edit rng) else continue
+    } else {
+      (center, plane.heading(within(edit rng, pi)))
+    }
+
+    chord = plane.chords(sides, through, direction).max_by(found => found.length()) else continue
+    cut = Line {
+      anchor: Lattice.nearest(chord.from.mix(chord.to, 0.5)),
+      direction: Lattice.toward(direction),
+    }
+
+    if not spans.any(span => span.holds(cut.anchor))
+        and exact.surround(spans, cut, Position.zero()) {
+      return cut
+    }
+  }
+
+  fail :too_thin
+}
+
+// Mud cracks the short way across a piece, and meets its side at a right angle. Returns a point on
+// such a cut, and its direction. Trying only the longest sides keeps a piece with many of them
+// quick.
+fn aim(sides: [Side], center: Point, jitter: F64, edit rng: Rng) -> (Point, Point)? {
+  longest = sides.sorted_by(side => -side.length())
+  normals =
+    longest.first_items(8).filter_map(side => (side.to - side.from).perpendicular().normalize())
+  across = try normals.min_by(normal => extent(sides, normal))
+  along = across.perpendicular()
+  stray = within(edit rng, jitter * max_stray) * extent(sides, along)
+  (center + along * stray, across.rotate(plane.heading(within(edit rng, jitter * max_tilt))))
+}
+
+// How far a piece stretches in a direction.
+fn extent(sides: [Side], direction: Point) -> F64 {
+  var low = 0.0, high = 0.0
+  for side in sides {
+    reach = direction.dot(side.from - sides[0].from)
+    (low, high) = (min(low, reach), max(high, reach))
+  }
+
+  high - low
+}
