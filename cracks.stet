@@ -10,6 +10,7 @@ pub module
 import random { Rng }
 
 import ./geometry/exact
+import ./growth as growths
 import ./outline as outlines
 import ./pattern as patterns
 import ./styles/impact
@@ -31,6 +32,7 @@ pub type GrowError = settings.GrowError
 
 pub type Pattern = patterns.Pattern
 pub type Crack = patterns.Crack
+pub type CrackKind = growths.CrackKind
 pub type Shard = patterns.Shard
 pub type Edge = patterns.Edge
 

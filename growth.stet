@@ -12,15 +12,31 @@ import ./geometry/exact { Lattice, Line, Point, Position, Span }
 import ./mesh { Mesh }
 import ./outline { Outline }
 
+pub type CrackKind =
+  | primary  // It began at one of the style's starts.
+  | fork     // It split off another crack.
+  | ring     // It left a ray, or a ray's fork, to run around the impact.
+
 // What's known of a crack, apart from where it runs.
 pub data Trail {
   began: F64,
-  speed: F64,
+  speed: F64 = 1.0,
+  kind: CrackKind = :primary,
+  parent: Size? = none,
+  // How many branchings lie between it and a primary crack.
+  generation: Size = 0,
   // The track that it ran into. It's none while the crack is growing.
   stopped_by: Size? = none,
 }
 
-data Waypoint { at: Position, other: Size }
+// A crack that's to leave another one. Its heading has length 1.
+pub data Branch { kind: CrackKind, heading: Point, speed: F64 }
+
+data Waypoint { at: Position, purpose: Purpose }
+
+type Purpose = meet(Size) | branch(Sprout)
+
+data Sprout { kind: CrackKind, line: Line, speed: F64 }
 
 type Tip { waypoints: Heap<Waypoint> = Heap(), scouted: F64 = 0.0, lane: Lane }
 
@@ -41,13 +57,15 @@ pub type Growth {
   lanes: Map<Lane, Int> = Map(),
   cells: Cells,
   turns: Heap<Turn> = Heap(),
+  // No crack can be longer than this.
+  longest: F64,
 }
 
 // The number of cracks to expect only affects speed.
 pub fn Growth.new(outline: Outline, expected_cracks: F64) -> Growth {
   var cells = outline.cells_for(expected_cracks)
   for track, rim in outline.rims { _ = cells.enter(track, rim.side.from, rim.side.to) }
-  Growth { mesh: Mesh(outline), spans: outline.spans(), cells }
+  Growth { mesh: Mesh(outline), spans: outline.spans(), cells, longest: outline.bounds.diagonal() }
 }
 
 pub fn Growth.trail(self, track: Size) -> Trail { @trails[track - @mesh.rim_count] }
@@ -77,7 +95,7 @@ pub fn Growth.start(edit self, point: Lattice, time: F64, directions: [Lattice])
   lines = directions.map(direction => Line { anchor: point, direction })
   lines
     .filter(line => @can_leave(vertex, line))
-    .map(line => @launch(vertex, line, Position.zero(), Trail { began: time, speed: 1.0 }))
+    .map(line => @launch(vertex, line, Position.zero(), Trail { began: time }))
 }
 
 fn Growth.vertex_for_start(edit self, point: Lattice) -> Size? {
@@ -123,20 +141,34 @@ fn Growth.launch(edit self, vertex: Size, line: Line, from: Position, trail: Tra
   track
 }
 
-// Moves every tip on to this time, or to where it stops.
-pub fn Growth.run(edit self, until: F64) {
+// Has a branch leave a growing crack at this distance from its start, if the tip gets past there
+// and `can_leave` allows it. There's no branch if its heading is parallel to the crack.
+pub fn Growth.plan_branch(edit self, track: Size, distance: F64, branch: Branch) {
+  if distance > @longest { return }
+  anchor = Lattice.nearest(@point_after(track, distance))
+  line = Line { anchor, direction: Lattice.toward(branch.heading) }
+  at = @spans[track].line.crossing(line) else return
+  sprout = Sprout { kind: branch.kind, line, speed: branch.speed }
+  if @add_waypoint(track, Waypoint { at, purpose: :branch(sprout) }) { @schedule(track) }
+}
+
+// Moves every tip on to this time, or to where it stops. It calls `on_branch` with each branch's
+// track as that begins, so that the caller can plan more.
+pub fn Growth.run(edit self, until: F64, on_branch: fn(edit Growth, Size) = plan_nothing) {
   while @turns.peek() is some(next) and next.time <= until {
     turn = @turns.pop(goes_first) else panic("there's a next turn")
 
     // A tip gets a new turn whenever its plans change, and the old one stays in the queue.
     if not @tips.has(turn.track) or turn.time < @next_turn(turn.track).time { continue }
     if @next_waypoint(turn.track) is some(at) {
-      @arrive(turn.track, at)
+      for branch in @arrive(turn.track, at) { on_branch(edit self, branch) }
     } else {
       @scout(turn.track)
     }
   }
 }
+
+pub fn plan_nothing(edit _growth: Growth, _branch: Size) {}
 
 // In a dead heat, the crack that started first gets there first.
 fn goes_first(a: Turn, b: Turn) -> Bool {
@@ -160,10 +192,16 @@ fn Growth.next_turn(self, track: Size) -> Turn {
 
 fn Growth.schedule(edit self, track: Size) { @turns.push(@next_turn(track), goes_first) }
 
-fn Growth.point_after(self, track: Size, distance: F64) -> Point {
+// The way that a crack runs, with length 1.
+pub fn Growth.heading(self, track: Size) -> Point {
+  direction = @spans[track].line.direction.point()
+  direction / direction.length()
+}
+
+// The point on a crack's line at a distance from its start.
+pub fn Growth.point_after(self, track: Size, distance: F64) -> Point {
   span = @spans[track]
-  direction = span.line.direction.point()
-  span.line.point_at(span.from) + direction * (distance / direction.length())
+  span.line.point_at(span.from) + @heading(track) * distance
 }
 
 fn Growth.scout(edit self, track: Size) {
@@ -175,8 +213,8 @@ fn Growth.scout(edit self, track: Size) {
     there = @spans[other].line.crossing(@spans[track].line) else panic("crossing is mutual")
     if not @may_reach(other, there) { continue }
 
-    _ = @add_waypoint(track, Waypoint { at: here, other })
-    if @add_waypoint(other, Waypoint { at: there, other: track }) { @schedule(other) }
+    _ = @add_waypoint(track, Waypoint { at: here, purpose: :meet(other) })
+    if @add_waypoint(other, Waypoint { at: there, purpose: :meet(track) }) { @schedule(other) }
   }
 
   @schedule(track)
@@ -199,17 +237,42 @@ fn Growth.add_waypoint(edit self, track: Size, waypoint: Waypoint) -> Bool {
 
 // All of the waypoints at one position are taken together. Otherwise a tip could seem to have
 // passed a point where it's about to stop, and a third crack would join it at a second vertex.
-fn Growth.arrive(edit self, track: Size, at: Position) {
-  var obstacles = List<Size>()
+//
+// Returns the branches that began there.
+fn Growth.arrive(edit self, track: Size, at: Position) -> List<Size> {
+  var obstacles = List<Size>(), sprouts = List<Sprout>()
   while @tip(track).waypoints.peek() is some(next) and next.at.is_same(at) {
     waypoint = @tip(track).waypoints.pop(is_nearer) else panic("there's a next waypoint")
-    if @spans[waypoint.other].covers(@meeting_on(waypoint.other, track)) {
-      obstacles.push(waypoint.other)
+    match waypoint.purpose {
+      :meet(other) => if @spans[other].covers(@meeting_on(other, track)) { obstacles.push(other) }
+      :branch(sprout) => sprouts.push(sprout)
     }
   }
 
   @spans[track].to = at
-  if obstacles.min() is some(obstacle) { @stop(track, obstacle) } else { @schedule(track) }
+  if obstacles.min() is some(obstacle) {
+    @stop(track, obstacle)
+    return []
+  }
+
+  @schedule(track)
+  sprouts.filter_map(sprout => @branch_off(track, sprout))
+}
+
+// Begins a branch at its parent's tip.
+fn Growth.branch_off(edit self, parent: Size, sprout: Sprout) -> Size? {
+  Span { line, to, .. } = @spans[parent]
+  vertex = @mesh.vertex_on(parent, to)
+  if not @can_leave(vertex, sprout.line) { return none }
+
+  from = sprout.line.crossing(line) else panic("a branch isn't parallel to its parent")
+  @launch(vertex, sprout.line, from, Trail {
+    began: @time_at(parent, to),
+    speed: sprout.speed,
+    kind: sprout.kind,
+    parent,
+    generation: @trail(parent).generation + 1,
+  })
 }
 
 // Where another track's line crosses this one's, as a position on this one.

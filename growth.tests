@@ -80,3 +80,39 @@ test "nothing starts along the outline" {
   var bench = Bench()
   expect bench.start(6, 0, 1, 0).is_empty()
 }
+
+fn Bench.plan(edit self, track: Size, distance: F64, dx: Int, dy: Int, speed: F64 = 1.0) {
+  branch = Branch { kind: :fork, heading: point(dx, dy), speed }
+  @growth.plan_branch(track, distance / @outline.step, branch)
+}
+
+// Runs to the end, and returns the branches in the order that they began.
+fn Bench.branches(edit self) -> List<Size> {
+  var tracks = List<Size>()
+  @growth.run(F64.infinity(), (edit _growth, track) => tracks.push(track))
+  tracks
+}
+
+test "a branch leaves its parent as the tip passes, at its own speed" {
+  var bench = Bench()
+  parent = bench.start(2, 6, 1, 0)[0]
+  bench.plan(parent, 3.0, 0, 1, speed: 0.5)
+
+  // At full speed, the branch would have got to (5, 10) before this one.
+  rival = bench.start(11, 10, -1, 0, time: 2.0)[0]
+  branch = bench.branches()[0]
+  trail = bench.growth.trail(branch)
+  expect trail.parent == parent
+    and trail.generation == 1
+    and trail.began * bench.outline.step == 3.0
+  expect bench.end_of(branch) == point(5, 10) and bench.end_of(rival) == point(0, 10)
+}
+
+test "there's no branch where a tip stops, or beyond there, or along the crack itself" {
+  var bench = Bench()
+  parent = bench.start(2, 6, 1, 0)[0]
+  _ = bench.start(7, 5, 0, 1)
+  bench.plan(parent, each(5.0, 6.0, 1e300), 0, 1)
+  bench.plan(parent, 1.0, 1, 0)
+  expect bench.branches().is_empty()
+}

@@ -3,7 +3,7 @@
 import ./faces { Face }
 import ./geometry/exact { Point }
 import ./geometry/plane { Mass }
-import ./growth { Growth }
+import ./growth { CrackKind, Growth }
 
 // A straight crack. Its tip leaves `from` at the time `starts`, and stops at `to` at the time
 // `stops`.
@@ -12,6 +12,11 @@ pub data Crack {
   to: Point,
   starts: F64,
   stops: F64,
+  kind: CrackKind,
+  // The index of the crack that it branched from, or none if it's primary.
+  parent: Size?,
+  // How many branchings lie between it and a primary crack.
+  generation: Size,
   // The index of the crack that it ran into, or none if it reached the outline.
   stopped_by: Size?,
 }
@@ -88,6 +93,9 @@ fn crack_on(growth: Growth, track: Size, scale: Scale) -> Crack {
     to: ends.to * scale.length,
     starts: trail.began * scale.time,
     stops: growth.time_at(track, growth.spans[track].to) * scale.time,
+    kind: trail.kind,
+    parent: trail.parent.map(parent => parent - growth.mesh.rim_count),
+    generation: trail.generation,
     stopped_by: crack_index(growth, trail.stopped_by else panic("every crack has stopped")),
   }
 }

@@ -1,4 +1,5 @@
-import ./geometry/exact { Lattice }
+import ./geometry/exact { Lattice, Line, Position }
+import ./growth { Branch }
 import ./outline { Outline }
 import ./rules { Plate, broken_rule }
 import ./shapes { point, polygon, rectangle }
@@ -7,7 +8,9 @@ type Spot = Int where 0 <= it <= 12
 type Time = Int where 0 <= it <= 8
 
 // A crack that runs both ways from a point.
-data Start { x: Spot, y: Spot, slope: Slope, time: Time }
+data Start { x: Spot, y: Spot, slope: Slope, time: Time, forks: List<Fork> = [] }
+
+data Fork { distance: Time, slope: Slope, is_reversed: Bool, is_slow: Bool }
 
 table Slope | dx: Int | dy: Int {
   level     | 1       | 0
@@ -15,6 +18,15 @@ table Slope | dx: Int | dy: Int {
   rising    | 1       | 1
   falling   | 1       | -1
   shallow   | 3       | 1
+}
+
+fn Fork.branch(self) -> Branch {
+  heading = point(@slope.dx, @slope.dy).normalize_or_zero()
+  Branch {
+    kind: :fork,
+    heading: if @is_reversed { -heading } else { heading },
+    speed: if @is_slow { 0.5 } else { 1.0 },
+  }
 }
 
 // Leaves out the starts that aren't well inside the plate.
@@ -27,10 +39,16 @@ fn grown(plate: Plate, starts: [Start]) -> Pattern {
     direction = Lattice { x: start.slope.dx, y: start.slope.dy }
     both_ways = [direction, direction.reversed()]
     growth.run(F64(start.time) / outline.step)
-    if both_ways.all(
-      way => exact.surround(rim, exact.Line { anchor, direction: way }, exact.Position.zero())
+    if not both_ways.all(
+      way => exact.surround(rim, Line { anchor, direction: way }, Position.zero())
     ) {
-      _ = growth.start(anchor, F64(start.time) / outline.step, both_ways)
+      continue
+    }
+
+    for track in growth.start(anchor, F64(start.time) / outline.step, both_ways) {
+      for fork in start.forks {
+        growth.plan_branch(track, F64(1 + fork.distance) / outline.step, fork.branch())
+      }
     }
   }
 
@@ -39,6 +57,13 @@ fn grown(plate: Plate, starts: [Start]) -> Pattern {
 }
 
 fn square() -> Plate { Plate { corners: rectangle(0, 0, 12, 12) } }
+
+fn notched() -> Plate {
+  Plate {
+    corners: polygon([(0, 0), (12, 0), (12, 8), (10, 8), (8, 8), (8, 12), (0, 12)]),
+    holes: [rectangle(2, 2, 4, 4), polygon([(3, 7), (6, 7), (3, 10)])],
+  }
+}
 
 fn tee() -> Pattern {
   grown(square(), [
@@ -64,13 +89,16 @@ test "a tip moves steadily from its start to its stop" {
 
 // On so small a grid, cracks keep arriving together, hitting corners and lining up.
 test "the rules hold when everything coincides" (starts: List<Start>) {
-  notched = Plate {
-    corners: polygon([(0, 0), (12, 0), (12, 8), (10, 8), (8, 8), (8, 12), (0, 12)]),
-    holes: [rectangle(2, 2, 4, 4), polygon([(3, 7), (6, 7), (3, 10)])],
-  }
-
-  plate = each(square(), notched)
+  plate = each(square(), notched())
   expect broken_rule(plate, grown(plate, starts)) is none
+}
+
+test "three cracks that all but meet leave a shard that's too small to measure" {
+  down = Fork { distance: 1, slope: :upright, is_reversed: true, is_slow: false }
+  forks = [down, Fork { ..down, slope: :rising }].list()
+  pattern = grown(notched(), [Start { x: 1, y: 10, slope: :falling, time: 0, forks }])
+  expect pattern.shards.map(shard => shard.area) == [0.0, 119.5]
+  expect broken_rule(notched(), pattern) is none
 }
 
 test "the check of the rules notices each kind of fault" {

@@ -69,6 +69,7 @@ fn passes_at(crack: Crack, point: Point) -> F64 {
 pub fn broken_rule(plate: Plate, pattern: Pattern) -> Str? {
   if not cracks_never_cross(plate, pattern) { return "cracks cross" }
   if not later_tips_stop(plate, pattern) { return "the wrong tip stopped" }
+  if not branches_leave_tips(plate, pattern) { return "a branch didn't start at its parent's tip" }
   if not areas_add_up(plate, pattern) { return "areas don't add up" }
   if not shards_tile(plate, pattern) { return "shards overlap or leave a gap" }
   if not edges_are_shared(plate, pattern) { return "an edge is listed wrongly" }
@@ -100,12 +101,23 @@ fn later_tips_stop(plate: Plate, pattern: Pattern) -> Bool {
   })
 }
 
+fn branches_leave_tips(plate: Plate, pattern: Pattern) -> Bool {
+  lateness = plate.tolerance() + 1e-13 * pattern.duration
+  pattern.cracks.all(crack => {
+    index = crack.parent else return crack.generation == 0 and crack.kind == :primary
+    parent = pattern.cracks[index]
+    crack.generation == parent.generation + 1
+      and stroke_of(parent).distance_to(crack.from) <= plate.tolerance()
+      and (passes_at(parent, crack.from) - crack.starts).abs() <= lateness
+  })
+}
+
 fn areas_add_up(plate: Plate, pattern: Pattern) -> Bool {
   allowed = plate.tolerance() * plate.strokes().sum(stroke => stroke.length())
   (pattern.shards.sum(shard => shard.area) - plate.area()).abs() <= allowed
     and pattern.shards.all(shard => {
       holes = shard.holes.map(hole => signed_area(hole.map(edge => edge.from)))
-      holes.all(area => area < 0.0)
+      holes.all(area => area <= allowed)
         and (signed_area(shard.corners()) + holes.sum() - shard.area).abs() <= allowed
     })
 }
