@@ -13,6 +13,7 @@ import ./geometry/exact
 import ./growth as growths
 import ./outline as outlines
 import ./pattern as patterns
+import ./styles/forking
 import ./styles/impact
 import ./styles/scatter
 import ./styles/settings
@@ -28,7 +29,10 @@ pub type Style = scatter(Scatter) | impact(Impact) | split(Split)
 pub type Scatter = scatter.Scatter
 pub type Impact = impact.Impact
 pub type Split = split.Split
+pub type Branching = forking.Branching
 pub type GrowError = settings.GrowError
+
+pub const no_branching: forking.Branching = forking.no_branching
 
 pub type Pattern = patterns.Pattern
 pub type Crack = patterns.Crack

@@ -46,14 +46,20 @@ test "an impact keeps the rules" (shape: Shape, seed: Int, rays: Few, jitter: Ji
 }
 
 test "eight even rays from the middle of a square hit its corners exactly" {
-  pattern = grown(:square, :impact(Impact { at: point(6, 6), rays: 8, jitter: 0.0 }))
+  pattern = grown(:square, :impact(Impact {
+    at: point(6, 6),
+    rays: 8,
+    jitter: 0.0,
+    branching: no_branching,
+  }))
+
   expect pattern.cracks[1].to == point(12, 12) and pattern.shards.size == 8
   expect pattern.shards.all(shard => shard.area == 18.0 and shard.neighbors.size == 2)
 }
 
 test "an impact on an edge or a corner sends rays inward only" {
   (at, rays) = each((point(6, 0), 3), (point(0, 0), 1), (point(12, 12), 1))
-  pattern = grown(:square, :impact(Impact { at, rays: 8, jitter: 0.0 }))
+  pattern = grown(:square, :impact(Impact { at, rays: 8, jitter: 0.0, branching: no_branching }))
   expect pattern.cracks.size == rays and pattern.shards.size == rays + 1
   expect broken_rule(Shape.square.plate(), pattern) is none
 }
@@ -106,12 +112,18 @@ test "scattered starts keep the rules" (
 ) {
   style = Scatter { starts: 2 * starts, stagger: F64(stagger), jitter: F64(jitter) / 4.0 }
   pattern = grown(shape, :scatter(style), seed)
-  expect broken_rule(shape.plate(), pattern) is none and pattern.cracks.size == 4 * starts
+  expect broken_rule(shape.plate(), pattern) is none
+  expect pattern.cracks.count(crack => crack.kind == :primary) == 4 * starts
 }
 
 test "without jitter, scattered cracks follow the grain, and each start adds a shard" {
-  pattern =
-    grown(:square, :scatter(Scatter { starts: 20, grain: F64(45).to_radians(), jitter: 0.0 }))
+  pattern = grown(:square, :scatter(Scatter {
+    starts: 20,
+    grain: F64(45).to_radians(),
+    jitter: 0.0,
+    branching: no_branching,
+  }))
+
   slopes = pattern.cracks.map(c => ((c.to.y - c.from.y) / (c.to.x - c.from.x)).round_to(9))
   expect slopes.all(slope => slope.abs() == 1.0) and slopes.has(1.0) and slopes.has(-1.0)
   expect pattern.shards.size == 21
@@ -119,7 +131,7 @@ test "without jitter, scattered cracks follow the grain, and each start adds a s
 
 test "stagger spreads the starts over time" {
   // Four starts on an area of 144 have a spacing of 6.
-  pattern = grown(:square, :scatter(Scatter { starts: 4, stagger: 2.0 }))
+  pattern = grown(:square, :scatter(Scatter { starts: 4, stagger: 2.0, branching: no_branching }))
   expect pattern.cracks.map(crack => crack.starts) == [0.0, 0.0, 3.0, 3.0, 6.0, 6.0, 9.0, 9.0]
 }
 
@@ -191,4 +203,52 @@ test "splitting gives up on pieces that are too small for floats" {
   outline = Outline(rectangle(far, far, far + 1, far + 1))
   var rng = random.new(1)
   expect grow(outline, :split(Split { pieces: 5000 }), edit rng) fails :too_thin
+}
+
+type Generations = Int where 0 <= it <= 4
+type Degrees = Int where 1 <= it <= 179
+
+test "forks keep the rules at any angle" (
+  shape: Shape,
+  seed: Int,
+  degrees: Degrees,
+  generations: Generations,
+) {
+  branching = Branching { rate: 2.0, angle: F64(degrees).to_radians(), generations }
+  style = each(
+    Style.scatter(Scatter { starts: 3, branching }),
+    Style.impact(Impact { at: shape.place(point(1, 1)), rays: 5, branching }),
+  )
+
+  pattern = grown(shape, style, seed)
+  expect broken_rule(shape.plate(), pattern) is none
+  expect pattern.cracks.all(crack => crack.kind != :fork or crack.generation <= generations)
+}
+
+test "forks come at the rate and the angle that were asked for, on both sides" {
+  branching = Branching { rate: 40.0, angle: 0.5, generations: 1 }
+  cracks = grown(:square, :scatter(Scatter { starts: 1, jitter: 0.0, branching })).cracks
+
+  // The one start's two cracks cross the square, which is one spacing.
+  turns = cracks.filter_map(fork => {
+    parent = cracks[try fork.parent]
+    (before, after) = (parent.to - parent.from, fork.to - fork.from)
+    before.cross(after).atan2(before.dot(after)).round_to(6)
+  })
+
+  expect 32 <= turns.size <= 48
+  expect turns.all(turn => turn.abs() == 0.5) and turns.has(0.5) and turns.has(-0.5)
+}
+
+test "branching's settings are checked" {
+  good = Branching { rate: 1.0, angle: 1.0 }
+  (branching, name) = each(
+    (Branching { ..good, rate: -1.0 }, "branching.rate"),
+    (Branching { ..good, rate: 1e300 }, "branching.rate"),
+    (Branching { ..good, angle: 0.0 }, "branching.angle"),
+    (Branching { ..good, angle: 4.0 }, "branching.angle"),
+    (Branching { ..good, generations: -1 }, "branching.generations"),
+  )
+
+  expect grown(:square, :scatter(Scatter { branching })) fails :bad_setting(wrong) and wrong == name
 }

@@ -7,8 +7,10 @@ import ../geometry/exact { Lattice, Line, Point, Position }
 import ../geometry/plane
 import ../growth { Growth }
 import ../outline { Outline }
+import ./forking { Branching, Forking }
 import ./settings { GrowError, check, within }
 
+// Its reach is the distance from the impact to the outline's farthest corner.
 pub data Impact {
   // Inside the outline, or on its edge. From an edge, only the rays that head inward grow.
   at: Point,
@@ -16,6 +18,8 @@ pub data Impact {
   rays: Int = 14,
   // From 0, for evenly spaced rays with the first along the x axis, to 1.
   jitter: F64 = 0.7,
+  // Its rate is per reach.
+  branching: Branching = Branching { rate: 3.0, angle: 0.25 },
 }
 
 pub fn grow(impact: Impact, outline: Outline, edit rng: Rng) -> Growth fails GrowError {
@@ -24,14 +28,17 @@ pub fn grow(impact: Impact, outline: Outline, edit rng: Rng) -> Growth fails Gro
   check("jitter", 0.0 <= impact.jitter <= 1.0)
 
   center = place(impact.at, outline) else fail :impact_outside
+  reach = outline.rims.map(edge => (edge.side.from - center.point()).length()).max()
+    else panic("an outline has corners")
+  forks = Forking(impact.branching, reach, impact.jitter)
   rim = outline.spans()
   inward = impact.directions(edit rng).filter(direction => {
     exact.surround(rim, Line { anchor: center, direction }, Position.zero())
   })
 
-  var growth = Growth(outline, F64(impact.rays))
-  _ = growth.start(center, 0.0, inward)
-  growth.run(F64.infinity())
+  var growth = Growth(outline, F64(impact.rays) * forks.multiplier())
+  for ray in growth.start(center, 0.0, inward) { forks.on_start(edit growth, ray, edit rng) }
+  growth.run(F64.infinity(), (edit grown, fork) => forks.on_start(edit grown, fork, edit rng))
   growth
 }
 

@@ -7,6 +7,7 @@ import ../geometry/exact { Lattice }
 import ../geometry/plane
 import ../growth { Growth }
 import ../outline { Outline }
+import ./forking { Branching, Forking }
 import ./sampling
 import ./settings { GrowError, check, within }
 
@@ -22,6 +23,8 @@ pub data Scatter {
   grain: F64 = 0.0,
   // From 0, where cracks follow the grain exactly, to 1, where all directions are equally likely.
   jitter: F64 = 1.0,
+  // Its rate is per spacing.
+  branching: Branching = Branching { rate: 0.5, angle: pi / 2.0 },
 }
 
 pub fn grow(scatter: Scatter, outline: Outline, edit rng: Rng) -> Growth fails GrowError {
@@ -31,16 +34,19 @@ pub fn grow(scatter: Scatter, outline: Outline, edit rng: Rng) -> Growth fails G
   check("stagger", scatter.stagger >= 0.0 and period.is_finite())
   check("grain", scatter.grain.is_finite())
   check("jitter", 0.0 <= scatter.jitter <= 1.0)
+  forks = Forking(scatter.branching, spacing, scatter.jitter)
 
-  var growth = Growth(outline, 2.0 * F64(starts))
+  var growth = Growth(outline, 2.0 * F64(starts) * forks.multiplier())
   for index, point in sampling.points_in(outline, starts, edit rng) {
     time = period * (F64(index) / F64(starts))
-    growth.run(time)
+    growth.run(time, (edit grown, fork) => forks.on_start(edit grown, fork, edit rng))
     direction = scatter.direction(edit rng)
-    _ = growth.start(point, time, [direction, direction.reversed()])
+    for track in growth.start(point, time, [direction, direction.reversed()]) {
+      forks.on_start(edit growth, track, edit rng)
+    }
   }
 
-  growth.run(F64.infinity())
+  growth.run(F64.infinity(), (edit grown, fork) => forks.on_start(edit grown, fork, edit rng))
   growth
 }
 
