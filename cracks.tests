@@ -40,8 +40,14 @@ fn grown(shape: Shape, style: Style, seed: Int = 1, speed: F64 = 1.0) -> Pattern
 type Jitter = Int where 0 <= it <= 4
 type Few = Int where 0 <= it <= 12
 
-test "an impact keeps the rules" (shape: Shape, seed: Int, rays: Few, jitter: Jitter) {
-  style = Impact { at: shape.place(point(1, 1)), rays: 3 + rays, jitter: F64(jitter) / 4.0 }
+test "an impact keeps the rules" (shape: Shape, seed: Int, rays: Few, rings: Few, jitter: Jitter) {
+  style = Impact {
+    at: shape.place(point(1, 1)),
+    rays: 3 + rays,
+    rings: rings / 2,
+    jitter: F64(jitter) / 4.0,
+  }
+
   expect broken_rule(shape.plate(), grown(shape, :impact(style), seed)) is none
 }
 
@@ -49,6 +55,7 @@ test "eight even rays from the middle of a square hit its corners exactly" {
   pattern = grown(:square, :impact(Impact {
     at: point(6, 6),
     rays: 8,
+    rings: 0,
     jitter: 0.0,
     branching: no_branching,
   }))
@@ -57,9 +64,28 @@ test "eight even rays from the middle of a square hit its corners exactly" {
   expect pattern.shards.all(shard => shard.area == 18.0 and shard.neighbors.size == 2)
 }
 
+test "without jitter, a ring joins each ray to the next at the same radius" {
+  center = point(6, 6)
+  style = Impact { at: center, rays: 6, rings: 3, jitter: 0.0, branching: no_branching }
+  pattern = grown(:square, :impact(style))
+  expect broken_rule(Shape.square.plate(), pattern) is none
+
+  // The third ring's radius is 5.5, so all three fit in the square.
+  rings = pattern.cracks.filter(crack => crack.kind == :ring)
+  expect rings.size == 18 and pattern.shards.size == 24
+  for ring in rings {
+    expect ring.parent is some(ray) and ring.stopped_by == (ray + 1) % 6
+    expect (ring.from - center).length().is_near((ring.to - center).length(), 1e-7)
+  }
+
+  // The pieces around the impact come free first.
+  expect pattern.shards[..6].all(shard => shard.corners().has(center))
+}
+
 test "an impact on an edge or a corner sends rays inward only" {
   (at, rays) = each((point(6, 0), 3), (point(0, 0), 1), (point(12, 12), 1))
-  pattern = grown(:square, :impact(Impact { at, rays: 8, jitter: 0.0, branching: no_branching }))
+  pattern =
+    grown(:square, :impact(Impact { at, rays: 8, rings: 0, jitter: 0.0, branching: no_branching }))
   expect pattern.cracks.size == rays and pattern.shards.size == rays + 1
   expect broken_rule(Shape.square.plate(), pattern) is none
 }
@@ -74,6 +100,7 @@ test "an impact's settings are checked" {
   (style, name) = each(
     (Impact { at: Point { x: F64.nan(), y: 1.0 } }, "at"),
     (Impact { ..good, rays: 2 }, "rays"),
+    (Impact { ..good, rings: -1 }, "rings"),
     (Impact { ..good, jitter: 1.5 }, "jitter"),
   )
 
@@ -217,7 +244,7 @@ test "forks keep the rules at any angle" (
   branching = Branching { rate: 2.0, angle: F64(degrees).to_radians(), generations }
   style = each(
     Style.scatter(Scatter { starts: 3, branching }),
-    Style.impact(Impact { at: shape.place(point(1, 1)), rays: 5, branching }),
+    Style.impact(Impact { at: shape.place(point(1, 1)), rays: 5, rings: 2, branching }),
   )
 
   pattern = grown(shape, style, seed)

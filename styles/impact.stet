@@ -1,11 +1,11 @@
 // Rays from an impact, as in a broken window.
 
-import math { tau }
+import math { pi, tau }
 import random { Rng }
 
 import ../geometry/exact { Lattice, Line, Point, Position }
 import ../geometry/plane
-import ../growth { Growth }
+import ../growth { Branch, Growth }
 import ../outline { Outline }
 import ./forking { Branching, Forking }
 import ./settings { GrowError, check, within }
@@ -16,7 +16,10 @@ pub data Impact {
   at: Point,
   // At least 3.
   rays: Int = 14,
-  // From 0, for evenly spaced rays with the first along the x axis, to 1.
+  // How many rings of cracks run from ray to ray. They're closer together near the impact. At
+  // least 0.
+  rings: Int = 7,
+  // From 0, for whole rings and evenly spaced rays with the first along the x axis, to 1.
   jitter: F64 = 0.7,
   // Its rate is per reach.
   branching: Branching = Branching { rate: 3.0, angle: 0.25 },
@@ -25,20 +28,27 @@ pub data Impact {
 pub fn grow(impact: Impact, outline: Outline, edit rng: Rng) -> Growth fails GrowError {
   check("at", impact.at.is_finite())
   check("rays", impact.rays >= 3)
+  check("rings", impact.rings >= 0)
   check("jitter", 0.0 <= impact.jitter <= 1.0)
 
   center = place(impact.at, outline) else fail :impact_outside
-  reach = outline.rims.map(edge => (edge.side.from - center.point()).length()).max()
-    else panic("an outline has corners")
-  forks = Forking(impact.branching, reach, impact.jitter)
+  farthest = outline.rims.map(edge => (edge.side.from - center.point()).length()).max()
+  reach = farthest else panic("an outline has corners")
+  web = Web {
+    impact,
+    center: center.point(),
+    reach,
+    forks: Forking(impact.branching, reach, impact.jitter),
+  }
+
   rim = outline.spans()
   inward = impact.directions(edit rng).filter(direction => {
     exact.surround(rim, Line { anchor: center, direction }, Position.zero())
   })
 
-  var growth = Growth(outline, F64(impact.rays) * forks.multiplier())
-  for ray in growth.start(center, 0.0, inward) { forks.on_start(edit growth, ray, edit rng) }
-  growth.run(F64.infinity(), (edit grown, fork) => forks.on_start(edit grown, fork, edit rng))
+  var growth = Growth(outline, F64(impact.rays) * (web.forks.multiplier() + F64(impact.rings)))
+  for ray in growth.start(center, 0.0, inward) { web.on_start(edit growth, ray, edit rng) }
+  growth.run(F64.infinity(), (edit grown, branch) => web.on_start(edit grown, branch, edit rng))
   growth
 }
 
@@ -59,4 +69,39 @@ fn Impact.directions(self, edit rng: Rng) -> List<Lattice> {
     gaps = first + F64(ray) + within(edit rng, 0.45 * @jitter)
     Lattice.toward(plane.heading(gaps * tau / F64(@rays)))
   })
+}
+
+// Rings are slow, so that the rays they run into have already passed.
+const ring_speed = 0.5
+
+// At full jitter, the share of ring cracks that are left out, how far one may stray as a share of
+// the gap between rings, and how far it may tilt in radians.
+const max_missing = 0.3
+const max_stray = 0.4
+const max_tilt = 0.2
+
+// An impact on one outline, in lattice steps.
+type Web { impact: Impact, center: Point, reach: F64, forks: Forking }
+
+// Every ray and fork sends its ring cracks to its left, so each wedge gets them from one side.
+fn Web.on_start(self, edit growth: Growth, track: Size, edit rng: Rng) {
+  if growth.trail(track).kind == :ring { return }
+  @forks.on_start(edit growth, track, edit rng)
+
+  jitter = @impact.jitter
+  (start, heading) = (growth.point_after(track, 0.0) - @center, growth.heading(track))
+  for ring in 1..=@impact.rings {
+    share = (F64(ring) + within(edit rng, jitter * max_stray)) / (F64(@impact.rings) + 1.0)
+    radius = @reach * share * share.sqrt()
+    if radius <= start.length() or rng.chance(jitter * max_missing) { continue }
+
+    // It leaves where the crack reaches this radius, and aims for the same radius on the next ray.
+    half_chord =
+      (start.dot(heading).powi(2) + (radius - start.length()) * (radius + start.length())).sqrt()
+    distance = half_chord - start.dot(heading)
+    outward = (start + heading * distance).normalize() else continue
+    turn = pi / 2.0 + pi / F64(@impact.rays) + within(edit rng, jitter * max_tilt)
+    branch = Branch { kind: :ring, heading: outward.rotate(plane.heading(turn)), speed: ring_speed }
+    growth.plan_branch(track, distance, branch)
+  }
 }
