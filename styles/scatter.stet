@@ -14,7 +14,7 @@ import ./settings { GrowError, check, within }
 // Lengths here are in spacings. One is the side of a square that has one start's share of the area.
 pub data Scatter {
   // How many points a crack runs both ways from. At least 0.
-  starts: Int = 60,
+  starts: Int = 30,
   // How many spacings a tip could run while the starts appear. At 0 they all appear together, and
   // the cracks are alike. The more there are, the longer the first cracks get.
   stagger: F64 = 12.0,
@@ -24,7 +24,7 @@ pub data Scatter {
   // From 0, where cracks follow the grain exactly, to 1, where all directions are equally likely.
   jitter: F64 = 1.0,
   // Its rate is per spacing.
-  branching: Branching = Branching { rate: 0.5, angle: pi / 2.0 },
+  branching: Branching = Branching { rate: 2.0, angle: pi / 2.0, generations: 3 },
 }
 
 pub fn grow(scatter: Scatter, outline: Outline, edit rng: Rng) -> Growth fails GrowError {
