@@ -44,6 +44,10 @@ pub type Edge = patterns.Edge
 // scales the times, and doesn't change the pattern.
 pub fn grow(outline: Outline, style: Style, edit rng: Rng, speed: F64 = 1.0) -> Pattern
     fails GrowError {
+  claim if succeeds {
+    patterns.are_mutual(result.shards) and patterns.are_in_order(result.shards)
+  }
+
   settings.check("speed", speed > 0.0 and speed.is_finite())
   growth = match style {
     :scatter(chosen) => scatter.grow(chosen, outline, edit rng)

@@ -10,7 +10,15 @@ pub type Loop = List<Size>
 
 pub data Face { outer: Loop, holes: List<Loop> }
 
-pub fn Face.halves(self) -> List<Size> { @outer + @holes.flatten() }
+pub spec fn Face.has(self, half: Size) -> Bool {
+  @outer.has(half) or any hole in @holes { hole.has(half) }
+}
+
+pub fn Face.halves(self) -> List<Size> {
+  claim every half: Size { result.has(half) == @has(half) }
+
+  @outer + @holes.flatten()
+}
 
 pub fn Face.sides(self, mesh: Mesh) -> List<Side> { @halves().map(half => mesh.side(half)) }
 

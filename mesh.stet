@@ -7,6 +7,7 @@
 import ./geometry/exact { Lattice, Line, Point, Position, Span }
 import ./geometry/plane { Side }
 import ./outline { Outline }
+import ./twins { Twins }
 
 type Vertex { point: Point, leaving: Size? = none }
 
@@ -27,7 +28,7 @@ type Track { line: Line, forward: List<Size> = [], last: Junction }
 pub type Mesh {
   vertices: List<Vertex>,
   halves: List<Half> = [],
-  twins: List<Size> = [],
+  pub readonly twins: Twins = Twins(),
   tracks: List<Track> = [],
   pub readonly rim_count: Size,
 }
@@ -62,7 +63,7 @@ pub fn Mesh.extend(edit self, track: Size, at: Position, vertex: Size) {
   (forward, backward) = (@halves.size, @halves.size + 1)
   @halves.push(Half { from: start, track, is_forward: true, clockwise: forward })
   @halves.push(Half { from: end, track, is_forward: false, clockwise: backward })
-  @twins.extend([backward, forward])
+  @twins.add_pair()
   @link_to_vertex(forward)
   @link_to_vertex(backward)
   @tracks[track].forward.push(forward)
@@ -125,11 +126,7 @@ fn Mesh.split_edge(edit self, track: Size, edge: Size, at: Position) -> Size {
   @halves.push(Half { from, track, is_forward: true, clockwise: backward })
   @halves.push(Half { from, track, is_forward: false, clockwise: forward })
 
-  old_forward = @tracks[track].forward[edge]
-  old_backward = @twins[old_forward]
-  @twins.extend([old_backward, old_forward])
-  @twins[old_backward] = forward
-  @twins[old_forward] = backward
+  @twins.split(@tracks[track].forward[edge])
   @tracks[track].forward.insert(edge + 1, forward)
   from.vertex
 }
@@ -145,9 +142,9 @@ pub fn Mesh.has_edge_toward(self, vertex: Size, direction: Lattice) -> Bool {
   }
 }
 
-pub fn Mesh.half_count(self) -> Size { @halves.size }
+pub fn Mesh.half_count(self) -> Size { @twins.of.size }
 
-pub fn Mesh.twin(self, half: Size) -> Size { @twins[half] }
+pub fn Mesh.twin(self, half: Size) -> Size { @twins.of[half] }
 
 // The half that follows this one around the region on its left.
 pub fn Mesh.next(self, half: Size) -> Size { @halves[@twin(half)].clockwise }
@@ -168,6 +165,12 @@ pub fn Mesh.ends_of(self, track: Size) -> Side {
 pub fn Mesh.point(self, vertex: Size) -> Point { @vertices[vertex].point }
 
 pub fn Mesh.start_of(self, half: Size) -> Point { @point(@halves[half].from.vertex) }
+
+// The same for proofs, which need an answer for any number.
+pub spec fn Mesh.place_of(self, half: Size) -> Point {
+  found = @halves.get(half) else return Point.zero()
+  @vertices.get(found.from.vertex)?.point else Point.zero()
+}
 
 pub fn Mesh.side(self, half: Size) -> Side {
   Side { from: @start_of(half), to: @start_of(@twin(half)) }

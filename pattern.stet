@@ -4,6 +4,7 @@ import ./faces { Face }
 import ./geometry/exact { Point }
 import ./geometry/plane { Mass }
 import ./growth { CrackKind, Growth }
+import ./mesh { Mesh }
 
 // A straight crack. Its tip leaves `from` at the time `starts`, and stops at `to` at the time
 // `stops`.
@@ -74,6 +75,8 @@ type Piece { face: Face, mass: Mass, freed_at: F64 }
 
 // Reads the pattern from a growth that has run to its end.
 pub fn read(growth: Growth, scale: Scale) -> Pattern {
+  claim are_mutual(result.shards) and are_in_order(result.shards)
+
   cracks = List.filled_by(
     growth.spans.size - growth.mesh.rim_count,
     index => crack_on(growth, growth.mesh.rim_count + index, scale),
@@ -84,7 +87,7 @@ pub fn read(growth: Growth, scale: Scale) -> Pattern {
   Pattern { cracks, shards: shards_of(growth, scale), duration }
 }
 
-fn crack_index(growth: Growth, track: Size) -> Size? { Size.of(track - growth.mesh.rim_count) }
+fn crack_index(mesh: Mesh, track: Size) -> Size? { Size.of(track - mesh.rim_count) }
 
 fn crack_on(growth: Growth, track: Size, scale: Scale) -> Crack {
   (trail, ends) = (growth.trail(track), growth.mesh.ends_of(track))
@@ -96,37 +99,124 @@ fn crack_on(growth: Growth, track: Size, scale: Scale) -> Crack {
     kind: trail.kind,
     parent: trail.parent.map(parent => parent - growth.mesh.rim_count),
     generation: trail.generation,
-    stopped_by: crack_index(growth, trail.stopped_by else panic("every crack has stopped")),
+    stopped_by: crack_index(growth.mesh, trail.stopped_by else panic("every crack has stopped")),
   }
 }
 
 fn shards_of(growth: Growth, scale: Scale) -> List<Shard> {
+  claim are_mutual(result)
+  claim are_in_order(result)
+
   var pieces = List<Piece>()
   for face in take faces.all(growth.mesh) {
     pieces.push(piece_of(growth, face.without_slits(growth.mesh), scale))
   }
 
-  pieces.sort_by(piece => (piece.freed_at, piece.mass.area))
-  var owners = List<Size?>.filled(growth.mesh.half_count(), none)
-  for index, piece in pieces {
-    for half in piece.face.halves() { owners[half] = index }
+  // Sorting is stable, so area breaks the ties.
+  pieces.sort_by(piece => piece.mass.area)
+  pieces.sort_by(piece => piece.freed_at)
+  link(growth.mesh, pieces, scale.length)
+}
+
+pub spec fn are_in_order(shards: [Shard]) -> Bool {
+  every i in 1..shards.size { not shards[i].freed_at < shards[i - 1].freed_at }
+}
+
+// Every edge that names a neighbor is listed by that neighbor too.
+pub spec fn are_mutual(shards: [Shard]) -> Bool {
+  every index, shard in shards {
+    every edge: Edge {
+      if lists(shard, edge) { is_mirrored(shards, index, edge) }
+    }
+  }
+}
+
+spec fn lists(shard: Shard, edge: Edge) -> Bool {
+  (any listed in shard.outline { identical(listed, edge) }) or any hole in shard.holes {
+    any listed in hole { identical(listed, edge) }
+  }
+}
+
+spec fn is_mirrored(shards: [Shard], index: Int, edge: Edge) -> Bool {
+  neighbor = edge.neighbor else return true
+  neighbor < shards.size and any other: Edge {
+    lists(shards[neighbor], other) and mirrors(other, index, edge)
+  }
+}
+
+// Whether `other` runs back along the edge, and names the edge's own shard.
+spec fn mirrors(other: Edge, index: Int, edge: Edge) -> Bool {
+  identical(other.from, edge.to)
+    and identical(other.to, edge.from)
+    and other.neighbor is some(named)
+    and named == index
+}
+
+// Makes a shard of each piece, with the neighbor across each edge.
+fn link(mesh: Mesh, pieces: [Piece], length: F64) -> List<Shard> {
+  claim are_mutual(result)
+  claim result.size == pieces.size
+  claim every index, piece in pieces { identical(result[index].freed_at, piece.freed_at) }
+
+  owners = owners_of(pieces, mesh.half_count())
+  pieces.map(piece => shard_of(mesh, piece, owners, length))
+}
+
+// The index of the piece that each half borders.
+fn owners_of(pieces: [Piece], half_count: Size) -> List<Size?> {
+  claim result.size == half_count
+  claim every index, piece in pieces {
+    every half: Size {
+      if piece.face.has(half) { half < half_count and result[half] == index }
+    }
   }
 
-  pieces.map(piece => {
-    outline = edges_along(growth, piece.face.outer, owners, scale)
-    holes = piece.face.holes.map(hole => edges_along(growth, hole, owners, scale))
-    var neighbors = (outline + holes.flatten()).filter_map(edge => edge.neighbor).sorted()
-    neighbors.dedup()
-    Mass { area, center } = piece.mass
-    Shard { outline, holes, neighbors, area, center, freed_at: piece.freed_at }
-  })
+  claim every half, owner in result {
+    if owner is some(index) { index < pieces.size and pieces[index].face.has(half) }
+  }
+
+  var owners = List<Size?>.filled(half_count, none)
+  for index, piece in pieces {
+    for half in piece.face.halves() {
+      if owners[half] is not none { panic("a half borders one piece") }
+      owners[half] = index
+    }
+  }
+
+  owners
+}
+
+fn shard_of(mesh: Mesh, piece: Piece, owners: [Size?], length: F64) -> Shard {
+  claim identical(result.freed_at, piece.freed_at)
+  claim every half: Size {
+    if piece.face.has(half) {
+      any edge: Edge {
+        lists(result, edge) and draws(edge, mesh, half, owners, length)
+      }
+    }
+  }
+
+  claim every edge: Edge {
+    if lists(result, edge) {
+      any half: Size {
+        piece.face.has(half) and draws(edge, mesh, half, owners, length)
+      }
+    }
+  }
+
+  outline = piece.face.outer.map(half => edge_of(mesh, half, owners, length))
+  holes = piece.face.holes.map(hole => hole.map(half => edge_of(mesh, half, owners, length)))
+  var neighbors = (outline + holes.flatten()).filter_map(edge => edge.neighbor).sorted()
+  neighbors.dedup()
+  Mass { area, center } = piece.mass
+  Shard { outline, holes, neighbors, area, center, freed_at: piece.freed_at }
 }
 
 fn piece_of(growth: Growth, take face: Face, scale: Scale) -> Piece {
   var freed_at = 0.0
   for half in face.halves() {
     track = growth.mesh.track_of(half)
-    if crack_index(growth, track) is not none {
+    if crack_index(growth.mesh, track) is not none {
       freed_at = max(freed_at, growth.time_at(track, growth.mesh.edge_end(half)) * scale.time)
     }
   }
@@ -136,14 +226,22 @@ fn piece_of(growth: Growth, take face: Face, scale: Scale) -> Piece {
   Piece { face, mass, freed_at }
 }
 
-fn edges_along(growth: Growth, halves: [Size], owners: [Size?], scale: Scale) -> List<Edge> {
-  halves.map(half => {
-    side = growth.mesh.side(half)
-    Edge {
-      from: side.from * scale.length,
-      to: side.to * scale.length,
-      crack: crack_index(growth, growth.mesh.track_of(half)),
-      neighbor: owners[growth.mesh.twin(half)],
-    }
-  })
+spec fn draws(edge: Edge, mesh: Mesh, half: Size, owners: [Size?], length: F64) -> Bool {
+  twin = mesh.twins.of.get(half) else return false
+  twin < owners.size
+    and edge.neighbor == owners[twin]
+    and identical(edge.from, mesh.place_of(half) * length)
+    and identical(edge.to, mesh.place_of(twin) * length)
+}
+
+fn edge_of(mesh: Mesh, half: Size, owners: [Size?], length: F64) -> Edge {
+  claim draws(result, mesh, half, owners, length)
+
+  side = mesh.side(half)
+  Edge {
+    from: side.from * length,
+    to: side.to * length,
+    crack: crack_index(mesh, mesh.track_of(half)),
+    neighbor: owners[mesh.twin(half)],
+  }
 }

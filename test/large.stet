@@ -11,7 +11,9 @@ data Plate { corners: List<Point>, holes: List<List<Point>> = [] }
 data Broken { rule: Text }
 
 fn square(center: Point, half: F64) -> List<Point> {
-  [vec2(-half, -half), vec2(half, -half), vec2(half, half), vec2(-half, half)].map(corner => center + corner)
+  [vec2(-half, -half), vec2(half, -half), vec2(half, half), vec2(-half, half)].map(
+    corner => center + corner
+  )
 }
 
 fn flower(corners: Size) -> Plate {
@@ -49,7 +51,14 @@ fn check(plate: Plate, pattern: Pattern) {
     for edge in shard.outline + shard.holes.flatten() {
       neighbor = edge.neighbor else continue
       (from, to) = if index < neighbor { (edge.from, edge.to) } else { (edge.to, edge.from) }
-      key = (min(index, neighbor), max(index, neighbor), from.x.bits(), from.y.bits(), to.x.bits(), to.y.bits())
+      key = (
+        min(index, neighbor),
+        max(index, neighbor),
+        from.x.bits(),
+        from.y.bits(),
+        to.x.bits(),
+        to.y.bits(),
+      )
       unmatched.get_or_insert(key, 0) += if index < neighbor { 1 } else { -1 }
     }
   }
