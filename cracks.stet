@@ -48,15 +48,16 @@ pub fn grow(outline: Outline, style: Style, edit rng: Rng, speed: F64 = 1.0) -> 
     patterns.are_mutual(result.shards) and patterns.are_in_order(result.shards)
   }
 
-  settings.check("speed", speed > 0.0 and speed.is_finite())
+  // The times have to fit in floats, without overflowing or vanishing.
+  scale = patterns.Scale { length: outline.step, time: outline.step / speed }
+  settings.check("speed", scale.time >= F64.smallest_normal() and scale.time.is_finite())
   growth = match style {
     :scatter(chosen) => scatter.grow(chosen, outline, edit rng)
     :impact(chosen) => impact.grow(chosen, outline, edit rng)
     :split(chosen) => split.grow(chosen, outline, edit rng)
   }
 
-  pattern =
-    patterns.read(growth, patterns.Scale { length: outline.step, time: outline.step / speed })
+  pattern = patterns.read(growth, scale)
   settings.check("speed", pattern.duration.is_finite())
   pattern
 }

@@ -117,7 +117,7 @@ test "speed scales the times, and nothing else" {
 }
 
 test "a speed that gives no usable times is refused" {
-  speed = each(0.0, -1.0, F64.nan(), F64.infinity(), 1e-320)
+  speed = each(0.0, -1.0, F64.nan(), F64.infinity(), 1e-320, 1e308)
   expect grown(:square, :impact(Impact { at: point(1, 1) }), speed: speed) fails :bad_setting(
     "speed"
   )
@@ -278,4 +278,31 @@ test "branching's settings are checked" {
   )
 
   expect grown(:square, :scatter(Scatter { branching })) fails :bad_setting(wrong) and wrong == name
+}
+
+type Spot = Int where 0 <= it <= 8
+type Spots = List<(Spot, Spot)> where 3 <= it.size <= 9
+
+// With no jitter and so few places for a corner, cracks keep hitting corners and lining up with
+// edges.
+test "any small outline that's accepted keeps the rules" (
+  spots: Spots,
+  hole: (Spot, Spot)?,
+  at: (Spot, Spot),
+  seed: Int,
+) {
+  // Putting the corners in order around a point makes most of these outlines simple.
+  corners =
+    polygon(spots.map(((x, y)) => (2 * x, 2 * y))).sorted_by(c => (c.y - 8.3).atan2(c.x - 7.9))
+  holes = if hole is some((x, y)) { [rectangle(x + 4, y + 4, x + 5, y + 5)].list() } else { [] }
+  outline = Outline(corners, holes) catch _ { return }
+  style = each(
+    Style.scatter(Scatter { starts: 3, jitter: 0.0, stagger: 0.0 }),
+    Style.impact(Impact { at: point(at.0 + 4, at.1 + 4), rays: 8, rings: 2, jitter: 0.0 }),
+    Style.split(Split { pieces: 12, jitter: 0.0 }),
+  )
+
+  var rng = random.new(seed)
+  pattern = grow(outline, style, edit rng) catch :impact_outside { return }
+  expect broken_rule(Plate { corners, holes }, pattern) is none
 }

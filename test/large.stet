@@ -4,7 +4,7 @@ import math { tau }
 import random
 import vectors { vec2 }
 
-import cracks { Impact, Outline, Pattern, Point, Scatter, Split, Style }
+import cracks { Impact, Outline, Pattern, Point, Scatter, Shard, Split, Style }
 
 data Plate { corners: List<Point>, holes: List<List<Point>> = [] }
 
@@ -39,10 +39,24 @@ fn area_within(corners: [Point]) -> F64 {
   List.filled_by(corners.size, i => corners[i].cross(corners[(i + 1) % corners.size])).sum() / 2.0
 }
 
+fn is_convex(shard: Shard) -> Bool {
+  corners = shard.corners()
+  shard.outline.all(
+    edge => corners.all(corner => (edge.to - edge.from).cross(corner - edge.from) > -1e-10)
+  )
+}
+
 fn check(plate: Plate, pattern: Pattern) {
   area = area_within(plate.corners) - plate.holes.sum(hole => area_within(hole))
   if not pattern.shards.sum(shard => shard.area).is_near(area, 1e-11 * area) {
     fail Broken { rule: "the areas add up" }
+  }
+
+  // On a square, every shard is convex. One with cracks that crossed inside it wouldn't be.
+  if plate.corners.size == 4
+      and plate.holes.is_empty()
+      and not pattern.shards.all(shard => is_convex(shard)) {
+    fail Broken { rule: "cracks never cross" }
   }
 
   // Each shared edge has to cancel out with the same edge, run the other way by the neighbor.
