@@ -12,3 +12,16 @@
 4. Every edge between two shards is listed by both.
 5. A shard comes free at the moment when the last edge that it shares has cracked, and shards are listed in that order.
 6. The same outline, style and random numbers give the same pattern.
+
+## Other rules
+- A crack never ends in the open, so every one reaches another crack or the outline.
+- Forks grow at 0.9 of `speed`, and ring cracks at 0.5.
+- A crack that only reaches a hole may have the same shard on both sides. It's in `cracks`, but it isn't an edge of that shard, and doesn't delay its `freed_at`.
+- Shards that touch at only a point aren't neighbors.
+- An uncracked outline is one shard, which is free at time 0.
+- Repeated corners are dropped, including a last one that repeats the first. The others come back exactly as they were given.
+- An outline's largest coordinate has to be between 1e-140 and 1e140, so that areas fit in floats.
+- An impact may be on the outline's edge, but one that's outside it by even a rounding error is refused.
+- A start that lands exactly on a crack is left out. So is a start or a branch that would run along an edge, or along the line of a crack that's still growing. Random starts all but never do.
+- Directions are rounded to about a billionth of a radian. So in a regular pattern, cracks that would meet at one point may miss by that much, and leave a tiny edge or shard. Its length or area may round to 0.
+- If the material is too thin for floats to find a point in it, scattering or splitting fails with `too_thin`.
