@@ -134,7 +134,9 @@ fn Growth.launch(edit self, vertex: Size, line: Line, from: Position, trail: Tra
   track = @mesh.add_track(line, from, vertex)
   lane = Lane.of(line)
   @spans.push(Span { line, from, to: from })
-  @trails.push(trail)
+
+  // Of two branches that all but coincide, the second one's time may round to before the first's.
+  @trails.push(Trail { ..trail, began: max(trail.began, @trails.last()?.began else trail.began) })
   @tips[track] = Tip { lane }
   @lanes.increment(lane)
   @scout(track)

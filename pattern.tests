@@ -124,3 +124,32 @@ test "the check of the rules notices each kind of fault" {
   expect broken_rule(square(), lonely) == "an edge is listed wrongly"
   expect broken_rule(square(), late) == "a shard came free at the wrong time"
 }
+
+test "the check of the rules notices a wrong center, order or duration" {
+  var tilted = tee(), swapped = tee(), drawn_out = tee()
+  tilted.shards[2].center.y += 1e-9
+  swapped.cracks.swap(1, 2)
+  drawn_out.duration += 1.0
+
+  expect broken_rule(square(), tilted) == "a shard doesn't balance on its center"
+  expect broken_rule(square(), swapped) == "cracks are listed out of order"
+  expect broken_rule(square(), drawn_out) == "the duration is wrong"
+}
+
+test "the check of the rules notices a shard that has slid by a billionth" {
+  var slid = tee()
+  shift = each(point(1, 0), point(-1, 0), point(0, 1), point(0, -1)) * 1e-9
+  for edit edge in slid.shards[each(0..3)].outline {
+    (edge.from, edge.to) = (edge.from + shift, edge.to + shift)
+  }
+
+  expect broken_rule(square(), slid) == "shards overlap or leave a gap"
+}
+
+test "forks that all but coincide are listed in order, though their times round the other way" {
+  shallow = Fork { distance: 4, slope: :shallow, is_reversed: false, is_slow: false }
+  forks = [shallow, Fork { ..shallow, slope: :rising }].list()
+  pattern = grown(square(), [Start { x: 1, y: 4, slope: :falling, time: 0, forks }])
+  expect pattern.cracks.map(crack => crack.starts) == pattern.cracks.map(c => c.starts).sorted()
+  expect broken_rule(square(), pattern) is none
+}

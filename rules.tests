@@ -33,6 +33,8 @@ fn Plate.tolerance(self) -> F64 {
   1e-13 * (@corners.map(corner => corner.max_abs_component()).max() else 0.0)
 }
 
+fn Plate.area_tolerance(self) -> F64 { @tolerance() * @strokes().sum(stroke => stroke.length()) }
+
 fn Stroke.length(self) -> F64 { (@to - @from).length() }
 
 fn Stroke.distance_to(self, point: Point) -> F64 {
@@ -70,8 +72,11 @@ pub fn broken_rule(plate: Plate, pattern: Pattern) -> Str? {
   if not cracks_never_cross(plate, pattern) { return "cracks cross" }
   if not later_tips_stop(plate, pattern) { return "the wrong tip stopped" }
   if not branches_leave_tips(plate, pattern) { return "a branch didn't start at its parent's tip" }
+  if not cracks_start_in_order(pattern) { return "cracks are listed out of order" }
+  if not lasts_until_the_last_stop(pattern) { return "the duration is wrong" }
   if not areas_add_up(plate, pattern) { return "areas don't add up" }
   if not shards_tile(plate, pattern) { return "shards overlap or leave a gap" }
+  if not centers_balance(plate, pattern) { return "a shard doesn't balance on its center" }
   if not edges_are_shared(plate, pattern) { return "an edge is listed wrongly" }
   if not shards_come_free_in_order(plate, pattern) { return "a shard came free at the wrong time" }
   none
@@ -112,8 +117,17 @@ fn branches_leave_tips(plate: Plate, pattern: Pattern) -> Bool {
   })
 }
 
+fn cracks_start_in_order(pattern: Pattern) -> Bool {
+  pattern.cracks.is_sorted_by(crack => crack.starts)
+    and every index, crack in pattern.cracks { (crack.parent else -1) < index }
+}
+
+fn lasts_until_the_last_stop(pattern: Pattern) -> Bool {
+  pattern.duration == (pattern.cracks.map(crack => crack.stops).max() else 0.0)
+}
+
 fn areas_add_up(plate: Plate, pattern: Pattern) -> Bool {
-  allowed = plate.tolerance() * plate.strokes().sum(stroke => stroke.length())
+  allowed = plate.area_tolerance()
   (pattern.shards.sum(shard => shard.area) - plate.area()).abs() <= allowed
     and pattern.shards.all(shard => {
       holes = shard.holes.map(hole => signed_area(hole.map(edge => edge.from)))
@@ -122,19 +136,59 @@ fn areas_add_up(plate: Plate, pattern: Pattern) -> Bool {
     })
 }
 
-// Tries spots that are spread evenly over the plate's box, at irrational shares of its size.
+// A center is weighted by its shard's area, since that of a sliver is lost in rounding.
+fn centers_balance(plate: Plate, pattern: Pattern) -> Bool {
+  pattern.shards.all(shard => {
+    edges = edges_of(shard)
+    perimeter = edges.sum(edge => (edge.to - edge.from).length())
+    var moment = Point.zero()
+    for edge in edges {
+      (from, to) = (edge.from - shard.center, edge.to - shard.center)
+      moment += (from + to) * from.cross(to) / 6.0
+    }
+
+    moment.max_abs_component() <= plate.tolerance() * perimeter * perimeter
+  })
+}
+
+// Cuts the plate into level strips at every corner. No edges cross, so a strip is tiled if the line
+// along its middle is, and nothing can hide between the strips.
 fn shards_tile(plate: Plate, pattern: Pattern) -> Bool {
-  var low = plate.corners[0], high = plate.corners[0]
-  for corner in plate.corners { (low, high) = (low.min(corner), high.max(corner)) }
-  rim = plate.strokes()
-  shards = pattern.shards.map(shard => edges_of(shard).map(e => Stroke { from: e.from, to: e.to }))
-  for i in 1..=40 {
-    share = Point { x: F64(i) * 0.7548776662466927, y: F64(i) * 0.5698402909980532 }
-    spot = low + (high - low) * share.map(n => n - n.floor())
-    if shards.count(shard => contains(shard, spot)) != Int(contains(rim, spot)) { return false }
+  // Each stroke has the number of the region that it bounds, and the plate is the last of those.
+  var borders = plate.strokes().map(stroke => (stroke, pattern.shards.size))
+  for index, shard in pattern.shards {
+    for edge in edges_of(shard) {
+      borders.push((Stroke { from: edge.from, to: edge.to }, index))
+    }
   }
 
-  true
+  var heights = borders.map(((stroke, _)) => stroke.from.y).sorted(), wrong_area = 0.0
+  heights.dedup()
+  for i in 1..heights.size {
+    (bottom, top) = (heights[i - 1], heights[i])
+    crossings = borders.filter_map(((stroke, region)) => {
+      (from, to) = (stroke.from, stroke.to)
+      if min(from.y, to.y) > bottom or max(from.y, to.y) < top { return none }
+      share = (bottom - from.y + (top - bottom) / 2.0) / (to.y - from.y)
+      (from.mix(to, share).x, region)
+    })
+
+    wrong_area += (top - bottom) * wrong_length(crossings.sorted(), pattern.shards.size)
+  }
+
+  wrong_area <= plate.area_tolerance()
+}
+
+// How much of a line isn't in exactly as many shards as it is in plates.
+fn wrong_length(crossings: [(F64, Int)], plate_region: Int) -> F64 {
+  var inside = Set<Int>(), length = 0.0
+  for i, (x, region) in crossings {
+    is_right = inside.size == if inside.has(plate_region) { 2 } else { 0 }
+    if not is_right { length += x - crossings[i - 1].0 }
+    if inside.has(region) { _ = inside.swap_remove(region) } else { inside.add(region) }
+  }
+
+  length
 }
 
 fn is_closed(ring: [Edge]) -> Bool {
