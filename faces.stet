@@ -1,8 +1,7 @@
 // The pieces that a mesh divides the material into.
 
-import ./geometry/cells { slack }
 import ./geometry/exact { Span }
-import ./geometry/plane { Bounds, Side }
+import ./geometry/plane { Bounds, Side, slack }
 import ./mesh { Mesh }
 
 // Halves that follow each other, with the piece on their left.

@@ -7,7 +7,7 @@
 //
 // Distances are in lattice steps, and a tip of speed 1 takes one unit of time for each.
 
-import ./geometry/cells { Cells, slack }
+import ./geometry/cells { Cells }
 import ./geometry/exact { Lattice, Line, Point, Position, Span }
 import ./mesh { Mesh }
 import ./outline { Outline }
@@ -38,7 +38,12 @@ type Purpose = meet(Size) | branch(Sprout)
 
 data Sprout { kind: CrackKind, line: Line, speed: F64 }
 
-type Tip { waypoints: Heap<Waypoint> = Heap(), scouted: F64 = 0.0, lane: Lane }
+// Its stride is how many ticks it scouts at a time.
+type Tip { waypoints: Heap<Waypoint> = Heap(), stride: i128, lane: Lane }
+
+// Scouting ends at whole ticks, of which this many make 1 in a position. That keeps the fractions
+// small enough for the grid.
+const ticks: i128 = 1 << 20
 
 // A line in its lowest terms, which is the same whatever its anchor and whichever way it points.
 data Lane { direction: Lattice, offset: i128 }
@@ -55,6 +60,7 @@ pub type Growth {
   tips: Map<Size, Tip> = Map(),
   // How many tips are growing along each line.
   lanes: Map<Lane, Int> = Map(),
+  // How far each track has been scouted.
   cells: Cells,
   turns: Heap<Turn> = Heap(),
   // No crack can be longer than this.
@@ -64,7 +70,7 @@ pub type Growth {
 // The number of cracks to expect only affects speed.
 pub fn Growth.new(outline: Outline, expected_cracks: F64) -> Growth {
   var cells = outline.cells_for(expected_cracks)
-  for track, rim in outline.rims { _ = cells.enter(track, rim.side.from, rim.side.to) }
+  for rim in outline.rims { _ = cells.add_whole(rim.line) }
   Growth { mesh: Mesh(outline), spans: outline.spans(), cells, longest: outline.bounds.diagonal() }
 }
 
@@ -78,11 +84,7 @@ pub fn Growth.distance_to(self, track: Size, at: Position) -> F64 {
 
 // When a crack's tip is at a position on its line.
 pub fn Growth.time_at(self, track: Size, at: Position) -> F64 {
-  @time_after(track, @distance_to(track, at))
-}
-
-fn Growth.time_after(self, track: Size, distance: F64) -> F64 {
-  @trail(track).began + distance / @trail(track).speed
+  @trail(track).began + @distance_to(track, at) / @trail(track).speed
 }
 
 // Starts a crack in each direction from one point, and returns their tracks. The directions have to
@@ -100,7 +102,7 @@ pub fn Growth.start(edit self, point: Lattice, time: F64, directions: [Lattice])
 
 fn Growth.vertex_for_start(edit self, point: Lattice) -> Size? {
   var on_rim: (Size, Position)? = none
-  for track in @cells.near(point.point()) {
+  for track in @cells.near(point) {
     at = @spans[track].line.position_of(point) else continue
     if track < @mesh.rim_count {
       if @spans[track].covers(at) { on_rim = (track, at) }
@@ -137,7 +139,9 @@ fn Growth.launch(edit self, vertex: Size, line: Line, from: Position, trail: Tra
 
   // Of two branches that all but coincide, the second one's time may round to before the first's.
   @trails.push(Trail { ..trail, began: max(trail.began, @trails.last()?.began else trail.began) })
-  @tips[track] = Tip { lane }
+  _ = @cells.add(line, Position.new((from.numerator * ticks).floor_div(from.denominator), ticks))
+  length = i128(line.direction.point().length().to_int_clamped(1))
+  @tips[track] = Tip { stride: @cells.side * ticks / length + 1, lane }
   @lanes.increment(lane)
   @scout(track)
   track
@@ -184,12 +188,11 @@ fn Growth.tip(self, track: Size) -> edit Tip { @tips.get(track) else panic("the 
 // The nearest waypoint, unless the tip has to scout further before it can go there.
 fn Growth.next_waypoint(self, track: Size) -> Position? {
   at = (try @tip(track).waypoints.peek()).at
-  if @distance_to(track, at) <= @tip(track).scouted { at } else { none }
+  if @cells.spans[track].to.is_before(at) { none } else { at }
 }
 
 fn Growth.next_turn(self, track: Size) -> Turn {
-  distance = @next_waypoint(track).map(at => @distance_to(track, at)) else @tip(track).scouted
-  Turn { time: @time_after(track, distance), track }
+  Turn { time: @time_at(track, @next_waypoint(track) else @cells.spans[track].to), track }
 }
 
 fn Growth.schedule(edit self, track: Size) { @turns.push(@next_turn(track), goes_first) }
@@ -207,9 +210,8 @@ pub fn Growth.point_after(self, track: Size, distance: F64) -> Point {
 }
 
 fn Growth.scout(edit self, track: Size) {
-  from = @point_after(track, @tip(track).scouted)
-  @tip(track).scouted += @cells.side
-  for other in @cells.enter(track, from, @point_after(track, @tip(track).scouted)) {
+  ahead = Position.new(@cells.spans[track].to.numerator + @tip(track).stride, ticks)
+  for other in @cells.extend(track, [ahead]) {
     here = @spans[track].line.crossing(@spans[other].line) else continue
     if not @may_reach(track, here) { continue }
     there = @spans[other].line.crossing(@spans[track].line) else panic("crossing is mutual")
@@ -225,8 +227,8 @@ fn Growth.scout(edit self, track: Size) {
 // Whether a position is on a track, or on the path that its tip has scouted. A crossing that's
 // further on will be found when the tip scouts that far.
 fn Growth.may_reach(self, track: Size, at: Position) -> Bool {
-  tip = @tips.get(track) else return @spans[track].covers(at)
-  not at.is_before(@spans[track].from) and @distance_to(track, at) <= tip.scouted + slack
+  to = if @tips.has(track) { @cells.spans[track].to } else { @spans[track].to }
+  Span { ..@spans[track], to }.covers(at)
 }
 
 // Returns false if the track has stopped, or is already there.

@@ -1,8 +1,8 @@
 // The polygon that cracks, checked and placed on the lattice.
 
-import ./geometry/cells { Cells, slack }
+import ./geometry/cells { Cells }
 import ./geometry/exact { Lattice, Line, Point, Position, Span }
-import ./geometry/plane { Bounds, Mass, Side }
+import ./geometry/plane { Bounds, Mass, Side, slack }
 
 // Beyond these, the areas of an outline and its shards wouldn't fit in floats.
 const largest_scale = 1e140
@@ -116,7 +116,7 @@ fn Outline.check_nothing_touches(self) fails OutlineError {
   var cells = @cells_for(0.0)
   for id, rim in @rims {
     doubles_back = rim.line.direction.reversed().is_along(@rims[rim.next].line.direction)
-    meets_another = cells.enter(id, rim.side.from, rim.side.to).any(other => {
+    meets_another = cells.add_whole(rim.line).any(other => {
       other != rim.next and @rims[other].next != id and rim.span().meets(@rims[other].span())
     })
 

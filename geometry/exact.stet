@@ -56,10 +56,21 @@ pub fn Line.side_of(self, point: Lattice) -> Wide {
 pub fn Line.crossing(self, other: Line) -> Position? {
   claim (result is none) == (@direction.x * other.direction.y == @direction.y * other.direction.x)
   claim if result is some(position) { lies_on(self, position, other) }
+  claim result == @meeting(other)
 
   turn = @direction.cross(other.direction)
   if turn == 0 { return none }
   offset = other.side_of(@anchor)
+  if turn > 0 { Position.new(offset, turn) } else { Position.new(-offset, -turn) }
+}
+
+// The same for proofs, most of which don't need its arithmetic.
+pub spec fn Line.meeting(self, other: Line) -> Position? {
+  opaque
+
+  turn = @direction.cross(other.direction)
+  offset = other.side_of(@anchor)
+  if turn == 0 { return none }
   if turn > 0 { Position.new(offset, turn) } else { Position.new(-offset, -turn) }
 }
 
@@ -85,7 +96,50 @@ const max_wide: i128 = i128(1) << 122
 pub type Wide = i128 where -max_wide <= it <= max_wide
 
 // The t of a point on a Line. The fraction isn't reduced, so use `compare` and not `==`.
-pub type Position { numerator: Wide, denominator: Wide } where denominator > 0
+pub type Position { pub readonly numerator: Wide, pub readonly denominator: Wide }
+  where denominator > 0
+
+// A whole number that's in the same order as the fraction, so that proofs can compare positions
+// without multiplying. Two different fractions are at least 2^-244 apart.
+pub spec fn Position.rank(self) -> Int {
+  opaque
+
+  floor_of(@numerator * (1 << 244), @denominator)
+}
+
+pub proof fn ranks_are_in_order(a: Position, b: Position) {
+  claim (a.rank() < b.rank()) == (a.numerator * b.denominator < b.numerator * a.denominator)
+
+  spec (x, y) = (a.numerator * (1 << 244), b.numerator * (1 << 244))
+  if a.numerator * b.denominator < b.numerator * a.denominator {
+    prove a.denominator * b.denominator <= 1 << 244
+    floors_are_in_order(x + a.denominator, a.denominator, y, b.denominator)
+    prove floor_of(x + a.denominator, a.denominator) == a.rank() + 1
+  } else {
+    floors_are_in_order(y, b.denominator, x, a.denominator)
+  }
+}
+
+pub spec fn floor_of(a: Int, b: Int) -> Int {
+  require b > 0
+
+  claim result * b <= a < (result + 1) * b
+
+  if a >= 0 { a / b } else { -((b - 1 - a) / b) }
+}
+
+// If a / b is at most c / d, rounding both down keeps it so.
+pub proof fn floors_are_in_order(a: Int, b: Int, c: Int, d: Int) {
+  require b > 0, d > 0, a * d <= c * b
+
+  claim floor_of(a, b) <= floor_of(c, d)
+
+  spec (low, high) = (floor_of(a, b), floor_of(c, d))
+  prove low * b <= a and c < (high + 1) * d
+  mul_monotonic(low * b, a, d)
+  mul_monotonic(c + 1, (high + 1) * d, b)
+  if low > high { mul_monotonic(high + 1, low, b * d) }
+}
 
 pub fn Position.new(numerator: Wide, denominator: Wide) -> Position {
   require denominator > 0
@@ -149,16 +203,33 @@ fn sign_in_base(high: Column, middle: Column, low: Column) -> Int {
   Int(carried_high > 0 or carried_middle % base != 0 or low % base != 0)
 }
 
-pub fn Position.is_before(self, other: Position) -> Bool { @compare(other) < 0 }
+pub fn Position.is_before(self, other: Position) -> Bool {
+  claim result == (@rank() < other.rank()) by { ranks_are_in_order(self, other) }
 
-pub fn Position.is_same(self, other: Position) -> Bool { @compare(other) == 0 }
+  @compare(other) < 0
+}
+
+pub fn Position.is_same(self, other: Position) -> Bool {
+  claim result == (@rank() == other.rank()) by {
+    ranks_are_in_order(self, other)
+    ranks_are_in_order(other, self)
+  }
+
+  @compare(other) == 0
+}
 
 // The part of a line between two positions, with `from` first.
 pub data Span { line: Line, from: Position, to: Position }
 
 // Whether the span includes this position on its line. It includes its ends.
 pub fn Span.covers(self, position: Position) -> Bool {
+  claim result == @has(position)
+
   not position.is_before(@from) and not @to.is_before(position)
+}
+
+pub spec fn Span.has(self, position: Position) -> Bool {
+  @from.rank() <= position.rank() <= @to.rank()
 }
 
 pub fn Span.holds(self, point: Lattice) -> Bool {
@@ -167,10 +238,19 @@ pub fn Span.holds(self, point: Lattice) -> Bool {
 
 // Whether the spans cross or touch at one point. Parallel spans never do.
 pub fn Span.meets(self, other: Span) -> Bool {
+  claim result == @touches(other)
+
   here = @line.crossing(other.line) else return false
   there = other.line.crossing(@line) else return false
   @covers(here) and other.covers(there)
 }
+
+pub spec fn Span.touches(self, other: Span) -> Bool {
+  @reaches(other.line) and other.reaches(@line)
+}
+
+// Whether a line crosses the span, even at one of its ends.
+pub spec fn Span.reaches(self, line: Line) -> Bool { @line.meeting(line) is some(at) and @has(at) }
 
 // Whether closed loops of spans surround the spot that's just past a position on the probe, and
 // just to its left. That spot is never on a span, so there's no third answer.

@@ -2,6 +2,10 @@
 
 import ./exact { Point }
 
+// A distance on the lattice that's far more than a float's rounding there, which is a few hundred
+// at most. Bounds that are used to rule something out are widened by this much.
+pub const slack = F64(1 << 20)
+
 // The vector of length 1 at this angle, in radians from the x axis toward the y axis.
 pub fn heading(angle: F64) -> Point {
   Point { x: angle.cos_full_range(), y: angle.sin_full_range() }
@@ -19,8 +23,8 @@ pub fn Bounds.around(points: [Point]) -> Bounds {
 
 pub fn Bounds.diagonal(self) -> F64 { (@high - @low).length() }
 
-pub fn Bounds.holds(self, point: Point, slack: F64) -> Bool {
-  @low.x - slack <= point.x <= @high.x + slack and @low.y - slack <= point.y <= @high.y + slack
+pub fn Bounds.holds(self, point: Point, margin: F64) -> Bool {
+  @low.x - margin <= point.x <= @high.x + margin and @low.y - margin <= point.y <= @high.y + margin
 }
 
 pub data Side { from: Point, to: Point }
