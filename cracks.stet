@@ -10,9 +10,9 @@ pub module
 import random { Rng }
 
 import ./geometry/exact
-import ./growth as growths
 import ./outline as outlines
 import ./pattern as patterns
+import ./route
 import ./styles/forking
 import ./styles/impact
 import ./styles/scatter
@@ -36,7 +36,7 @@ pub const no_branching: forking.Branching = forking.no_branching
 
 pub type Pattern = patterns.Pattern
 pub type Crack = patterns.Crack
-pub type CrackKind = growths.CrackKind
+pub type CrackKind = route.CrackKind
 pub type Shard = patterns.Shard
 pub type Edge = patterns.Edge
 

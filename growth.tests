@@ -18,7 +18,7 @@ fn Bench.start(edit self, x: Int, y: Int, dx: Int, dy: Int, time: F64 = 0.0) -> 
 
 fn Bench.end_of(edit self, track: Size) -> Point {
   @growth.run(F64.infinity())
-  span = @growth.spans[track]
+  span = @growth.paths.spans[track]
   span.line.point_at(span.to) * @outline.step
 }
 
@@ -26,7 +26,8 @@ test "a lone crack runs to the outline both ways" {
   var bench = Bench()
   tracks = bench.start(3, 4, 1, 0)
   expect bench.end_of(tracks[0]) == point(12, 4) and bench.end_of(tracks[1]) == point(0, 4)
-  expect bench.growth.time_at(tracks[0], bench.growth.spans[tracks[0]].to) * bench.outline.step
+  expect bench.growth.time_at(tracks[0], bench.growth.paths.spans[tracks[0]].to)
+      * bench.outline.step
     == 9.0
 }
 
@@ -35,7 +36,7 @@ test "the tip that arrives later stops, even if it started first" {
   far = bench.start(1, 6, 1, 0)[0]
   near = bench.start(9, 4, 0, 1, time: 5.9)[0]
   expect bench.end_of(far) == point(9, 6) and bench.end_of(near) == point(9, 12)
-  expect bench.growth.trail(far).stopped_by == near
+  expect bench.growth.paths.obstacles[far] == near
 }
 
 test "in a dead heat, the crack that started first goes on" {

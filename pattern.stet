@@ -3,8 +3,9 @@
 import ./faces { Face }
 import ./geometry/exact { Point }
 import ./geometry/plane { Mass }
-import ./growth { CrackKind, Growth }
+import ./growth { Growth }
 import ./mesh { Mesh }
+import ./route { CrackKind }
 
 // A straight crack. Its tip leaves `from` at the time `starts`, and stops at `to` at the time
 // `stops`.
@@ -78,7 +79,7 @@ pub fn read(growth: Growth, scale: Scale) -> Pattern {
   claim are_mutual(result.shards) and are_in_order(result.shards)
 
   cracks = List.filled_by(
-    growth.spans.size - growth.mesh.rim_count,
+    growth.paths.spans.size - growth.mesh.rim_count,
     index => crack_on(growth, growth.mesh.rim_count + index, scale),
   )
 
@@ -95,11 +96,14 @@ fn crack_on(growth: Growth, track: Size, scale: Scale) -> Crack {
     from: ends.from * scale.length,
     to: ends.to * scale.length,
     starts: trail.began * scale.time,
-    stops: growth.time_at(track, growth.spans[track].to) * scale.time,
+    stops: growth.time_at(track, growth.paths.spans[track].to) * scale.time,
     kind: trail.kind,
     parent: trail.parent.map(parent => parent - growth.mesh.rim_count),
     generation: trail.generation,
-    stopped_by: crack_index(growth.mesh, trail.stopped_by else panic("every crack has stopped")),
+    stopped_by: crack_index(
+      growth.mesh,
+      growth.paths.obstacles[track] else panic("every crack has stopped"),
+    ),
   }
 }
 

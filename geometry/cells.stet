@@ -8,7 +8,7 @@ import ./exact { Lattice, Line, Position, Span, floor_of }
 const min_side = 1 << 20
 const max_side = 1 << 60
 
-type Side = Int where min_side <= it <= max_side
+pub type Side = Int where min_side <= it <= max_side
 type Cell = (Int, Int)
 
 pub type Cells {

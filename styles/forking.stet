@@ -55,6 +55,6 @@ fn Forking.plan_next(self, edit growth: Growth, track: Size, edit rng: Rng) {
   angle = @branching.angle + within(edit rng, 0.3 * @jitter * leeway)
   heading =
     growth.heading(track).rotate(plane.heading(if rng.chance(0.5) { angle } else { -angle }))
-  distance = growth.distance_to(track, growth.spans[track].to) + gap
+  distance = growth.distance_to(track, growth.paths.spans[track].to) + gap
   growth.plan_branch(track, distance, Branch { kind: :fork, heading, speed: fork_speed })
 }

@@ -52,7 +52,7 @@ pub fn grow(split: Split, outline: Outline, edit rng: Rng) -> Growth fails GrowE
     tracks = growth.start(cut.anchor, time, [cut.direction, cut.direction.reversed()])
     growth.run(F64.infinity())
     for track in tracks {
-      time = max(time, growth.time_at(track, growth.spans[track].to))
+      time = max(time, growth.time_at(track, growth.paths.spans[track].to))
     }
 
     // The crack's two tracks run opposite ways, so they have its two sides on their left.
