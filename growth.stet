@@ -10,10 +10,11 @@ import ./mesh { Mesh }
 import ./outline { Outline }
 import ./paths { Paths }
 import ./route { CrackKind, Sprout }
+import ./turns { Time, Turns }
 
 // What's known of a crack, apart from where it runs.
 pub data Trail {
-  began: F64,
+  began: Time,
   speed: F64 = 1.0,
   kind: CrackKind = :primary,
   parent: Size? = none,
@@ -27,19 +28,57 @@ pub data Branch { kind: CrackKind, heading: Point, speed: F64 }
 // A line in its lowest terms, which is the same whatever its anchor and whichever way it points.
 data Lane { direction: Lattice, offset: i128 }
 
-// A time at which a tip may have something to do.
-data Turn { time: F64, track: Size }
-
 // Tracks are numbered as in the mesh, with the outline's edges before the cracks.
 pub type Growth {
   pub readonly mesh: Mesh,
   pub readonly paths: Paths,
-  trails: List<Trail> = [],
+  pub readonly trails: List<Trail> = [],
   // How many tips are growing along each line.
   lanes: Map<Lane, Int> = Map(),
-  turns: Heap<Turn> = Heap(),
+  turns: Turns = Turns(),
   // No crack can be longer than this.
   longest: F64,
+}
+  claim @paths.rim_count + @trails.size == @paths.spans.size
+  // Cracks are numbered in the order that they began.
+  claim every i in 1..@trails.size { @trails[i - 1].began <= @trails[i].began }
+  claim every track: Size { is_on_time(@turns, @paths, @trails, track) }
+
+// Whether a track's turn is at the moment when its tip gets to its next stop.
+spec fn is_on_time(turns: Turns, paths: Paths, trails: [Trail], track: Size) -> Bool {
+  if due_at(paths, trails, track) is some(time) {
+    turns.due.get(track) is some(due) and due == time
+  } else {
+    not turns.due.has(track)
+  }
+}
+
+// When a tip gets to its next stop, or none if the track isn't growing.
+fn due_at(paths: Paths, trails: [Trail], track: Size) -> F64? {
+  at = try paths.next_stop(track)
+  span = try paths.spans.get(track)
+  trail = try trails.get(track - paths.rim_count)
+  trail.time_after(distance_along(span.line, span.from, at))
+}
+
+fn distance_along(line: Line, from: Position, to: Position) -> F64 {
+  (to.rounded() - from.rounded()) * line.direction.point().length()
+}
+
+fn Trail.time_after(self, distance: F64) -> F64 { @began + distance / @speed }
+
+fn reschedule(edit turns: Turns, paths: Paths, trails: [Trail], tracks: [Size]) {
+  proved require every track: Size { tracks.has(track) or is_on_time(turns, paths, trails, track) }
+
+  claim every track: Size { is_on_time(turns, paths, trails, track) }
+
+  for done, changed in tracks {
+    invariant every track: Size {
+      tracks[done..].has(track) or is_on_time(turns, paths, trails, track)
+    }
+
+    turns.set(changed, due_at(paths, trails, changed))
+  }
 }
 
 // The number of cracks to expect only affects speed.
@@ -51,17 +90,16 @@ pub fn Growth.new(outline: Outline, expected_cracks: F64) -> Growth {
   }
 }
 
-pub fn Growth.trail(self, track: Size) -> Trail { @trails[track - @mesh.rim_count] }
+pub fn Growth.trail(self, track: Size) -> Trail { @trails[track - @paths.rim_count] }
 
 // How far a position on a crack's line is from the crack's start.
 pub fn Growth.distance_to(self, track: Size, at: Position) -> F64 {
-  span = @paths.spans[track]
-  (at.rounded() - span.from.rounded()) * span.line.direction.point().length()
+  distance_along(@paths.spans[track].line, @paths.spans[track].from, at)
 }
 
 // When a crack's tip is at a position on its line.
 pub fn Growth.time_at(self, track: Size, at: Position) -> F64 {
-  @trail(track).began + @distance_to(track, at) / @trail(track).speed
+  @trail(track).time_after(@distance_to(track, at))
 }
 
 // Starts a crack in each direction from one point, and returns their tracks. The directions have to
@@ -115,7 +153,8 @@ fn Growth.launch(edit self, vertex: Size, line: Line, from: Position, trail: Tra
 
   // Of two branches that all but coincide, the second one's time may round to before the first's.
   @trails.push(Trail { ..trail, began: max(trail.began, @trails.last()?.began else trail.began) })
-  for changed in @paths.launch(line, from) { @schedule(changed) }
+  changed = @paths.launch(line, from)
+  reschedule(edit @turns, @paths, @trails, changed)
   track
 }
 
@@ -127,40 +166,25 @@ pub fn Growth.plan_branch(edit self, track: Size, distance: F64, branch: Branch)
   line = Line { anchor, direction: Lattice.toward(branch.heading) }
   at = @paths.spans[track].line.crossing(line) else return
   @paths.plan_branch(track, at, Sprout { kind: branch.kind, line, speed: branch.speed })
-  @schedule(track)
+  reschedule(edit @turns, @paths, @trails, [track])
 }
 
 // Moves every tip on to this time, or to where it stops. It calls `on_branch` with each branch's
 // track as that begins, so that the caller can plan more.
 pub fn Growth.run(edit self, until: F64, on_branch: fn(edit Growth, Size) = plan_nothing) {
-  while @turns.peek() is some(next) and next.time <= until {
-    turn = @turns.pop(goes_first) else panic("there's a next turn")
-
-    // A tip gets a new turn whenever its plans change, and the old one stays in the queue.
-    current = @next_turn(turn.track) else continue
-    if turn.time < current.time { continue }
-    if @paths.next_waypoint(turn.track) is none {
-      for changed in @paths.scout(turn.track) { @schedule(changed) }
-    } else {
-      for branch in @arrive(turn.track) { on_branch(edit self, branch) }
-    }
+  claim every track: Size {
+    not (due_at(@paths, @trails, track) is some(time) and time <= until)
   }
+
+  while @turns.first(until) is some(track) {
+    for branch in @take_turn(track) { on_branch(edit self, branch) }
+  }
+
+  // The turns still stand for the tips, so none of those is due either.
+  prove every track: Size { is_on_time(@turns, @paths, @trails, track) }
 }
 
 pub fn plan_nothing(edit _growth: Growth, _branch: Size) {}
-
-// In a dead heat, the crack that started first gets there first.
-fn goes_first(a: Turn, b: Turn) -> Bool {
-  a.time < b.time or (a.time == b.time and a.track < b.track)
-}
-
-fn Growth.next_turn(self, track: Size) -> Turn? {
-  Turn { time: @time_at(track, try @paths.next_stop(track)), track }
-}
-
-fn Growth.schedule(edit self, track: Size) {
-  if @next_turn(track) is some(turn) { @turns.push(turn, goes_first) }
-}
 
 // The way that a crack runs, with length 1.
 pub fn Growth.heading(self, track: Size) -> Point {
@@ -174,10 +198,23 @@ pub fn Growth.point_after(self, track: Size, distance: F64) -> Point {
   span.line.point_at(span.from) + @heading(track) * distance
 }
 
-// Moves a tip to its next waypoint, and returns the branches that began there.
-fn Growth.arrive(edit self, track: Size) -> List<Size> {
+// Has a tip scout, or move to its next waypoint. Returns the branches that began there.
+fn Growth.take_turn(edit self, track: Size) -> List<Size> {
+  // No other tip gets to its next stop sooner. In a dead heat, the one that started first goes.
+  proved require due_at(@paths, @trails, track) is some(now) and every other: Size {
+    if due_at(@paths, @trails, other) is some(time) {
+      now < time or (now == time and track <= other)
+    }
+  }
+
+  if @paths.next_waypoint(track) is none {
+    changed = @paths.scout(track)
+    reschedule(edit @turns, @paths, @trails, changed)
+    return []
+  }
+
   arrival = @paths.arrive(track)
-  @schedule(track)
+  reschedule(edit @turns, @paths, @trails, [track])
   match arrival {
     :went_on(sprouts) => sprouts.filter_map(sprout => @branch_off(track, sprout))
     :stopped_by(obstacle) => {

@@ -96,7 +96,11 @@ pub fn Paths.is_growing(self, track: Size) -> Bool { @scouts.routes.has(track) }
 pub fn Paths.near(self, point: Lattice) -> List<Size> { @scouts.cells.near(point) }
 
 // Where a tip will next have something to do, or none if the track isn't growing.
-pub fn Paths.next_stop(self, track: Size) -> Position? { @scouts.next_stop(track) }
+pub fn Paths.next_stop(self, track: Size) -> Position? {
+  claim (result is not none) == (@rim_count <= track < @spans.size and @obstacles[track] is none)
+
+  @scouts.next_stop(track)
+}
 
 // The nearest waypoint, unless the tip has to scout further before it can go there.
 pub fn Paths.next_waypoint(self, track: Size) -> Position? { @scouts.next_waypoint(track) }
