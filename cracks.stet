@@ -48,6 +48,10 @@ pub fn grow(outline: Outline, style: Style, edit rng: Rng, speed: F64 = 1.0) -> 
     patterns.are_mutual(result.shards) and patterns.are_in_order(result.shards)
   }
 
+  claim if succeeds {
+    every shard in result.shards { patterns.names_its_neighbors(shard) }
+  }
+
   // The times have to fit in floats, without overflowing or vanishing.
   scale = patterns.Scale { length: outline.step, time: outline.step / speed }
   settings.check("speed", scale.time >= F64.smallest_normal() and scale.time.is_finite())

@@ -32,6 +32,12 @@ pub type Mesh {
   tracks: List<Track> = [],
   pub readonly rim_count: Size,
 }
+  claim @halves.size == @twins.of.size
+  // An edge's two halves are on one track.
+  claim every half, twin in @twins.of { @halves[twin].track == @halves[half].track }
+  claim every index, track in @tracks {
+    every half in track.forward { half < @halves.size and @halves[half].track == index }
+  }
 
 pub fn Mesh.new(outline: Outline) -> Mesh {
   vertices = outline.rims.map(rim => Vertex { point: rim.side.from })
@@ -72,6 +78,10 @@ pub fn Mesh.extend(edit self, track: Size, at: Position, vertex: Size) {
 
 // Puts a new half in its place among those that leave its vertex.
 fn Mesh.link_to_vertex(edit self, half: Size) {
+  claim @twins == old @twins and @tracks == old @tracks and @rim_count == old @rim_count
+  claim @halves.size == old @halves.size
+  claim every index, found in @halves { found.track == (old @halves)[index].track }
+
   vertex = @halves[half].from.vertex
   first = @vertices[vertex].leaving else {
     @vertices[vertex].leaving = half
@@ -150,6 +160,12 @@ pub fn Mesh.twin(self, half: Size) -> Size { @twins.of[half] }
 pub fn Mesh.next(self, half: Size) -> Size { @halves[@twin(half)].clockwise }
 
 pub fn Mesh.track_of(self, half: Size) -> Size { @halves[half].track }
+
+// The index of the crack that a half is on, or none if it's on the outline.
+pub spec fn Mesh.crack_of(self, half: Size) -> Int? {
+  track = (try @halves.get(half)).track
+  if track >= @rim_count { track - @rim_count } else { none }
+}
 
 // False for the halves that face away from the outline's inside.
 pub fn Mesh.borders_material(self, half: Size) -> Bool {

@@ -77,6 +77,8 @@ type Piece { face: Face, mass: Mass, freed_at: F64 }
 // Reads the pattern from a growth that has run to its end.
 pub fn read(growth: Growth, scale: Scale) -> Pattern {
   claim are_mutual(result.shards) and are_in_order(result.shards)
+  claim every shard in result.shards { names_its_neighbors(shard) }
+  claim every shard in result.shards { follows(shard, growth.mesh, scale.length) }
 
   cracks = List.filled_by(
     growth.paths.spans.size - growth.mesh.rim_count,
@@ -110,6 +112,8 @@ fn crack_on(growth: Growth, track: Size, scale: Scale) -> Crack {
 fn shards_of(growth: Growth, scale: Scale) -> List<Shard> {
   claim are_mutual(result)
   claim are_in_order(result)
+  claim every shard in result { follows(shard, growth.mesh, scale.length) }
+  claim every shard in result { names_its_neighbors(shard) }
 
   var pieces = List<Piece>()
   for face in take faces.all(growth.mesh) {
@@ -126,7 +130,8 @@ pub spec fn are_in_order(shards: [Shard]) -> Bool {
   every i in 1..shards.size { not shards[i].freed_at < shards[i - 1].freed_at }
 }
 
-// Every edge that names a neighbor is listed by that neighbor too.
+// An edge names a neighbor just when it names a crack. That neighbor is another shard, which lists
+// the edge too.
 pub spec fn are_mutual(shards: [Shard]) -> Bool {
   every index, shard in shards {
     every edge: Edge {
@@ -142,23 +147,50 @@ spec fn lists(shard: Shard, edge: Edge) -> Bool {
 }
 
 spec fn is_mirrored(shards: [Shard], index: Int, edge: Edge) -> Bool {
-  neighbor = edge.neighbor else return true
-  neighbor < shards.size and any other: Edge {
+  neighbor = edge.neighbor else return edge.crack is none
+  edge.crack is not none and neighbor != index and neighbor < shards.size and any other: Edge {
     lists(shards[neighbor], other) and mirrors(other, index, edge)
   }
 }
 
-// Whether `other` runs back along the edge, and names the edge's own shard.
+// Whether `other` runs back along the edge, and names the same crack and the edge's own shard.
 spec fn mirrors(other: Edge, index: Int, edge: Edge) -> Bool {
   identical(other.from, edge.to)
     and identical(other.to, edge.from)
+    and other.crack == edge.crack
     and other.neighbor is some(named)
     and named == index
+}
+
+// Whether `neighbors` has just the shards that the edges name, each once, from the lowest up.
+pub spec fn names_its_neighbors(shard: Shard) -> Bool {
+  (every i in 1..shard.neighbors.size { shard.neighbors[i - 1] < shard.neighbors[i] })
+    and every other: Size {
+      shard.neighbors.has(other) == any edge: Edge { lists(shard, edge) and edge.neighbor == other }
+    }
+}
+
+// Whether each edge is one of the mesh's, and names the crack that it's on there, if any.
+spec fn follows(shard: Shard, mesh: Mesh, length: F64) -> Bool {
+  every edge: Edge {
+    if lists(shard, edge) {
+      any half: Size { is_half(edge, mesh, half, length) }
+    }
+  }
+}
+
+spec fn is_half(edge: Edge, mesh: Mesh, half: Size, length: F64) -> Bool {
+  twin = mesh.twins.of.get(half) else return false
+  edge.crack == mesh.crack_of(half)
+    and identical(edge.from, mesh.place_of(half) * length)
+    and identical(edge.to, mesh.place_of(twin) * length)
 }
 
 // Makes a shard of each piece, with the neighbor across each edge.
 fn link(mesh: Mesh, pieces: [Piece], length: F64) -> List<Shard> {
   claim are_mutual(result)
+  claim every shard in result { names_its_neighbors(shard) }
+  claim every shard in result { follows(shard, mesh, length) }
   claim result.size == pieces.size
   claim every index, piece in pieces { identical(result[index].freed_at, piece.freed_at) }
 
@@ -192,6 +224,7 @@ fn owners_of(pieces: [Piece], half_count: Size) -> List<Size?> {
 
 fn shard_of(mesh: Mesh, piece: Piece, owners: [Size?], length: F64) -> Shard {
   claim identical(result.freed_at, piece.freed_at)
+  claim names_its_neighbors(result)
   claim every half: Size {
     if piece.face.has(half) {
       any edge: Edge {
@@ -210,10 +243,36 @@ fn shard_of(mesh: Mesh, piece: Piece, owners: [Size?], length: F64) -> Shard {
 
   outline = piece.face.outer.map(half => edge_of(mesh, half, owners, length))
   holes = piece.face.holes.map(hole => hole.map(half => edge_of(mesh, half, owners, length)))
-  var neighbors = (outline + holes.flatten()).filter_map(edge => edge.neighbor).sorted()
-  neighbors.dedup()
+  edges = outline + holes.flatten()
   Mass { area, center } = piece.mass
-  Shard { outline, holes, neighbors, area, center, freed_at: piece.freed_at }
+  shard = Shard {
+    outline,
+    holes,
+    neighbors: neighbors_of(edges),
+    area,
+    center,
+    freed_at: piece.freed_at,
+  }
+
+  prove every edge in edges { lists(shard, edge) }
+  prove every edge: Edge {
+    if lists(shard, edge) {
+      any listed in edges { identical(listed, edge) }
+    }
+  }
+
+  shard
+}
+
+fn neighbors_of(edges: [Edge]) -> List<Size> {
+  claim every i in 1..result.size { result[i - 1] < result[i] }
+  claim every other: Size {
+    result.has(other) == any edge in edges { edge.neighbor == other }
+  }
+
+  var neighbors = edges.filter_map(edge => edge.neighbor).sorted()
+  neighbors.dedup()
+  neighbors
 }
 
 fn piece_of(growth: Growth, take face: Face, scale: Scale) -> Piece {
@@ -232,20 +291,22 @@ fn piece_of(growth: Growth, take face: Face, scale: Scale) -> Piece {
 
 spec fn draws(edge: Edge, mesh: Mesh, half: Size, owners: [Size?], length: F64) -> Bool {
   twin = mesh.twins.of.get(half) else return false
-  twin < owners.size
+  is_half(edge, mesh, half, length)
+    and half < owners.size
+    and twin < owners.size
     and edge.neighbor == owners[twin]
-    and identical(edge.from, mesh.place_of(half) * length)
-    and identical(edge.to, mesh.place_of(twin) * length)
+    and edge.neighbor != owners[half]
+    and (edge.crack is none) == (edge.neighbor is none)
 }
 
 fn edge_of(mesh: Mesh, half: Size, owners: [Size?], length: F64) -> Edge {
   claim draws(result, mesh, half, owners, length)
 
-  side = mesh.side(half)
-  Edge {
-    from: side.from * length,
-    to: side.to * length,
-    crack: crack_index(mesh, mesh.track_of(half)),
-    neighbor: owners[mesh.twin(half)],
+  (crack, neighbor) = (crack_index(mesh, mesh.track_of(half)), owners[mesh.twin(half)])
+  if neighbor == owners[half] or (crack is none) != (neighbor is none) {
+    panic("an edge along a crack has two shards, and one on the outline has one")
   }
+
+  side = mesh.side(half)
+  Edge { from: side.from * length, to: side.to * length, crack, neighbor }
 }
