@@ -49,7 +49,9 @@ pub fn grow(outline: Outline, style: Style, edit rng: Rng, speed: F64 = 1.0) -> 
   }
 
   claim if succeeds {
-    every shard in result.shards { patterns.names_its_neighbors(shard) }
+    every shard in result.shards {
+      patterns.is_closed(shard) and patterns.names_its_neighbors(shard)
+    }
   }
 
   // The times have to fit in floats, without overflowing or vanishing.

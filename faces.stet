@@ -9,6 +9,21 @@ pub type Loop = List<Size>
 
 pub data Face { outer: Loop, holes: List<Loop> }
 
+// Whether each half leaves the vertex that the one before it arrives at.
+spec fn is_chain(mesh: Mesh, halves: [Size]) -> Bool {
+  every i in 1..halves.size { mesh.head_of(halves[i - 1]) == mesh.tail_of(halves[i]) }
+}
+
+pub spec fn is_closed(mesh: Mesh, halves: [Size]) -> Bool {
+  halves.size > 0
+    and is_chain(mesh, halves)
+    and mesh.head_of(halves[halves.size - 1]) == mesh.tail_of(halves[0])
+}
+
+pub spec fn Face.is_closed(self, mesh: Mesh) -> Bool {
+  is_closed(mesh, @outer) and every hole in @holes { is_closed(mesh, hole) }
+}
+
 pub spec fn Face.has(self, half: Size) -> Bool {
   @outer.has(half) or any hole in @holes { hole.has(half) }
 }
@@ -24,9 +39,13 @@ pub fn Face.sides(self, mesh: Mesh) -> List<Side> { @halves().map(half => mesh.s
 pub fn Face.spans(self, mesh: Mesh) -> List<Span> { spans_of(mesh, @halves()) }
 
 pub fn all(mesh: Mesh) -> List<Face> {
+  claim every face in result { face.is_closed(mesh) }
+
   var is_seen = List.filled_by(mesh.half_count(), half => not mesh.borders_material(half))
   var loops = List<Loop>()
   for first in 0..is_seen.size {
+    invariant every found in loops { is_closed(mesh, found) }
+
     if is_seen[first] { continue }
     found = walk(mesh, first)
     for half in found { is_seen[half] = true }
@@ -40,6 +59,8 @@ pub fn all(mesh: Mesh) -> List<Face> {
 pub fn beside(mesh: Mesh, halves: [Size]) -> List<Face> {
   var seen = Set<Size>(), loops = List<Loop>()
   for first in halves {
+    invariant every found in loops { is_closed(mesh, found) }
+
     if seen.has(first) { continue }
     found = walk(mesh, first)
     seen.extend(found)
@@ -50,8 +71,13 @@ pub fn beside(mesh: Mesh, halves: [Size]) -> List<Face> {
 }
 
 fn walk(mesh: Mesh, first: Size) -> Loop {
+  claim is_closed(mesh, result)
+
   var halves: Loop = [first], half = mesh.next(first)
   while half != first {
+    invariant halves.size > 0 and halves[0] == first and is_chain(mesh, halves)
+    invariant mesh.head_of(halves[halves.size - 1]) == mesh.tail_of(half)
+
     halves.push(half)
     half = mesh.next(half)
   }
@@ -61,8 +87,15 @@ fn walk(mesh: Mesh, first: Size) -> Loop {
 
 // Makes a face of each counterclockwise loop, and gives each other loop to the face that it's in.
 fn group(mesh: Mesh, take loops: List<Loop>) -> List<Face> {
+  proved require every found in loops { is_closed(mesh, found) }
+
+  claim every face in result { face.is_closed(mesh) }
+
   var faces = List<Face>(), holes = List<Loop>()
   for found in take loops {
+    invariant every face in faces { face.is_closed(mesh) }
+    invariant every hole in holes { is_closed(mesh, hole) }
+
     if exact.is_counterclockwise(spans_of(mesh, found)) {
       faces.push(Face { outer: found, holes: [] })
     } else {
@@ -74,6 +107,8 @@ fn group(mesh: Mesh, take loops: List<Loop>) -> List<Face> {
   if holes.is_empty() { return faces }
   bounds = faces.map(face => Bounds.around(face.outer.map(half => mesh.start_of(half))))
   for hole in take holes {
+    invariant every face in faces { face.is_closed(mesh) }
+
     owner = innermost_around(mesh, hole[0], faces, bounds)
     faces[owner].holes.push(hole)
   }
@@ -108,9 +143,17 @@ fn spans_of(mesh: Mesh, halves: [Size]) -> List<Span> { halves.map(half => mesh.
 // A crack that reaches a hole may have the same piece on both sides. This takes such slits out of
 // a face's loops, so that the hole is a hole again and the outer loop is a plain polygon.
 pub fn Face.without_slits(take self, mesh: Mesh) -> Face {
+  proved require @is_closed(mesh)
+
+  claim result.is_closed(mesh)
+
   var loops = cut_slits(mesh, @outer)
   if loops.size == 1 and @holes.is_empty() { return Face { outer: loops.remove(0), holes: [] } }
-  for hole in @holes { loops.append(cut_slits(mesh, hole)) }
+  for hole in @holes {
+    invariant every found in loops { is_closed(mesh, found) }
+
+    loops.append(cut_slits(mesh, hole))
+  }
 
   outer = loops.find_where(found => exact.is_counterclockwise(spans_of(mesh, found)))
     else panic("a face has an outer loop")
@@ -119,9 +162,22 @@ pub fn Face.without_slits(take self, mesh: Mesh) -> Face {
 
 // A loop walks a slit once each way, and what it walks in between is a loop of its own.
 fn cut_slits(mesh: Mesh, halves: Loop) -> List<Loop> {
+  proved require is_closed(mesh, halves)
+
+  claim every found in result { is_closed(mesh, found) }
+
   var loops = List<Loop>(), open = Loop(), places = Map<Size, Size>()
-  for half in halves {
+  for done, half in halves {
+    invariant every found in loops { found.is_empty() or is_closed(mesh, found) }
+    invariant runs_between(
+      mesh,
+      open,
+      halves[0],
+      if done < halves.size { halves[done] } else { halves[0] },
+    )
+
     if places.get(mesh.twin(half)) is some(way_in) {
+      if open[way_in] != mesh.twin(half) { panic("slits don't interleave") }
       loops.push(open.split_off(way_in + 1))
       open.truncate(way_in)
     } else {
@@ -133,4 +189,12 @@ fn cut_slits(mesh: Mesh, halves: Loop) -> List<Loop> {
   loops.push(open)
   loops.retain(found => not found.is_empty())
   loops
+}
+
+// Whether the halves lead from the start of one half to the start of another.
+spec fn runs_between(mesh: Mesh, halves: [Size], from: Size, to: Size) -> Bool {
+  if halves.is_empty() { return mesh.tail_of(from) == mesh.tail_of(to) }
+  is_chain(mesh, halves)
+    and mesh.tail_of(halves[0]) == mesh.tail_of(from)
+    and mesh.head_of(halves[halves.size - 1]) == mesh.tail_of(to)
 }

@@ -39,6 +39,15 @@ pub type Mesh {
     every half in track.forward { half < @halves.size and @halves[half].track == index }
   }
 
+  // The halves around a vertex all leave it.
+  claim every half in @halves {
+    half.clockwise < @halves.size and @halves[half.clockwise].from.vertex == half.from.vertex
+  }
+
+  claim every index, vertex in @vertices {
+    if vertex.leaving is some(half) { half < @halves.size and @halves[half].from.vertex == index }
+  }
+
 pub fn Mesh.new(outline: Outline) -> Mesh {
   vertices = outline.rims.map(rim => Vertex { point: rim.side.from })
   var mesh = Mesh { vertices, rim_count: outline.rims.size }
@@ -90,6 +99,8 @@ fn Mesh.link_to_vertex(edit self, half: Size) {
 
   var before = first
   loop {
+    invariant before < @halves.size and @halves[before].from.vertex == vertex
+
     after = @halves[before].clockwise
     if after == before or is_between(@direction(before), @direction(half), @direction(after)) {
       @halves[half].clockwise = after
@@ -157,7 +168,16 @@ pub fn Mesh.half_count(self) -> Size { @twins.of.size }
 pub fn Mesh.twin(self, half: Size) -> Size { @twins.of[half] }
 
 // The half that follows this one around the region on its left.
-pub fn Mesh.next(self, half: Size) -> Size { @halves[@twin(half)].clockwise }
+pub fn Mesh.next(self, half: Size) -> Size {
+  claim @tail_of(result) == @head_of(half)
+
+  @halves[@twin(half)].clockwise
+}
+
+// The vertices that a half leaves and arrives at.
+pub spec fn Mesh.tail_of(self, half: Size) -> Size? { @halves.get(half)?.from.vertex }
+
+pub spec fn Mesh.head_of(self, half: Size) -> Size? { @tail_of(try @twins.of.get(half)) }
 
 pub fn Mesh.track_of(self, half: Size) -> Size { @halves[half].track }
 

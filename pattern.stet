@@ -77,7 +77,7 @@ type Piece { face: Face, mass: Mass, freed_at: F64 }
 // Reads the pattern from a growth that has run to its end.
 pub fn read(growth: Growth, scale: Scale) -> Pattern {
   claim are_mutual(result.shards) and are_in_order(result.shards)
-  claim every shard in result.shards { names_its_neighbors(shard) }
+  claim every shard in result.shards { is_closed(shard) and names_its_neighbors(shard) }
   claim every shard in result.shards { follows(shard, growth.mesh, scale.length) }
 
   cracks = List.filled_by(
@@ -113,10 +113,12 @@ fn shards_of(growth: Growth, scale: Scale) -> List<Shard> {
   claim are_mutual(result)
   claim are_in_order(result)
   claim every shard in result { follows(shard, growth.mesh, scale.length) }
-  claim every shard in result { names_its_neighbors(shard) }
+  claim every shard in result { is_closed(shard) and names_its_neighbors(shard) }
 
   var pieces = List<Piece>()
   for face in take faces.all(growth.mesh) {
+    invariant every piece in pieces { piece.face.is_closed(growth.mesh) }
+
     pieces.push(piece_of(growth, face.without_slits(growth.mesh), scale))
   }
 
@@ -128,6 +130,17 @@ fn shards_of(growth: Growth, scale: Scale) -> List<Shard> {
 
 pub spec fn are_in_order(shards: [Shard]) -> Bool {
   every i in 1..shards.size { not shards[i].freed_at < shards[i - 1].freed_at }
+}
+
+pub spec fn is_closed(shard: Shard) -> Bool {
+  is_ring(shard.outline) and every hole in shard.holes { is_ring(hole) }
+}
+
+// Whether each edge begins exactly where the one before it ends, and the first where the last does.
+spec fn is_ring(edges: [Edge]) -> Bool {
+  edges.size > 0
+    and identical(edges[edges.size - 1].to, edges[0].from)
+    and every i in 1..edges.size { identical(edges[i - 1].to, edges[i].from) }
 }
 
 // An edge names a neighbor just when it names a crack. That neighbor is another shard, which lists
@@ -188,8 +201,10 @@ spec fn is_half(edge: Edge, mesh: Mesh, half: Size, length: F64) -> Bool {
 
 // Makes a shard of each piece, with the neighbor across each edge.
 fn link(mesh: Mesh, pieces: [Piece], length: F64) -> List<Shard> {
+  proved require every piece in pieces { piece.face.is_closed(mesh) }
+
   claim are_mutual(result)
-  claim every shard in result { names_its_neighbors(shard) }
+  claim every shard in result { is_closed(shard) and names_its_neighbors(shard) }
   claim every shard in result { follows(shard, mesh, length) }
   claim result.size == pieces.size
   claim every index, piece in pieces { identical(result[index].freed_at, piece.freed_at) }
@@ -225,6 +240,7 @@ fn owners_of(pieces: [Piece], half_count: Size) -> List<Size?> {
 fn shard_of(mesh: Mesh, piece: Piece, owners: [Size?], length: F64) -> Shard {
   claim identical(result.freed_at, piece.freed_at)
   claim names_its_neighbors(result)
+  claim if piece.face.is_closed(mesh) { is_closed(result) }
   claim every half: Size {
     if piece.face.has(half) {
       any edge: Edge {
@@ -241,8 +257,8 @@ fn shard_of(mesh: Mesh, piece: Piece, owners: [Size?], length: F64) -> Shard {
     }
   }
 
-  outline = piece.face.outer.map(half => edge_of(mesh, half, owners, length))
-  holes = piece.face.holes.map(hole => hole.map(half => edge_of(mesh, half, owners, length)))
+  outline = ring_of(mesh, piece.face.outer, owners, length)
+  holes = piece.face.holes.map(hole => ring_of(mesh, hole, owners, length))
   edges = outline + holes.flatten()
   Mass { area, center } = piece.mass
   shard = Shard {
@@ -264,6 +280,14 @@ fn shard_of(mesh: Mesh, piece: Piece, owners: [Size?], length: F64) -> Shard {
   shard
 }
 
+fn ring_of(mesh: Mesh, halves: [Size], owners: [Size?], length: F64) -> List<Edge> {
+  claim result.size == halves.size
+  claim every i, half in halves { draws(result[i], mesh, half, owners, length) }
+  claim if faces.is_closed(mesh, halves) { is_ring(result) }
+
+  halves.map(half => edge_of(mesh, half, owners, length))
+}
+
 fn neighbors_of(edges: [Edge]) -> List<Size> {
   claim every i in 1..result.size { result[i - 1] < result[i] }
   claim every other: Size {
@@ -276,6 +300,8 @@ fn neighbors_of(edges: [Edge]) -> List<Size> {
 }
 
 fn piece_of(growth: Growth, take face: Face, scale: Scale) -> Piece {
+  claim result.face == face
+
   var freed_at = 0.0
   for half in face.halves() {
     track = growth.mesh.track_of(half)
