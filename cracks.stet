@@ -43,7 +43,11 @@ pub type Edge = patterns.Edge
 // Grows cracks until every one has stopped. `speed` is how far a tip goes in one unit of time. It
 // scales the times, and doesn't change the pattern.
 pub fn grow(outline: Outline, style: Style, edit rng: Rng, speed: F64 = 1.0) -> Pattern
-    fails GrowError {
+    fails GrowError uses nothing {
+  claim if succeeds {
+    patterns.start_in_order(result.cracks) and patterns.areas_add_up(result, outline)
+  }
+
   claim if succeeds {
     patterns.are_mutual(result.shards) and patterns.are_in_order(result.shards)
   }
@@ -65,5 +69,6 @@ pub fn grow(outline: Outline, style: Style, edit rng: Rng, speed: F64 = 1.0) -> 
 
   pattern = patterns.read(growth, scale)
   settings.check("speed", pattern.duration.is_finite())
+  if not patterns.areas_add_up(pattern, outline) { panic("the shards' areas add up") }
   pattern
 }

@@ -2,9 +2,10 @@
 
 import ./faces { Face }
 import ./geometry/exact { Point }
-import ./geometry/plane { Mass }
+import ./geometry/plane { Mass, slack }
 import ./growth { Growth }
 import ./mesh { Mesh }
+import ./outline { Outline }
 import ./route { CrackKind }
 
 // A straight crack. Its tip leaves `from` at the time `starts`, and stops at `to` at the time
@@ -76,23 +77,50 @@ type Piece { face: Face, mass: Mass, freed_at: F64 }
 
 // Reads the pattern from a growth that has run to its end.
 pub fn read(growth: Growth, scale: Scale) -> Pattern {
+  claim if scale.time > 0.0 { start_in_order(result.cracks) }
   claim are_mutual(result.shards) and are_in_order(result.shards)
   claim every shard in result.shards { is_closed(shard) and names_its_neighbors(shard) }
   claim every shard in result.shards { follows(shard, growth.mesh, scale.length) }
 
   cracks = List.filled_by(
-    growth.paths.spans.size - growth.mesh.rim_count,
-    index => crack_on(growth, growth.mesh.rim_count + index, scale),
+    growth.paths.spans.size - growth.paths.rim_count,
+    index => crack_on(growth, growth.paths.rim_count + index, scale),
   )
+
+  prove every i in 1..cracks.size {
+    if scale.time > 0.0 { not cracks[i].starts < cracks[i - 1].starts }
+  } by {
+    scaling_keeps_order(growth.trails[i - 1].began, growth.trails[i].began, scale.time)
+  }
 
   var duration = 0.0
   for crack in cracks { duration = max(duration, crack.stops) }
   Pattern { cracks, shards: shards_of(growth, scale), duration }
 }
 
+// Whether the shards' areas add up to the outline's. Rounding can move each edge a little, and
+// each term of a long sum can add as much again as a float's last digit, which is under 256 steps.
+pub fn areas_add_up(pattern: Pattern, outline: Outline) -> Bool {
+  drift = (slack + 256.0 * F64(outline.rims.size + pattern.cracks.size)) * outline.step
+  length =
+    outline.perimeter * outline.step + pattern.cracks.sum(crack => (crack.to - crack.from).length())
+  area = outline.area * outline.step * outline.step
+  (pattern.shards.sum(shard => shard.area) - area).abs() <= drift * length
+}
+
+pub spec fn start_in_order(cracks: [Crack]) -> Bool {
+  every i in 1..cracks.size { not cracks[i].starts < cracks[i - 1].starts }
+}
+
+proof fn scaling_keeps_order(a: F64, b: F64, scale: F64) {
+  claim if a <= b and scale > 0.0 { not b * scale < a * scale }
+}
+
 fn crack_index(mesh: Mesh, track: Size) -> Size? { Size.of(track - mesh.rim_count) }
 
 fn crack_on(growth: Growth, track: Size, scale: Scale) -> Crack {
+  claim identical(result.starts, growth.trail(track).began * scale.time)
+
   (trail, ends) = (growth.trail(track), growth.mesh.ends_of(track))
   Crack {
     from: ends.from * scale.length,

@@ -1,6 +1,5 @@
 import ./geometry/exact { Lattice, Line, Position }
 import ./growth { Branch }
-import ./outline { Outline }
 import ./rules { Plate, broken_rule }
 import ./shapes { point, polygon, rectangle }
 
@@ -152,4 +151,11 @@ test "forks that all but coincide are listed in order, though their times round 
   pattern = grown(square(), [Start { x: 1, y: 4, slope: :falling, time: 0, forks }])
   expect pattern.cracks.map(crack => crack.starts) == pattern.cracks.map(c => c.starts).sorted()
   expect broken_rule(square(), pattern) is none
+}
+
+test "the check that's made on every call notices a little area that's lost or counted twice" {
+  outline = Outline(square().corners)
+  var wrong = tee()
+  wrong.shards[0].area += each(-1e-8, 1e-8, F64.nan())
+  expect areas_add_up(tee(), outline) and not areas_add_up(wrong, outline)
 }

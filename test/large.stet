@@ -25,6 +25,12 @@ fn flower(corners: Size) -> Plate {
   }
 }
 
+// Its area is a sum of equal terms, whose roundings all lean the same way.
+fn ruler(marks: Size) -> Plate {
+  top = List.filled_by(marks, i => vec2(100.3 - 200.0 * F64(i) / F64(marks), 100.3))
+  Plate { corners: [vec2(-99.7, -99.7), vec2(100.3, -99.7)] + top }
+}
+
 fn sieve(rows: Size) -> Plate {
   gap = 200.0 / F64(rows)
   Plate {
@@ -95,6 +101,8 @@ fn main() {
   run("impact", pane, :impact(Impact { at, rays: 300, rings: 300 }))
   run("split", pane, :split(Split { pieces: 100_000 }))
   run("3,000 rays", pane, :impact(Impact { at, rays: 3_000 }))
+
+  run("200,000 corners in a row", ruler(200_000), :split(Split { pieces: 2 }))
 
   for (name, plate) in [("50,000 corners", flower(50_000)), ("1,600 holes", sieve(40))] {
     run("scatter on {name}", plate, :scatter(Scatter {}))
