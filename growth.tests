@@ -54,6 +54,14 @@ test "a tip isn't stopped by one that was cut off on its way" {
   expect bench.end_of(cut_off) == point(10, 4) and bench.end_of(slow) == point(12, 6)
 }
 
+test "a tip that runs into a junction names the oldest track there" {
+  var bench = Bench()
+  through = bench.start(6, 3, 0, 1)[0]
+  _ = bench.start(9, 6, 1, 0, time: 20.0)
+  track = bench.start(3, 3, 1, 1, time: 40.0)[0]
+  expect bench.end_of(track) == point(6, 6) and bench.growth.paths.obstacles[track] == through
+}
+
 test "a tip stops at a corner that it only grazes, or where an edge carries on along its line" {
   var bench = Bench(polygon([(0, 0), (12, 0), (12, 6), (6, 6), (6, 12), (0, 12)]))
   (x, y, dx, dy) = each((3, 9, 1, -1), (3, 6, 1, 0))

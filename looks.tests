@@ -91,9 +91,30 @@ test "a fork forks as often as a primary crack, per spacing or per reach" {
     == all.count(crack => crack.generation == generation and run_of(crack).length() > length / 30.0)
 }
 
+test "a crack goes on forking, at uneven gaps, for as far as it runs" {
+  // The one ray that heads inward runs along the diagonal, which is the reach.
+  branching = Branching { rate: 40.0, angle: 1.0 }
+  all = grown(:impact(Impact { at: point(0, 0), rays: 8, rings: 0, jitter: 0.0, branching })).cracks
+  mean_gap = point(12, 12).length() / 40.0
+  var gaps = List<F64>()
+  for index, crack in all {
+    if crack.generation == 2 { continue }
+    var last = crack.from
+    for fork in all.filter(other => other.parent == index) {
+      gaps.push((fork.from - last).length() / mean_gap)
+      last = fork.from
+    }
+
+    expect (crack.to - last).length() / mean_gap <= 1.8
+  }
+
+  expect fill(gaps, 0.2, 1.8)
+}
+
 test "jitter varies a fork's angle, to either side" {
   jitter = each(0.5, 1.0)
-  branching = Branching { rate: 20.0, angle: 1.0, generations: 1 }
+  (angle, leeway) = each((1.0, 1.0), (pi - 0.5, 0.5))
+  branching = Branching { rate: 20.0, angle, generations: 1 }
   all = grown(
     each(
       Style.scatter(Scatter { starts: 5, jitter, branching }),
@@ -102,8 +123,8 @@ test "jitter varies a fork's angle, to either side" {
   ).cracks
 
   turns = all.filter_map(fork => turn(run_of(all[try fork.parent]), run_of(fork)))
-  expect fill(turns.map(angle => angle.abs()), 1.0 - 0.3 * jitter, 1.0 + 0.3 * jitter)
-  expect F64(turns.sum(angle => if angle > 0.0 { 1 } else { -1 })).abs()
+  expect fill(turns.map(turned => (turned.abs() - angle) / leeway), -0.3 * jitter, 0.3 * jitter)
+  expect F64(turns.sum(turned => if turned > 0.0 { 1 } else { -1 })).abs()
     < 4.0 * F64(turns.size).sqrt()
 }
 
@@ -172,6 +193,13 @@ test "forks send out rings too, and nothing leaves a ring" {
   links = Set.of(all.filter_map(crack => "{all[try crack.parent].kind} to {crack.kind}"))
   expect links.keys().sorted()
     == ["fork to fork", "fork to ring", "primary to fork", "primary to ring"]
+}
+
+test "without jitter, forks send out their ring cracks at the same radii as rays" {
+  all = grown(:impact(Impact { at: center, rings: 4, jitter: 0.0 })).cracks
+  rings = all.filter(crack => crack.kind == :ring)
+  expect rings.any(ring => ring.generation > 1)
+  expect Set.of(rings.map(ring => (ring.from - center).length().to_fixed(5))).size == 4
 }
 
 test "a split cuts the short way, and jitter moves and tilts the cut" {
