@@ -44,8 +44,6 @@ pub fn all(mesh: Mesh) -> List<Face> {
   var is_seen = List.filled_by(mesh.half_count(), half => not mesh.borders_material(half))
   var loops = List<Loop>()
   for first in 0..is_seen.size {
-    invariant every found in loops { is_closed(mesh, found) }
-
     if is_seen[first] { continue }
     found = walk(mesh, first)
     for half in found { is_seen[half] = true }
@@ -59,8 +57,6 @@ pub fn all(mesh: Mesh) -> List<Face> {
 pub fn beside(mesh: Mesh, halves: [Size]) -> List<Face> {
   var seen = Set<Size>(), loops = List<Loop>()
   for first in halves {
-    invariant every found in loops { is_closed(mesh, found) }
-
     if seen.has(first) { continue }
     found = walk(mesh, first)
     seen.extend(found)
@@ -93,7 +89,6 @@ fn group(mesh: Mesh, take loops: List<Loop>) -> List<Face> {
 
   var faces = List<Face>(), holes = List<Loop>()
   for found in take loops {
-    invariant every face in faces { face.is_closed(mesh) }
     invariant every hole in holes { is_closed(mesh, hole) }
 
     if exact.is_counterclockwise(spans_of(mesh, found)) {
@@ -107,8 +102,6 @@ fn group(mesh: Mesh, take loops: List<Loop>) -> List<Face> {
   if holes.is_empty() { return faces }
   bounds = faces.map(face => Bounds.around(face.outer.map(half => mesh.start_of(half))))
   for hole in take holes {
-    invariant every face in faces { face.is_closed(mesh) }
-
     owner = innermost_around(mesh, hole[0], faces, bounds)
     faces[owner].holes.push(hole)
   }

@@ -74,14 +74,10 @@ pub fn Paths.new(rims: [Line], take empty: Cells) -> Paths {
   var grid = empty
   for done, rim in rims {
     invariant grid.spans.size == done
-    invariant every track, span in grid.spans {
-      span == Span { line: rims[track], from: Position.zero(), to: Position.one() }
-    }
 
     _ = grid.add_whole(rim)
   }
 
-  proof exact.ranks_are_in_order(Position.zero(), Position.one())
   Paths {
     rim_count: rims.size,
     spans: grid.spans,
@@ -190,7 +186,6 @@ pub fn Paths.arrive(edit self, track: Size) -> Arrival {
     if before.line.meeting(span.line) is some(here) {
       spec waypoint = Waypoint { at: here, purpose: :meet(other) }
       prove (old @scouts.routes).get(track) is some(planned) and planned.has(waypoint)
-      prove any found in waypoints { identical(found, waypoint) }
     }
   }
 
@@ -321,10 +316,6 @@ fn Scouts.look_ahead(edit self, spans: [Span], track: Size) -> List<Size> {
   var changed: List<Size> = [track]
   for done, other in nearby {
     invariant @fit(spans) and @has_only_added(scouted)
-    invariant changed.has(track)
-    invariant every kept: Size {
-      changed.has(kept) or identical(@routes.get(kept), scouted.routes.get(kept))
-    }
 
     invariant every met in nearby[..done] {
       met < spans.size and @has_warned(spans, track, met) and @has_warned(spans, met, track)

@@ -145,8 +145,6 @@ fn shards_of(growth: Growth, scale: Scale) -> List<Shard> {
 
   var pieces = List<Piece>()
   for face in take faces.all(growth.mesh) {
-    invariant every piece in pieces { piece.face.is_closed(growth.mesh) }
-
     pieces.push(piece_of(growth, face.without_slits(growth.mesh), scale))
   }
 

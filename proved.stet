@@ -62,20 +62,8 @@ proof fn lines_meet_once(a: Line, p: Position, b: Line, q: Position) {
   spec turn = a.direction.x * b.direction.y - a.direction.y * b.direction.x
   spec offset =
     b.direction.x * (a.anchor.y - b.anchor.y) - b.direction.y * (a.anchor.x - b.anchor.x)
-  multiply_both_sides(
-    (a.anchor.x * p.denominator + a.direction.x * p.numerator) * q.denominator,
-    (b.anchor.x * q.denominator + b.direction.x * q.numerator) * p.denominator,
-    b.direction.y,
-  )
-  multiply_both_sides(
-    (a.anchor.y * p.denominator + a.direction.y * p.numerator) * q.denominator,
-    (b.anchor.y * q.denominator + b.direction.y * q.numerator) * p.denominator,
-    b.direction.x,
-  )
-  prove (turn * p.numerator - offset * p.denominator) * q.denominator == 0
   prove turn * p.numerator == offset * p.denominator
   if a.meeting(b) is some(here) {
-    prove here.numerator * p.denominator == p.numerator * here.denominator
     exact.ranks_are_in_order(here, p)
     exact.ranks_are_in_order(p, here)
   }

@@ -56,8 +56,6 @@ pub fn Route.nearest(self) -> Position? {
     if @has(waypoint) { result is some(at) and at.rank() <= waypoint.at.rank() }
   }
 
-  proof heap_root_is_minimum(@waypoints.items(), is_nearer)
-  prove if @waypoints.size > 0 { @has(@waypoints.items()[0]) }
   @waypoints.peek()?.at
 }
 

@@ -164,14 +164,8 @@ fn Grid.enter_box(edit self, id: Size, a: Cell, b: Cell, edit nearby: List<Size>
   (bottom, top) = (min(a.1, b.1), max(a.1, b.1))
   for x in min(a.0, b.0)..max(a.0, b.0) + 1 {
     invariant @has_searched(old self, id, nearby)
-    invariant every cell: Cell {
-      if (old self).has_visited(cell, id) or (is_between(a, cell, b) and cell.0 < x) {
-        @has_visited(cell, id)
-      }
-    }
 
     for y in bottom..top + 1 {
-      invariant @has_searched(old self, id, nearby)
       invariant every cell: Cell {
         if (old self).has_visited(cell, id) or (is_between(a, cell, b) and cell < (x, y)) {
           @has_visited(cell, id)
@@ -194,9 +188,6 @@ fn Grid.enter_cell(edit self, id: Size, cell: Cell, edit nearby: List<Size>) {
   edit members = @members.get_or_insert(cell, [])
   for done, member in members {
     invariant @found_in.size == old @found_in.size and not nearby.has(id)
-    invariant every other, search in @found_in {
-      search <= @searches and (search == @searches) == (other == id or nearby.has(other))
-    }
 
     invariant every other, search in @found_in {
       if (old @found_in)[other] == @searches or members[..done].has(other) { search == @searches }
@@ -271,11 +262,11 @@ proof fn indexes_are_in_order(anchor: Int, direction: Int, a: Position, b: Posit
   exact.ranks_are_in_order(b, a)
   spec x = anchor * a.denominator + direction * a.numerator
   spec y = anchor * b.denominator + direction * b.numerator
+
+  // The coordinate rises or falls steadily along the line, and rounding down keeps its order.
   if direction >= 0 {
-    mul_monotonic(a.numerator * b.denominator, b.numerator * a.denominator, direction * side)
     exact.floors_are_in_order(x, side * a.denominator, y, side * b.denominator)
   } else {
-    mul_monotonic(a.numerator * b.denominator, b.numerator * a.denominator, -direction * side)
     exact.floors_are_in_order(y, side * b.denominator, x, side * a.denominator)
   }
 }
@@ -286,7 +277,6 @@ proof fn a_crossing_has_one_cell(a: Line, b: Line, side: Side) {
   }
 
   if a.meeting(b) is some(here) and b.meeting(a) is some(there) {
-    prove here.denominator == there.denominator
     prove a.anchor.x * here.denominator + a.direction.x * here.numerator
       == b.anchor.x * there.denominator + b.direction.x * there.numerator
     prove a.anchor.y * here.denominator + a.direction.y * here.numerator

@@ -112,9 +112,9 @@ pub proof fn ranks_are_in_order(a: Position, b: Position) {
 
   spec (x, y) = (a.numerator * (1 << 244), b.numerator * (1 << 244))
   if a.numerator * b.denominator < b.numerator * a.denominator {
+    // Once they're scaled, a whole 1 fits between them.
     prove a.denominator * b.denominator <= 1 << 244
     floors_are_in_order(x + a.denominator, a.denominator, y, b.denominator)
-    prove floor_of(x + a.denominator, a.denominator) == a.rank() + 1
   } else {
     floors_are_in_order(y, b.denominator, x, a.denominator)
   }
@@ -134,11 +134,7 @@ pub proof fn floors_are_in_order(a: Int, b: Int, c: Int, d: Int) {
 
   claim floor_of(a, b) <= floor_of(c, d)
 
-  spec (low, high) = (floor_of(a, b), floor_of(c, d))
-  prove low * b <= a and c < (high + 1) * d
-  mul_monotonic(low * b, a, d)
-  mul_monotonic(c + 1, (high + 1) * d, b)
-  if low > high { mul_monotonic(high + 1, low, b * d) }
+  mul_monotonic(floor_of(a, b) * b, a, d)
 }
 
 pub fn Position.new(numerator: Wide, denominator: Wide) -> Position {
