@@ -11,10 +11,12 @@
 3. Shards never overlap, and their areas add up to the outline's within rounding.
 4. Every edge between two shards is listed by both.
 5. A shard comes free at the moment when the last edge that it shares has cracked, and shards are listed in that order.
-6. The same outline, style and random numbers give the same pattern.
+6. Cracks are listed in the order that they started, and `starts` never goes down along the list.
+7. The same outline, style and random numbers give the same pattern.
 
 ## Other rules
 - A crack never ends in the open, so every one reaches another crack or the outline.
+- A tip that runs into a junction is `stopped_by` the oldest crack there, or by none if the junction is on the outline.
 - Forks grow at 0.9 of `speed`, and ring cracks at 0.5.
 - A crack that only reaches a hole may have the same shard on both sides. It's in `cracks`, but it isn't an edge of that shard, and doesn't delay its `freed_at`.
 - Shards that touch at only a point aren't neighbors.

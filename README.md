@@ -56,16 +56,43 @@ Cracks and shards refer to each other by their indexes in the pattern. A time is
 ## What's proved, and what's tested
 Where cracks meet is worked out in whole numbers and fractions, so near misses and dead heats can't tangle the pattern. Only the times and the returned coordinates are rounded.
 
-Proved, for every pattern that's returned:
-- If a shard's edge names a neighbor, that neighbor lists the same edge, run the other way, and names the shard. (This relies on a check, made on every call, that no side of an edge went to two shards.)
-- The shards are in order of `freed_at`.
+### Proved of growth
+These hold of the exact cracks, at every step, in any style. Turning those into the floats in a `Pattern` is only tested.
+- **Cracks never pass through each other.** Where two that aren't parallel share a point, one of them ends there. A crack only touches an edge of the outline at its own ends, unless they're parallel. The grid that finds meetings is part of this proof.
+- **The tip that arrives later is the one that stops.** A tip stops at the first point after its start that another crack or the outline has already got to, and nowhere else. It ends on the one that stopped it.
+- **Tips move in time order.** One only takes its next step when no other is due to take one sooner, and in a dead heat the one that started first goes. That compares rounded times. Working those out from distances and speeds is only tested.
 - The crossing of two lines, and the order of two crossings along a line, are exact and can't overflow.
-- `tip_at` is none just when the crack hasn't started, and is exactly `to` once it has stopped.
 
-Only tested, by a separate checker on generated outlines and settings, including grids where everything coincides:
-- Cracks never pass through each other or leave the outline, and the tip that arrives later is the one that stops.
-- Shards don't overlap, and their areas add up to the outline's.
-- Every edge along a crack does name a neighbor, `neighbors` agrees with the edges, and `freed_at` is the right moment.
+### Proved of every pattern that's returned
+- Cracks are in order of `starts`, and shards are in order of `freed_at`.
+- A shard's outline and holes are closed: each edge begins exactly where the one before it ends.
+- **Every edge between two shards is listed by both.** The neighbor has the same edge, run the other way, and names the same crack and the first shard.
+- `neighbors` has just the shards that the edges name, each once, from the lowest up.
+- `tip_at` is none just when the crack hasn't started, and is exactly `to` once it has stopped.
+- `grow` reads no clock, file or other outside thing, so only its arguments decide the pattern.
+
+Nothing proves that `grow` returns. These proofs cover the calls that do.
+
+### Checked on every call
+`grow` panics if one of these fails, which would be a bug in this package. The proofs about edges rely on the last three.
+- **The shards' areas add up to the outline's.** It allows about 1e-10 of a square's area with the default settings, and more for long cracks, many of them, or an outline that's far from the origin.
+- An edge along a crack has a different shard on each side, and one on the outline has no neighbor.
+- No side of an edge goes to two shards.
+- The cracks that have one shard on both sides can be cut out of its outline in pairs, without tangling.
+
+### Only tested
+A separate checker (rules.tests) tries these on generated outlines and settings, including grids where everything coincides:
+- **Shards never overlap, or leave a gap.** It measures that over the whole outline.
+- The returned coordinates and times keep the rules of growth, within rounding.
+- Cracks start inside the outline, and a branch starts at its parent's tip.
+- Each `area`, `center` and `freed_at`, and the `duration`, is right. Of shards that come free together, the smaller is first.
+
+Other tests cover:
+- That nothing starts on a crack, and that no crack runs along another or along the outline.
+- The speeds of forks and rings, and what each setting does to a pattern (looks.tests).
+- Which outlines and settings are refused.
 
 ## Speed
 A pattern takes about 25 microseconds and 2 KB for each shard, up to the million that were tried. Three things take time that grows with their square: rays (3,000 take 3 s), holes when splitting (10,000 take 20 s), and long, close edges (a comb of 5,000 teeth takes 8 s).
+
+Forks come per spacing, which is tiny in a hair-thin outline. So a scatter whose `grain` runs along one, with no `jitter`, can have millions of them. Use `no_branching` there.
