@@ -16,7 +16,7 @@
 
 ## Other rules
 - A crack never ends in the open, so every one reaches another crack or the outline.
-- A tip that runs into a junction is `stopped_by` the oldest crack there, or by none if the junction is on the outline.
+- A tip that runs into a junction is `stopped_by` the oldest crack that lies across its path there, or by none if the junction is on the outline.
 - Forks grow at 0.9 of `speed`, and ring cracks at 0.5.
 - A crack that only reaches a hole may have the same shard on both sides. It's in `cracks`, but it isn't an edge of that shard, and doesn't delay its `freed_at`.
 - Shards that touch at only a point aren't neighbors.

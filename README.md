@@ -58,8 +58,8 @@ Where cracks meet is worked out in whole numbers and fractions, so near misses a
 
 ### Proved of growth
 These hold of the exact cracks, at every step, in any style. Turning those into the floats in a `Pattern` is only tested.
-- **Cracks never pass through each other.** Where two that aren't parallel share a point, one of them ends there. A crack only touches an edge of the outline at its own ends, unless they're parallel. The grid that finds meetings is part of this proof.
-- **The tip that arrives later is the one that stops.** A tip stops at the first point after its start that another crack or the outline has already got to, and nowhere else. It ends on the one that stopped it.
+- **Cracks never pass through each other.** Where two that aren't parallel share a point, one of them starts or stops there. A crack only touches an edge of the outline at its own ends, unless they're parallel. The grid that finds meetings is part of this proof.
+- **The tip that arrives later is the one that stops.** A tip stops at the first point after its start where the outline, or a crack that got there on an earlier step, lies across its path, and nowhere else. It ends on the one that stopped it.
 - **Tips move in time order.** One only takes its next step when no other is due to take one sooner, and in a dead heat the one that started first goes. That compares rounded times. Working those out from distances and speeds is only tested.
 - The crossing of two lines, and the order of two crossings along a line, are exact and can't overflow.
 
