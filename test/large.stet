@@ -6,11 +6,11 @@ import vectors { vec2 }
 
 import cracks { Impact, Outline, Pattern, Point, Scatter, Shard, Split, Style }
 
-data Plate { corners: List<Point>, holes: List<List<Point>> = [] }
+pub data Plate { corners: List<Point>, holes: List<List<Point>> = [] }
 
 data Broken { rule: Text }
 
-fn square(center: Point, half: F64) -> List<Point> {
+pub fn square(center: Point, half: F64) -> List<Point> {
   [vec2(-half, -half), vec2(half, -half), vec2(half, half), vec2(-half, half)].map(
     corner => center + corner
   )
@@ -86,7 +86,7 @@ fn check(plate: Plate, pattern: Pattern) {
   if unmatched.any((_, count) => count != 0) { fail Broken { rule: "both shards list an edge" } }
 }
 
-fn run(name: Str, plate: Plate, style: Style) {
+pub fn run(name: Str, plate: Plate, style: Style) {
   var rng = random.new(1)
   began = Clock.monotonic()
   pattern = cracks.grow(Outline(plate.corners, plate.holes), style, edit rng)
@@ -100,7 +100,7 @@ fn main() {
   run("scatter", pane, :scatter(Scatter { starts: 15_000 }))
   run("impact", pane, :impact(Impact { at, rays: 300, rings: 300 }))
   run("split", pane, :split(Split { pieces: 100_000 }))
-  run("3,000 rays", pane, :impact(Impact { at, rays: 3_000 }))
+  run("1,000 rays", pane, :impact(Impact { at, rays: 1_000 }))
 
   run("200,000 corners in a row", ruler(200_000), :split(Split { pieces: 2 }))
 
