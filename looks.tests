@@ -5,7 +5,7 @@ import math { pi, tau }
 import random
 
 import ./cracks { Branching, Crack, Impact, Outline, Pattern, Point, Scatter, Split, Style }
-import ./shapes { point, rectangle }
+import ./shapes { point, polygon, rectangle }
 
 const center = Point { x: 6.0, y: 6.0 }
 
@@ -213,6 +213,19 @@ test "a split cuts the short way, and jitter moves and tilts the cut" {
   expect fill(cuts.map(cut => cut.from.x), 10.0 - 4.0 * jitter, 10.0 + 4.0 * jitter)
   tilts = cuts.map(cut => (run_of(cut).x / run_of(cut).y).atan())
   expect fill(tilts, -0.35 * jitter, 0.35 * jitter)
+}
+
+// The smallest shard's area, as a share of the largest's.
+fn evenness(pattern: Pattern) -> F64 {
+  areas = pattern.shards.map(shard => shard.area).sorted()
+  areas[0] / areas[areas.size - 1]
+}
+
+test "without jitter, splitting a U doesn't shave slice after slice off one arm" {
+  u = polygon([(0, 0), (10, 0), (10, 14), (6, 14), (6, 2), (3, 2), (3, 14), (0, 14)])
+  var rng = random.new(1)
+  expect evenness(cracks.grow(Outline(u), :split(Split { pieces: 8, jitter: 0.0 }), edit rng))
+    > 0.01
 }
 
 test "no setting depends on the outline's size" {
