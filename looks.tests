@@ -228,6 +228,37 @@ test "without jitter, splitting a U doesn't shave slice after slice off one arm"
     > 0.01
 }
 
+type Length = Int where 1 <= it <= 14
+type Towers = List<(Length, Length)> where 1 <= it.size <= 6
+
+// Towers with these widths and heights, side by side on a base that has room for a hole.
+fn skyline(towers: Towers, hole_at: Length?) -> Outline {
+  var corners = List<Point>(), x = 0
+  for (width, height) in towers {
+    corners.extend([point(x, height), point(x + width, height)])
+    x += width
+  }
+
+  corners.extend([point(x, -5), point(0, -5)])
+  holes = if hole_at is some(at) and at + 1 < x {
+    [rectangle(at, -3, at + 1, -1)].list()
+  } else {
+    []
+  }
+
+  Outline(corners, holes)
+}
+
+test "splitting leaves no shard that's too small to see" (
+  towers: Towers,
+  hole_at: Length?,
+  seed: Int,
+) {
+  split = Split { pieces: 24, jitter: each(0.0, 1e-9, 0.6) }
+  var rng = random.new(seed)
+  expect evenness(cracks.grow(skyline(towers, hole_at), :split(split), edit rng)) > 1e-6
+}
+
 test "no setting depends on the outline's size" {
   scale = each(0.003, 700.0)
   (style, scaled_style) = each(
