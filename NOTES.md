@@ -19,6 +19,7 @@
 - A tip that runs into a junction is `stopped_by` the oldest crack that lies across its path there, or by none if the junction is on the outline.
 - Forks grow at 0.9 of `speed`, and ring cracks at 0.5.
 - A crack that only reaches a hole may have the same shard on both sides. It's in `cracks`, but it isn't an edge of that shard, and doesn't delay its `freed_at`.
+- A split takes the longest stretch of its line that's in the piece. If the middle of that is nearer to an edge than a tenth of its length, the cut goes through the piece's center in a random direction instead, even with no `jitter`. After ten such tries, any cut will do.
 - Shards that touch at only a point aren't neighbors.
 - An uncracked outline is one shard, which is free at time 0.
 - Repeated corners are dropped, including a last one that repeats the first. The others come back exactly as they were given.

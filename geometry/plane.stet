@@ -31,6 +31,13 @@ pub data Side { from: Point, to: Point }
 
 pub fn Side.length(self) -> F64 { (@to - @from).length() }
 
+pub fn Side.distance_to(self, point: Point) -> F64 {
+  (along, offset) = (@to - @from, point - @from)
+  if offset.dot(along) <= 0.0 { return offset.length() }
+  if offset.dot(along) >= along.length_squared() { return (point - @to).length() }
+  along.cross(offset).abs() / along.length()
+}
+
 pub data Mass { area: F64, center: Point }
 
 // The area and the centroid of the region that has these sides, each with the region on its left.

@@ -19,3 +19,10 @@ test "a line through a notch has a chord on each side of it" {
   found = chords(notched, Point { x: 1.0, y: 2.0 }, Point { x: 1.0, y: 0.0 })
   expect found.map(chord => (chord.from.x, chord.to.x)) == [(0.0, 2.0), (6.0, 8.0)]
 }
+
+test "a point's distance from a side is to its nearest part, even if it has no length" {
+  side = Side { from: Point { x: 1.0, y: 1.0 }, to: Point { x: 5.0, y: 1.0 } }
+  (x, y, distance) = each((2.0, 3.0, 2.0), (2.0, -2.0, 3.0), (-2.0, 5.0, 5.0), (8.0, 5.0, 5.0))
+  expect side.distance_to(Point { x, y }) == distance
+  expect Side { ..side, to: side.from }.distance_to(side.to) == 4.0
+}

@@ -24,6 +24,11 @@ pub data Split {
 const max_tilt = 0.35
 const max_stray = 0.2
 
+// How far the middle of a cut should be from every edge, as a share of the cut's length. A piece
+// may have no room for that, so it's only asked of the first few attempts.
+const min_clearance = 0.1
+const choosy_attempts = 10
+
 // A piece's edges are divided as its neighbors crack, so this keeps just one half from each loop.
 data Piece { area: F64, halves: List<Size> }
 
@@ -40,15 +45,12 @@ pub fn grow(split: Split, outline: Outline, edit rng: Rng) -> Growth fails GrowE
   check("pieces", split.pieces >= 1)
   check("jitter", 0.0 <= split.jitter <= 1.0)
 
-  var growth = Growth(outline, 2.0 * F64(split.pieces)), time = 0.0, was_split = true
+  var growth = Growth(outline, 2.0 * F64(split.pieces)), time = 0.0
   var pieces = Heap.of(faces.all(growth.mesh).map(face => Piece.of(face, growth.mesh)), is_larger)
   while pieces.size < split.pieces {
     largest = pieces.pop(is_larger) else panic("there's always a piece")
     face = faces.beside(growth.mesh, largest.halves).remove(0)
-
-    // A crack that only reached a hole left the piece whole. The same cut again would run beside
-    // it.
-    cut = choose_cut(face, growth.mesh, split.jitter, is_aimed: was_split, edit rng)
+    cut = choose_cut(face, growth.mesh, split.jitter, edit rng)
     tracks = growth.start(cut.anchor, time, [cut.direction, cut.direction.reversed()])
     growth.run(F64.infinity())
     for track in tracks {
@@ -59,31 +61,34 @@ pub fn grow(split: Split, outline: Outline, edit rng: Rng) -> Growth fails GrowE
     parts =
       faces.beside(growth.mesh, largest.halves + tracks.map(track => growth.mesh.first_half(track)))
     for part in parts { pieces.push(Piece.of(part, growth.mesh), is_larger) }
-    was_split = parts.size == 2
   }
 
   growth
 }
 
-// Returns a line whose anchor is strictly inside the face. If an aimed cut has no such anchor, as
-// when it runs along an edge, the cut goes through the center in any direction.
-fn choose_cut(face: Face, mesh: Mesh, jitter: F64, is_aimed: Bool, edit rng: Rng) -> Line
-    fails GrowError {
+// Returns a line whose anchor is strictly inside the face. If the aimed cut won't do, the cut goes
+// through the center in any direction.
+fn choose_cut(face: Face, mesh: Mesh, jitter: F64, edit rng: Rng) -> Line fails GrowError {
   (sides, spans) = (face.sides(mesh), face.spans(mesh))
   center = Mass.of(sides).center
   for attempt in 0..max_misses {
-    (through, direction) = if is_aimed and attempt == 0 {
+    (through, direction) = if attempt == 0 {
       aim(sides, center, jitter, edit rng) else continue
     } else {
       (center, plane.heading(within(edit rng, pi)))
     }
 
     chord = plane.chords(sides, through, direction).max_by(found => found.length()) else continue
-    cut = Line {
-      anchor: Lattice.nearest(chord.from.mix(chord.to, 0.5)),
-      direction: Lattice.toward(direction),
+    middle = chord.from.mix(chord.to, 0.5)
+
+    // A cut that takes off a slice, or only reaches a hole, hardly moves the piece's center. The
+    // next one would run close beside it, and shave off a sliver.
+    clearance = min_clearance * chord.length()
+    if attempt < choosy_attempts and sides.any(side => side.distance_to(middle) < clearance) {
+      continue
     }
 
+    cut = Line { anchor: Lattice.nearest(middle), direction: Lattice.toward(direction) }
     if not spans.any(span => span.holds(cut.anchor))
         and exact.surround(spans, cut, Position.zero()) {
       return cut
