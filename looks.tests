@@ -215,6 +215,15 @@ test "a split cuts the short way, and jitter moves and tilts the cut" {
   expect fill(tilts, -0.35 * jitter, 0.35 * jitter)
 }
 
+test "a split whose line crosses two arms cuts the wider one" {
+  u = polygon([(0, 0), (10, 0), (10, 14), (6, 14), (6, 2), (3, 2), (3, 14), (0, 14)])
+  mirror = each(1.0, -1.0)
+  outline = Outline(u.map(corner => Point { x: corner.x * mirror, y: corner.y }))
+  var rng = random.new(1)
+  cut = cracks.grow(outline, :split(Split { pieces: 2, jitter: 0.0 }), edit rng).cracks
+  expect cut.map(crack => crack.to.x * mirror).sorted() == [6.0, 10.0]
+}
+
 // The smallest shard's area, as a share of the largest's.
 fn evenness(pattern: Pattern) -> F64 {
   areas = pattern.shards.map(shard => shard.area).sorted()
