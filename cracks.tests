@@ -90,6 +90,18 @@ test "an impact on an edge or a corner sends rays inward only" {
   expect broken_rule(Shape.square.plate(), pattern) is none
 }
 
+test "a sliver beside the outline has its center on it" {
+  // One ray runs along the edge to (0.6, 0.4), a rounding error away.
+  corners = polygon([(1, 9), (6, 4), (7, 9)]).map(corner => corner / 10.0)
+  impact = Impact { at: corners[0], rays: 8, jitter: 0.0, branching: no_branching }
+  var rng = random.new(1)
+  shards = grow(Outline(corners), :impact(impact), edit rng).shards
+  expect shards.any(shard => shard.area < 1e-15)
+  for shard in shards {
+    expect 0.1 <= shard.center.x <= 0.7 and 0.4 <= shard.center.y <= 0.9
+  }
+}
+
 test "an impact that misses the material is refused" {
   at = each(point(3, 3), point(13, 1), Point { x: 1e300, y: 0.0 })
   expect grown(:sieve, :impact(Impact { at })) fails :impact_outside
