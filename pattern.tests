@@ -125,12 +125,14 @@ test "the check of the rules notices each kind of fault" {
 }
 
 test "the check of the rules notices a wrong center, order or duration" {
-  var tilted = tee(), swapped = tee(), drawn_out = tee()
+  var tilted = tee(), strayed = tee(), swapped = tee(), drawn_out = tee()
   tilted.shards[2].center.y += 1e-9
+  strayed.shards[0].center.x = 3.0
   swapped.cracks.swap(1, 2)
   drawn_out.duration += 1.0
 
   expect broken_rule(square(), tilted) == "a shard doesn't balance on its center"
+  expect broken_rule(square(), strayed) == "a center is beyond its shard's corners"
   expect broken_rule(square(), swapped) == "cracks are listed out of order"
   expect broken_rule(square(), drawn_out) == "the duration is wrong"
 }

@@ -76,6 +76,7 @@ pub fn broken_rule(plate: Plate, pattern: Pattern) -> Str? {
   if not lasts_until_the_last_stop(pattern) { return "the duration is wrong" }
   if not areas_add_up(plate, pattern) { return "areas don't add up" }
   if not shards_tile(plate, pattern) { return "shards overlap or leave a gap" }
+  if not centers_are_among_corners(pattern) { return "a center is beyond its shard's corners" }
   if not centers_balance(plate, pattern) { return "a shard doesn't balance on its center" }
   if not edges_are_shared(plate, pattern) { return "an edge is listed wrongly" }
   if not shards_come_free_in_order(plate, pattern) { return "a shard came free at the wrong time" }
@@ -134,6 +135,16 @@ fn areas_add_up(plate: Plate, pattern: Pattern) -> Bool {
       holes.all(area => area <= allowed)
         and (signed_area(shard.corners()) + holes.sum() - shard.area).abs() <= allowed
     })
+}
+
+fn centers_are_among_corners(pattern: Pattern) -> Bool {
+  pattern.shards.all(shard => {
+    offsets = edges_of(shard).map(edge => edge.from - shard.center)
+    [0, 1].all(axis => {
+      offsets.any(offset => offset.component(axis) <= 0.0)
+        and offsets.any(offset => offset.component(axis) >= 0.0)
+    })
+  })
 }
 
 // A center is weighted by its shard's area, since that of a sliver is lost in rounding.

@@ -14,6 +14,17 @@ test "a small triangle far from the origin keeps its area" {
   expect Mass.of(loop_through([(1e12, 1e12), (1e12 + 1.0, 1e12), (1e12, 1e12 + 1.0)])).area == 0.5
 }
 
+type Tenths = Int where 0 <= it <= 10
+type Stops = List<Tenths> where 3 <= it.size <= 8
+
+// Its corners are on one line, but for their rounding.
+test "a sliver's center is between its ends" (stops: Stops) {
+  corners = stops.map(stop => (0.1 + 0.05 * F64(stop), 0.9 - 0.07 * F64(stop)))
+  center = Mass.of(loop_through(corners)).center
+  expect corners.any(((x, y)) => x <= center.x and y >= center.y)
+  expect corners.any(((x, y)) => x >= center.x and y <= center.y)
+}
+
 test "a line through a notch has a chord on each side of it" {
   notched = loop_through([(0.0, 0.0), (8.0, 0.0), (8.0, 4.0), (4.0, 0.0), (0.0, 4.0)])
   found = chords(notched, Point { x: 1.0, y: 2.0 }, Point { x: 1.0, y: 0.0 })
