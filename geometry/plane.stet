@@ -55,7 +55,12 @@ pub fn Mass.of(sides: [Side]) -> Mass {
 
   // A region that's thinner than its corners' rounding has no area that floats can measure.
   if twice_area <= 0.0 { return Mass { area: 0.0, center: origin } }
-  Mass { area: twice_area / 2.0, center: origin + moment / (3.0 * twice_area) }
+
+  // If it's only about that thin, its area is mostly rounding, and dividing by that can throw the
+  // center far beyond its ends.
+  center = origin + moment / (3.0 * twice_area)
+  bounds = Bounds.around(sides.map(side => side.from))
+  Mass { area: twice_area / 2.0, center: center.max(bounds.low).min(bounds.high) }
 }
 
 // The parts of a line that are inside a region, in order. The direction has length 1.
