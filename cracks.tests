@@ -90,6 +90,17 @@ test "an impact on an edge or a corner sends rays inward only" {
   expect broken_rule(Shape.square.plate(), pattern) is none
 }
 
+test "an impact on a slanted edge is accepted, and sends rays inward only" {
+  // Doubling is exact, so each of these is right on the edge from (100, 200) to (0, 0).
+  x = each(0.1, 0.2, 0.3, 0.7)
+  at = Point { x, y: 2.0 * x }
+  impact = Impact { at, rays: 8, rings: 0, jitter: 0.0, branching: no_branching }
+  var rng = random.new(1)
+  pattern = grow(Outline(polygon([(0, 0), (100, 0), (100, 200)])), :impact(impact), edit rng)
+  expect pattern.cracks.size == 4 and pattern.shards.size == 5
+  expect pattern.cracks.all(crack => (crack.from - at).length() < 1e-13)
+}
+
 test "a sliver beside the outline has its center on it" {
   // One ray runs along the edge to (0.6, 0.4), a rounding error away.
   corners = polygon([(1, 9), (6, 4), (7, 9)]).map(corner => corner / 10.0)
