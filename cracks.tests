@@ -101,6 +101,27 @@ test "an impact on a slanted edge is accepted, and sends rays inward only" {
   expect pattern.cracks.all(crack => (crack.from - at).length() < 1e-13)
 }
 
+type Percent = Int where 0 <= it <= 100
+
+test "an impact anywhere along an edge keeps the rules, and no ray heads outward" (
+  shape: Shape,
+  edge: Few,
+  percent: Percent,
+  seed: Int,
+) {
+  plate = shape.plate()
+  ring = if each(true, false) { plate.corners } else { plate.holes.last() else plate.corners }
+  at = ring[edge % ring.size].mix(ring[(edge + 1) % ring.size], F64(percent) / 100.0)
+  pattern = grown(shape, :impact(Impact { at, rings: 2 }), seed)
+  expect broken_rule(plate, pattern) is none
+
+  // A ray that headed outward would stop within rounding of its start.
+  rounding = 1e-14 * (plate.corners.map(corner => corner.max_abs_component()).max() else 0.0)
+  rays = pattern.cracks.filter(crack => crack.kind == :primary)
+  expect rays.all(ray => (ray.from - at).length() < rounding < (ray.to - at).length())
+  expect percent == 0 or percent == 100 or rays.size >= 5
+}
+
 test "a sliver beside the outline has its center on it" {
   // One ray runs along the edge to (0.6, 0.4), a rounding error away.
   corners = polygon([(1, 9), (6, 4), (7, 9)]).map(corner => corner / 10.0)
