@@ -135,7 +135,8 @@ test "a sliver beside the outline has its center on it" {
 }
 
 test "an impact that misses the material is refused" {
-  at = each(point(3, 3), point(13, 1), Point { x: 1e300, y: 0.0 })
+  barely = each(Point { x: 12.0 + 1e-13, y: 1.0 }, Point { x: 2.0 + 1e-13, y: 3.0 })
+  at = each(point(3, 3), point(13, 1), Point { x: 1e300, y: 0.0 }, barely)
   expect grown(:sieve, :impact(Impact { at })) fails :impact_outside
 }
 

@@ -49,7 +49,10 @@ pub type Outline {
 }
 
 pub fn Outline.new(corners: [Point], holes: [List<Point>] = []) -> Outline fails OutlineError {
-  step = step_for(corners.list() + holes.flatten())
+  on_lattice(corners, holes, step_for(corners.list() + holes.flatten()))
+}
+
+fn on_lattice(corners: [Point], holes: [List<Point>], step: F64) -> Outline fails OutlineError {
   var rings = [ring_through(corners, step, is_hole: false)].list()
   for hole in holes { rings.push(ring_through(hole, step, is_hole: true)) }
 
@@ -138,6 +141,18 @@ fn check_holes(outer: [Rim], holes: [List<Rim>]) fails OutlineError {
       }
     }
   }
+}
+
+// The same outline with one edge bent through a point, or none if it would then touch itself.
+internal fn Outline.bent(self, edge: Size, through: Point) -> Outline? {
+  var rings = List<List<Point>>(), ring = List<Point>()
+  for id, rim in @rims {
+    ring.push(rim.side.from * @step)
+    if id == edge { ring.push(through * @step) }
+    if rim.next < id { rings.push(replace(edit ring, [])) }
+  }
+
+  on_lattice(rings[0], rings[1..], @step) catch _ { none }
 }
 
 internal fn Outline.spans(self) -> List<Span> { spans_of(@rims) }

@@ -44,6 +44,14 @@ test "a hole has to be in the material" {
   expect Outline(rectangle(0, 0, 8, 8), [rectangle(1, 1, 5, 5), other]) fails :misplaced_hole(1)
 }
 
+test "an edge can be bent through a point, unless it would then touch another" {
+  outline = Outline(rectangle(0, 0, 8, 8), [rectangle(3, 1, 5, 3)])
+  expect outline.bent(0, through: point(4, -1) / outline.step) is some(bent)
+    and bent.rims.size == 9
+    and area_of(bent) == 64.0
+  expect outline.bent(0, through: point(4, 2) / outline.step) is none
+}
+
 test "the message says where the outline crosses" {
   error = OutlineError.touches_itself(point(4, 0))
   expect "{error}" == "the outline crosses or touches itself, on an edge at (4, 0)"

@@ -12,7 +12,8 @@ import ./settings { GrowError, check, within }
 
 // Its reach is the distance from the impact to the outline's farthest corner.
 pub data Impact {
-  // Inside the outline, or on its edge. From an edge, only the rays that head inward grow.
+  // Inside the outline, or on its edge within rounding. From an edge, only the rays that head
+  // inward grow.
   at: Point,
   // At least 3.
   rays: Int = 14,
@@ -25,13 +26,13 @@ pub data Impact {
   branching: Branching = Branching { rate: 3.0, angle: 0.25 },
 }
 
-pub fn grow(impact: Impact, outline: Outline, edit rng: Rng) -> Growth fails GrowError {
+pub fn grow(impact: Impact, given: Outline, edit rng: Rng) -> Growth fails GrowError {
   check("at", impact.at.is_finite())
   check("rays", impact.rays >= 3)
   check("rings", impact.rings >= 0)
   check("jitter", 0.0 <= impact.jitter <= 1.0)
 
-  center = place(impact.at, outline) else fail :impact_outside
+  (center, outline) = place(impact.at / given.step, given) else fail :impact_outside
   farthest = outline.rims.map(edge => (edge.side.from - center.point()).length()).max()
   reach = farthest else panic("an outline has corners")
   web = Web {
@@ -52,14 +53,30 @@ pub fn grow(impact: Impact, outline: Outline, edit rng: Rng) -> Growth fails Gro
   growth
 }
 
-// The impact's place on the lattice, or none if it misses the material.
-fn place(at: Point, outline: Outline) -> Lattice? {
-  if not outline.bounds.holds(at / outline.step, 0.0) { return none }
-  center = Lattice.nearest(at / outline.step)
-  rim = outline.spans()
-  is_on_edge = rim.any(span => span.holds(center))
+// A point that was worked out to be on an edge can miss it by this many lattice steps.
+const rounding = 256.0
+
+// The impact's place on the lattice, and the outline to crack. It's none if it misses the material.
+fn place(at: Point, outline: Outline) -> (Lattice, Outline)? {
+  if not outline.bounds.holds(at, rounding) { return none }
+  if outline.rims.min_by(rim => (rim.side.from - at).length()) is some(corner)
+      and (corner.side.from - at).length() <= rounding {
+    return (corner.line.anchor, outline)
+  }
+
+  center = Lattice.nearest(at)
+  spans = outline.spans()
+  if spans.any(span => span.holds(center)) { return (center, outline) }
+
+  // A slanted edge passes through few of the lattice's points, so it's the edge that has to move.
+  if outline.rims.find_min_by(rim => rim.side.distance_to(at)) is some(edge)
+      and outline.rims[edge].side.distance_to(at) <= rounding
+      and outline.bent(edge, through: at) is some(bent) {
+    return (center, bent)
+  }
+
   probe = Line { anchor: center, direction: Lattice { x: 1, y: 0 } }
-  if is_on_edge or exact.surround(rim, probe, Position.zero()) { center } else { none }
+  if exact.surround(spans, probe, Position.zero()) { (center, outline) } else { none }
 }
 
 // Each ray strays by less than half the gap, so no two coincide.
