@@ -213,6 +213,22 @@ test "with no starts, the outline is one shard that's free from the beginning" {
   expect pattern.shards is [whole] and whole.holes.size == 3 and whole.freed_at == 0.0
 }
 
+fn strip(thickness: F64) -> Outline {
+  Outline(rectangle(0, 0, 1, 1).map(corner => Point { x: corner.x, y: corner.y * thickness }))
+}
+
+test "a scatter whose grain runs along a hair doesn't fork without end" {
+  var rng = random.new(1)
+  expect grow(strip(1e-7), :scatter(Scatter { jitter: 0.0 }), edit rng).shards.size < 2000
+}
+
+test "a scatter blames the outline, and not its own defaults, if there's no room to start" {
+  // These corners are in line, but for their rounding.
+  flat = polygon([(6, 0), (8, 2), (12, 6)]).map(corner => corner * (1.0 / 3.0))
+  var rng = random.new(1)
+  expect grow(Outline(flat), :scatter(Scatter {}), edit rng) fails :too_thin
+}
+
 test "a scatter's settings are checked" {
   (style, name) = each(
     (Scatter { starts: -1 }, "starts"),
