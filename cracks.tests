@@ -222,6 +222,19 @@ test "a scatter whose grain runs along a hair doesn't fork without end" {
   expect grow(strip(1e-7), :scatter(Scatter { jitter: 0.0 }), edit rng).shards.size < 2000
 }
 
+test "a scatter's starts limit its shards, however thin the outline" (
+  digits: Few,
+  starts: Few,
+  stagger: Few,
+  jitter: Jitter,
+  seed: Int,
+) {
+  style = Scatter { starts, stagger: F64(stagger), jitter: (F64(jitter) / 4.0).powi(20) }
+  var rng = random.new(seed)
+  expect grow(strip(F64(10).powi(-digits)), :scatter(style), edit rng).shards.size
+    <= 1 + 200 * starts
+}
+
 test "a scatter blames the outline, and not its own defaults, if there's no room to start" {
   // These corners are in line, but for their rounding.
   flat = polygon([(6, 0), (8, 2), (12, 6)]).map(corner => corner * (1.0 / 3.0))
