@@ -94,5 +94,3 @@ Other tests cover:
 
 ## Speed
 A pattern takes about 25 microseconds and 2 to 3 KB for each shard, up to the million that were tried. Three things take time that grows with their square: rays (3,000 take 3 s), holes when splitting (10,000 take 20 s), and long, close edges (a comb of 5,000 teeth takes 8 s).
-
-Forks come per spacing, which is tiny in a hair-thin outline. So a scatter whose `grain` runs along one, with no `jitter`, can have millions of them. Use `no_branching` there.

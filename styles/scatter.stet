@@ -11,7 +11,8 @@ import ./forking { Branching, Forking }
 import ./sampling
 import ./settings { GrowError, check, within }
 
-// Lengths here are in spacings. One is the side of a square that has one start's share of the area.
+// Lengths here are in spacings. One is the side of a square that has one start's share of the area,
+// or in a hair-thin outline, a tenth of its share of the length.
 pub data Scatter {
   // How many points a crack runs both ways from. At least 0.
   starts: Int = 30,
@@ -29,7 +30,7 @@ pub data Scatter {
 
 pub fn grow(scatter: Scatter, outline: Outline, edit rng: Rng) -> Growth fails GrowError {
   starts = Size.of(scatter.starts) else fail :bad_setting("starts")
-  spacing = (outline.area / F64(max(starts, 1))).sqrt()
+  spacing = spacing_of(outline, F64(max(starts, 1)))
   period = scatter.stagger * spacing
   check("stagger", scatter.stagger >= 0.0 and period.is_finite())
   check("grain", scatter.grain.is_finite())
@@ -48,6 +49,12 @@ pub fn grow(scatter: Scatter, outline: Outline, edit rng: Rng) -> Growth fails G
 
   growth.run(F64.infinity(), (edit grown, fork) => forks.on_start(edit grown, fork, edit rng))
   growth
+}
+
+// By area alone, there would be no limit to the spacings along a hair, or to the forks on a crack
+// that runs along it.
+fn spacing_of(outline: Outline, starts: F64) -> F64 {
+  max((outline.area / starts).sqrt(), outline.bounds.diagonal() / starts / 10.0)
 }
 
 fn Scatter.direction(self, edit rng: Rng) -> Lattice {
