@@ -125,6 +125,7 @@ fn cracks_start_in_order(pattern: Pattern) -> Bool {
 
 fn lasts_until_the_last_stop(pattern: Pattern) -> Bool {
   pattern.duration == (pattern.cracks.map(crack => crack.stops).max() else 0.0)
+    and pattern.shards.all(shard => shard.freed_at <= pattern.duration)
 }
 
 fn areas_add_up(plate: Plate, pattern: Pattern) -> Bool {
