@@ -90,6 +90,13 @@ test "an impact on an edge or a corner sends rays inward only" {
   expect broken_rule(Shape.square.plate(), pattern) is none
 }
 
+test "an impact that misses an edge or a corner by a rounding error is taken to be on it" {
+  x = 12.0 + each(-2e-15, 2e-15)
+  (y, rays) = each((6.0, 4), (12.0, 2))
+  impact = Impact { at: Point { x, y }, rays: 7, rings: 0, jitter: 0.0, branching: no_branching }
+  expect x != 12.0 and grown(:square, :impact(impact)).cracks.size == rays
+}
+
 test "an impact on a slanted edge is accepted, and sends rays inward only" {
   // Doubling is exact, so each of these is right on the edge from (100, 200) to (0, 0).
   x = each(0.1, 0.2, 0.3, 0.7)
@@ -291,6 +298,13 @@ test "each split starts when the one before it has stopped" {
   for i in 2..cracks.size by 2 {
     expect cracks[i].starts == max(cracks[i - 2].stops, cracks[i - 1].stops)
   }
+}
+
+test "a piece is split even if no cut through its center is clear of its holes" {
+  specks = [rectangle(9_000, 9_000, 9_001, 9_001), rectangle(-9_001, -9_001, -9_000, -9_000)]
+  outline = Outline(rectangle(-100_000, -100_000, 100_000, 100_000), specks)
+  var rng = random.new(1)
+  expect grow(outline, :split(Split { pieces: 2, jitter: 0.0 }), edit rng).shards.size == 2
 }
 
 test "a split's settings are checked" {

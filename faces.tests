@@ -44,3 +44,10 @@ test "a piece can lie wholly within another, and have a hole of its own" {
   cuts = [(10, 5, 1, 0), (10, 15, 1, 0)]
   expect pieces(each(holes, holes.reversed()), cuts) == [(116.0, 1), (216.0, 1)]
 }
+
+test "a hole goes to the inner of two pieces, even if the outer one is found later" {
+  holes = [rectangle(9, 9, 11, 11), rectangle(2, 2, 4, 18), rectangle(16, 2, 18, 18)]
+  frame = [(1, 10, 0, 1), (19, 10, 0, 1), (10, 1, 1, 0), (10, 19, 1, 0)]
+  found = pieces(holes, [(10, 5, 1, 0), (10, 15, 1, 0)].list() + frame)
+  expect found.last_items(2) == [(116.0, 1), (140.0, 1)]
+}
