@@ -28,7 +28,7 @@ pub data Crack {
 // there.
 pub fn Crack.tip_at(self, time: F64) -> Point? {
   claim (result is none) == (time < @starts)
-  claim if @starts <= @stops <= time { identical(result, some(@to)) }
+  claim if @starts <= time and @stops <= time { identical(result, some(@to)) }
 
   if time < @starts { return none }
   if time >= @stops { @to } else { @from.mix(@to, (time - @starts) / (@stops - @starts)) }
