@@ -4,6 +4,7 @@
 - The spec says "any polygon". That's taken to mean convex or not, wound either way, with or without holes. One that crosses or touches itself has no agreed inside, and is refused.
 - The spec says that the user supplies "random numbers". They're taken as a `random.Rng`.
 - The spec doesn't say which tip stops when two arrive together. The crack that started first goes on.
+- The spec gives no sizes. Outlines are taken to have up to some thousands of holes, and their corners not to crowd into one spot. Beyond that they're slow (README.md, Speed), and would need a tree in place of the even grid.
 
 ## Rules that always hold
 1. Cracks never pass through each other, or leave the outline.
@@ -17,9 +18,11 @@
 ## Other rules
 - A crack never ends in the open, so every one reaches another crack or the outline.
 - A tip that runs into a junction is `stopped_by` the oldest crack that lies across its path there, or by none if the junction is on the outline.
+- A scatter's spacing is never less than a tenth of the outline's diagonal divided by `starts`. That only matters in a hair-thin outline.
+- A `branching.rate` is refused if forks would be closer than about 2e-14 of the outline's largest coordinate. On a speck that's very far from the origin, even the default is.
 - Forks grow at 0.9 of `speed`, and ring cracks at 0.5.
 - A crack that only reaches a hole may have the same shard on both sides. It's in `cracks`, but it isn't an edge of that shard, and doesn't delay its `freed_at`.
-- A split takes the longest stretch of its line that's in the piece. If the middle of that is nearer to an edge than a tenth of its length, the cut goes through the piece's center in a random direction instead, even with no `jitter`. After ten such tries, any cut will do.
+- A split takes the longest stretch of its line that's in the piece. If the middle of that is nearer to an edge than a tenth of its length, the cut goes through the piece's center in a random direction instead, even with no `jitter`. After ten tries, any cut will do.
 - Shards that touch at only a point aren't neighbors.
 - An uncracked outline is one shard, which is free at time 0.
 - Repeated corners are dropped, including a last one that repeats the first. The others come back exactly as they were given.

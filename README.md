@@ -54,7 +54,7 @@ The demo draws mud, glaze and glass as an animated SVG:
 Cracks and shards refer to each other by their indexes in the pattern. A time is a distance divided by `speed`, which is 1 unless you give it. A shard's outline runs counterclockwise with y up, and its holes run clockwise.
 
 ## What's proved, and what's tested
-Where cracks meet is worked out in whole numbers and fractions, so near misses and dead heats can't tangle the pattern. Only the times and the returned coordinates are rounded.
+Where cracks meet is worked out in whole numbers and fractions, so near misses and dead heats can't tangle the pattern. The outline, the starts and the directions are rounded once, on the way in. After that, only the times and the returned coordinates are.
 
 ### Proved of growth
 These hold of the exact cracks, at every step, in any style. Turning those into the floats in a `Pattern` is only tested.
@@ -71,11 +71,11 @@ These hold of the exact cracks, at every step, in any style. Turning those into 
 - `tip_at` is none just when the crack hasn't started, and is exactly `to` once it has stopped.
 - `grow` reads no clock, file or other outside thing, so only its arguments decide the pattern.
 
-Nothing proves that `grow` returns. These proofs cover the calls that do.
+Nothing proves that `grow` returns, that it accepts good settings, or that it makes the cracks that a style asks for. These proofs cover whatever pattern it does return.
 
 ### Checked on every call
 `grow` panics if one of these fails, which would be a bug in this package. The proofs about edges rely on the last three.
-- **The shards' areas add up to the outline's.** It allows about 1e-10 of a square's area with the default settings, and more for long cracks, many of them, or an outline that's far from the origin.
+- **The shards' areas add up to the outline's.** It allows about 1e-10 of a square's area with the default settings, and more for long cracks or many of them. It says little of an outline that's a billionth as thick as its largest coordinate, whether that's a hair or a distant speck.
 - An edge along a crack has a different shard on each side, and one on the outline has no neighbor.
 - No side of an edge goes to two shards.
 - The cracks that have one shard on both sides can be cut out of its outline in pairs, without tangling.
@@ -90,7 +90,12 @@ A separate checker (rules.tests) tries these on generated outlines and settings,
 Other tests cover:
 - That nothing starts on a crack, and that no crack runs along another or along the outline.
 - The speeds of forks and rings, and what each setting does to a pattern (looks.tests).
-- Which outlines and settings are refused.
+- That splitting leaves no slivers, and that a scatter's shards are in proportion to its starts, however thin the outline.
+- Which outlines, settings and impacts are refused.
 
 ## Speed
-A pattern takes about 25 microseconds and 2 to 3 KB for each shard, up to the million that were tried. Three things take time that grows with their square: rays (3,000 take 3 s), holes when splitting (10,000 take 20 s), and long, close edges (a comb of 5,000 teeth takes 8 s).
+A pattern takes about 25 microseconds and 2 to 3 KB for each shard, up to the million that were tried. These take time that grows with their square:
+- Rays: 3,000 take 3 s.
+- Holes: 40,000 take 2 s to check, and 35 s to scatter into 260,000 shards. Splitting an outline with 10,000 takes 11 s.
+- Holes times corners: 5,000 holes inside 25,000 corners take 4 s to check.
+- Edges that crowd together: a comb of 5,000 long teeth takes 8 s, and so does a pinhole with 50,000 corners.

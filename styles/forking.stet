@@ -8,7 +8,8 @@ import ../growth { Branch, Growth }
 import ./settings { GrowError, check, within }
 
 pub data Branching {
-  // How many times a crack forks, on average, in a length that the style names. At least 0.
+  // How many times a crack forks, on average, in a length that the style names. At least 0, and
+  // not so high that the gaps between forks are lost in the rounding of the outline's coordinates.
   rate: F64,
   // How far a fork turns from its parent, to either side, in radians. More than 0 and less than pi.
   angle: F64,
