@@ -29,5 +29,5 @@
 - An outline's largest coordinate has to be between 1e-140 and 1e140, so that areas fit in floats.
 - An impact counts as on an edge or a corner if it's within rounding of it, which is about 1e-15 of the outline's largest coordinate. Only the rays that head inward grow, so at a sharp corner there may be none.
 - A start that lands exactly on a crack is left out. So is a start or a branch that would run along an edge, or along the line of a crack that's still growing. Random starts all but never do.
-- Directions are rounded to about a billionth of a radian. So in a regular pattern, cracks that would meet at one point may miss by that much, and leave a tiny edge or shard. Its length or area may round to 0, and then its `center` is only somewhere along it.
+- Directions are rounded to about a billionth of a radian. So in a regular pattern, cracks that would meet at one point may miss by that much, and leave a tiny edge or shard. Its length or area may round to 0, and then its `center` is only known to be within its bounds.
 - If the material is too thin for floats to find a point in it, scattering or splitting fails with `too_thin`.

@@ -90,7 +90,8 @@ A separate checker (rules.tests) tries these on generated outlines and settings,
 Other tests cover:
 - That nothing starts on a crack, and that no crack runs along another or along the outline.
 - The speeds of forks and rings, and what each setting does to a pattern (looks.tests).
-- That splitting leaves no slivers, and that a scatter's shards are in proportion to its starts, however thin the outline.
+- That splitting leaves no shard too small to see, on concave and holed outlines that aren't hair-thin.
+- That with the default branching, a scatter's shards are in proportion to its starts, however thin the outline.
 - Which outlines, settings and impacts are refused.
 
 ## Speed
