@@ -5,6 +5,8 @@
 - The spec says that the user supplies "random numbers". They're taken as a `random.Rng`.
 - The spec doesn't say which tip stops when two arrive together. The crack that started first goes on.
 - The spec gives no sizes. Outlines are taken to have up to some thousands of holes, and their corners not to crowd into one spot. Beyond that they're slow (README.md, Speed), and would need a tree in place of the even grid.
+- The ticket on blows accepts any finite time. One that's over about 1e290 times as long as a tip takes to cross the outline doesn't fit in floats, and is refused too.
+- That ticket says that an impact which misses a crack "however narrowly" breaks only its own side. An impact is still rounded on the way in, by up to about 3e-18 of the outline's largest coordinate, so a miss that's narrower than that is a hit.
 
 ## Rules that always hold
 1. Cracks never pass through each other, or leave the outline.
@@ -13,7 +15,11 @@
 4. Every edge between two shards is listed by both.
 5. A shard comes free at the moment when the last edge that it shares has cracked, and shards are listed in that order.
 6. Cracks are listed in the order that they started, and `starts` never goes down along the list.
-7. The same outline, style and random numbers give the same pattern.
+7. The same outline, style or blows, and random numbers give the same pattern.
+8. All of these hold across blows, whichever blow a crack is from.
+9. A blow never changes the past. With the same random numbers, adding one to the end of the list leaves the same cracks, at the same indexes, just as far along at any time before its own.
+10. At any time, each shard is in exactly one piece, and pieces only ever divide.
+11. A shard that has neighbors is a piece by itself from the moment it came free, and never before.
 
 ## Other rules
 - A crack never ends in the open, so every one reaches another crack or the outline.
@@ -28,6 +34,10 @@
 - Repeated corners are dropped, including a last one that repeats the first. The others come back exactly as they were given.
 - An outline's largest coordinate has to be between 1e-140 and 1e140, so that areas fit in floats.
 - An impact counts as on an edge or a corner if it's within rounding of it, which is about 1e-15 of the outline's largest coordinate. Only the rays that head inward grow, so at a sharp corner there may be none.
-- A start that lands exactly on a crack is left out. So is a start or a branch that would run along an edge, or along the line of a crack that's still growing. Random starts all but never do.
+- A scatter's start that lands exactly on a crack is left out, but an impact there sends out its rays. A start, a ray or a branch that would run along an edge or a crack, or along the line of a crack that's still growing, is left out. Random ones all but never do.
+- A tip that gets to an impact's spot just as it strikes goes on. One that gets there later stops.
+- The blows' times and settings are all checked before anything grows, and the first blow that's wrong is the one that's named. A bad `speed` is no blow's fault.
+- Blows draw on the one `Rng` as they grow. So from its time on, a blow can also change where earlier ones fork, even in pieces that it doesn't touch.
+- Of two splits that are waiting, the earlier in the list makes all of its cuts first.
 - Directions are rounded to about a billionth of a radian. So in a regular pattern, cracks that would meet at one point may miss by that much, and leave a tiny edge or shard. Its length or area may round to 0, and then its `center` is only known to be within its bounds.
 - If the material is too thin for floats to find a point in it, scattering or splitting fails with `too_thin`.
