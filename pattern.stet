@@ -73,7 +73,7 @@ pub data Pattern {
 // What a lattice step and a unit of growth's time are in the caller's units.
 pub data Scale { length: F64, time: F64 }
 
-type Piece { face: Face, mass: Mass, freed_at: F64 }
+type Region { face: Face, mass: Mass, freed_at: F64 }
 
 // Reads the pattern from a growth that has run to its end.
 pub fn read(growth: Growth, scale: Scale) -> Pattern {
@@ -143,15 +143,15 @@ fn shards_of(growth: Growth, scale: Scale) -> List<Shard> {
   claim every shard in result { follows(shard, growth.mesh, scale.length) }
   claim every shard in result { is_closed(shard) and names_its_neighbors(shard) }
 
-  var pieces = List<Piece>()
+  var regions = List<Region>()
   for face in take faces.all(growth.mesh) {
-    pieces.push(piece_of(growth, face.without_slits(growth.mesh), scale))
+    regions.push(region_of(growth, face.without_slits(growth.mesh), scale))
   }
 
   // Sorting is stable, so area breaks the ties.
-  pieces.sort_by(piece => piece.mass.area)
-  pieces.sort_by(piece => piece.freed_at)
-  link(growth.mesh, pieces, scale.length)
+  regions.sort_by(region => region.mass.area)
+  regions.sort_by(region => region.freed_at)
+  link(growth.mesh, regions, scale.length)
 }
 
 pub spec fn are_in_order(shards: [Shard]) -> Bool {
@@ -225,37 +225,37 @@ spec fn is_half(edge: Edge, mesh: Mesh, half: Size, length: F64) -> Bool {
     and identical(edge.to, mesh.place_of(twin) * length)
 }
 
-// Makes a shard of each piece, with the neighbor across each edge.
-fn link(mesh: Mesh, pieces: [Piece], length: F64) -> List<Shard> {
-  proved require every piece in pieces { piece.face.is_closed(mesh) }
+// Makes a shard of each region, with the neighbor across each edge.
+fn link(mesh: Mesh, regions: [Region], length: F64) -> List<Shard> {
+  proved require every region in regions { region.face.is_closed(mesh) }
 
   claim are_mutual(result)
   claim every shard in result { is_closed(shard) and names_its_neighbors(shard) }
   claim every shard in result { follows(shard, mesh, length) }
-  claim result.size == pieces.size
-  claim every index, piece in pieces { identical(result[index].freed_at, piece.freed_at) }
+  claim result.size == regions.size
+  claim every index, region in regions { identical(result[index].freed_at, region.freed_at) }
 
-  owners = owners_of(pieces, mesh.half_count())
-  pieces.map(piece => shard_of(mesh, piece, owners, length))
+  owners = owners_of(regions, mesh.half_count())
+  regions.map(region => shard_of(mesh, region, owners, length))
 }
 
-// The index of the piece that each half borders.
-fn owners_of(pieces: [Piece], half_count: Size) -> List<Size?> {
+// The index of the region that each half borders.
+fn owners_of(regions: [Region], half_count: Size) -> List<Size?> {
   claim result.size == half_count
-  claim every index, piece in pieces {
+  claim every index, region in regions {
     every half: Size {
-      if piece.face.has(half) { half < half_count and result[half] == index }
+      if region.face.has(half) { half < half_count and result[half] == index }
     }
   }
 
   claim every half, owner in result {
-    if owner is some(index) { index < pieces.size and pieces[index].face.has(half) }
+    if owner is some(index) { index < regions.size and regions[index].face.has(half) }
   }
 
   var owners = List<Size?>.filled(half_count, none)
-  for index, piece in pieces {
-    for half in piece.face.halves() {
-      if owners[half] is not none { panic("a half borders one piece") }
+  for index, region in regions {
+    for half in region.face.halves() {
+      if owners[half] is not none { panic("a half borders one region") }
       owners[half] = index
     }
   }
@@ -263,12 +263,12 @@ fn owners_of(pieces: [Piece], half_count: Size) -> List<Size?> {
   owners
 }
 
-fn shard_of(mesh: Mesh, piece: Piece, owners: [Size?], length: F64) -> Shard {
-  claim identical(result.freed_at, piece.freed_at)
+fn shard_of(mesh: Mesh, region: Region, owners: [Size?], length: F64) -> Shard {
+  claim identical(result.freed_at, region.freed_at)
   claim names_its_neighbors(result)
-  claim if piece.face.is_closed(mesh) { is_closed(result) }
+  claim if region.face.is_closed(mesh) { is_closed(result) }
   claim every half: Size {
-    if piece.face.has(half) {
+    if region.face.has(half) {
       any edge: Edge {
         lists(result, edge) and draws(edge, mesh, half, owners, length)
       }
@@ -278,22 +278,22 @@ fn shard_of(mesh: Mesh, piece: Piece, owners: [Size?], length: F64) -> Shard {
   claim every edge: Edge {
     if lists(result, edge) {
       any half: Size {
-        piece.face.has(half) and draws(edge, mesh, half, owners, length)
+        region.face.has(half) and draws(edge, mesh, half, owners, length)
       }
     }
   }
 
-  outline = ring_of(mesh, piece.face.outer, owners, length)
-  holes = piece.face.holes.map(hole => ring_of(mesh, hole, owners, length))
+  outline = ring_of(mesh, region.face.outer, owners, length)
+  holes = region.face.holes.map(hole => ring_of(mesh, hole, owners, length))
   edges = outline + holes.flatten()
-  Mass { area, center } = piece.mass
+  Mass { area, center } = region.mass
   shard = Shard {
     outline,
     holes,
     neighbors: neighbors_of(edges),
     area,
     center,
-    freed_at: piece.freed_at,
+    freed_at: region.freed_at,
   }
 
   prove every edge in edges { lists(shard, edge) }
@@ -325,7 +325,7 @@ fn neighbors_of(edges: [Edge]) -> List<Size> {
   neighbors
 }
 
-fn piece_of(growth: Growth, take face: Face, scale: Scale) -> Piece {
+fn region_of(growth: Growth, take face: Face, scale: Scale) -> Region {
   claim result.face == face
 
   var freed_at = 0.0
@@ -338,7 +338,7 @@ fn piece_of(growth: Growth, take face: Face, scale: Scale) -> Piece {
 
   Mass { area, center } = Mass.of(face.sides(growth.mesh))
   mass = Mass { area: area * scale.length * scale.length, center: center * scale.length }
-  Piece { face, mass, freed_at }
+  Region { face, mass, freed_at }
 }
 
 spec fn draws(edge: Edge, mesh: Mesh, half: Size, owners: [Size?], length: F64) -> Bool {
