@@ -39,6 +39,8 @@ pub type Crack = patterns.Crack
 pub type CrackKind = route.CrackKind
 pub type Shard = patterns.Shard
 pub type Edge = patterns.Edge
+pub type Seam = patterns.Seam
+pub type Piece = patterns.Piece
 
 // Grows cracks until every one has stopped. `speed` is how far a tip goes in one unit of time. It
 // scales the times, and doesn't change the pattern.

@@ -1,5 +1,9 @@
 // What a caller gets back, in the caller's units of length and time.
 
+part pieces
+
+import graph { UnionFind }
+
 import ./faces { Face }
 import ./geometry/exact { Point }
 import ./geometry/plane { Mass, slack }
@@ -61,11 +65,22 @@ pub data Shard {
 // The shard's outline as a polygon.
 pub fn Shard.corners(self) -> List<Point> { @outline.map(edge => edge.from) }
 
+// An edge that two shards share.
+pub data Seam {
+  // The shards' indexes.
+  lower: Size,
+  higher: Size,
+  // When it finished cracking.
+  cracked_at: F64,
+}
+
 pub data Pattern {
   // In the order that they started.
   cracks: List<Crack>,
   // In the order that they came free. Of those that came free together, the smaller is first.
   shards: List<Shard>,
+  // Each edge between two shards, once.
+  seams: List<Seam>,
   // When the last crack stopped. The first starts at 0.
   duration: F64,
 }
@@ -95,7 +110,9 @@ pub fn read(growth: Growth, scale: Scale) -> Pattern {
 
   var duration = 0.0
   for crack in cracks { duration = max(duration, crack.stops) }
-  Pattern { cracks, shards: shards_of(growth, scale), duration }
+  regions = regions_of(growth, scale)
+  shards = link(growth.mesh, regions, scale.length)
+  Pattern { cracks, shards, seams: seams_of(growth, regions, scale), duration }
 }
 
 // Whether the shards' areas add up to the outline's. Rounding can move each edge a little, and
@@ -137,11 +154,9 @@ fn crack_on(growth: Growth, track: Size, scale: Scale) -> Crack {
   }
 }
 
-fn shards_of(growth: Growth, scale: Scale) -> List<Shard> {
-  claim are_mutual(result)
-  claim are_in_order(result)
-  claim every shard in result { follows(shard, growth.mesh, scale.length) }
-  claim every shard in result { is_closed(shard) and names_its_neighbors(shard) }
+fn regions_of(growth: Growth, scale: Scale) -> List<Region> {
+  claim every region in result { region.face.is_closed(growth.mesh) }
+  claim every i in 1..result.size { not result[i].freed_at < result[i - 1].freed_at }
 
   var regions = List<Region>()
   for face in take faces.all(growth.mesh) {
@@ -151,7 +166,24 @@ fn shards_of(growth: Growth, scale: Scale) -> List<Shard> {
   // Sorting is stable, so area breaks the ties.
   regions.sort_by(region => region.mass.area)
   regions.sort_by(region => region.freed_at)
-  link(growth.mesh, regions, scale.length)
+  regions
+}
+
+fn seams_of(growth: Growth, regions: [Region], scale: Scale) -> List<Seam> {
+  owners = owners_of(regions, growth.mesh.half_count())
+  var seams = List<Seam>()
+  for half, owner in owners {
+    if owner is some(lower) and owners[growth.mesh.twin(half)] is some(higher) and lower < higher {
+      seams.push(Seam { lower, higher, cracked_at: cracked_at(growth, half, scale) })
+    }
+  }
+
+  seams
+}
+
+// When the tip got to the far end of an edge of its crack.
+fn cracked_at(growth: Growth, half: Size, scale: Scale) -> F64 {
+  growth.time_at(growth.mesh.track_of(half), growth.mesh.edge_end(half)) * scale.time
 }
 
 pub spec fn are_in_order(shards: [Shard]) -> Bool {
@@ -330,9 +362,8 @@ fn region_of(growth: Growth, take face: Face, scale: Scale) -> Region {
 
   var freed_at = 0.0
   for half in face.halves() {
-    track = growth.mesh.track_of(half)
-    if crack_index(growth.mesh, track) is not none {
-      freed_at = max(freed_at, growth.time_at(track, growth.mesh.edge_end(half)) * scale.time)
+    if crack_index(growth.mesh, growth.mesh.track_of(half)) is not none {
+      freed_at = max(freed_at, cracked_at(growth, half, scale))
     }
   }
 

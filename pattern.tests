@@ -79,6 +79,25 @@ test "shards come in the order that they came free, with their neighbors" {
   expect shards[0].center == Point { x: 8.0, y: 1.5 } and tee().duration == 10.0
 }
 
+test "shards are one piece until the edges between them have cracked" {
+  whole = Piece { shards: [0, 1, 2], area: 144.0, center: point(6, 6) }
+  expect tee().pieces_at(each(-1.0, 0.0, 5.9)) == [whole]
+
+  // The upright crack has already cut off shard 0, but shards 1 and 2 hold until it ends.
+  expect tee().pieces_at(each(6.0, 9.9)) is [corner, rest]
+    and corner == Piece { shards: [0], area: 24.0, center: Point { x: 8.0, y: 1.5 } }
+    and (rest.shards, rest.area) == ([1, 2], 120.0)
+    and (rest.center - Point { x: 5.6, y: 6.9 }).length() < 1e-14
+  expect tee().pieces_at(each(10.0, F64.infinity())).map(piece => piece.area) == [24.0, 48.0, 72.0]
+}
+
+test "a piece has a center even if its area is vast, or too small to measure" {
+  var pattern = tee()
+  area = each(1e280, 0.0)
+  for edit shard in pattern.shards { (shard.area, shard.center) = (area, shard.center * 1e139) }
+  expect pattern.pieces_at(0.0) is [whole] and 2e139 <= whole.center.x <= 8e139
+}
+
 test "a tip moves steadily from its start to its stop" {
   crack = tee().cracks[3]
   expect crack.stopped_by == 0 and crack.tip_at(0.5) is none
@@ -135,6 +154,15 @@ test "the check of the rules notices a wrong center, order or duration" {
   expect broken_rule(square(), strayed) == "a center is beyond its shard's corners"
   expect broken_rule(square(), swapped) == "cracks are listed out of order"
   expect broken_rule(square(), drawn_out) == "the duration is wrong"
+}
+
+test "the check of the rules notices a seam that's missing, or a moment late" {
+  var torn = tee(), late = tee()
+  _ = torn.seams.pop()
+  for edit seam in late.seams { seam.cracked_at += 1e-14 }
+
+  expect broken_rule(square(), torn) == "a seam is listed wrongly"
+  expect broken_rule(square(), late) == "a shard is a piece at the wrong time"
 }
 
 test "the check of the rules notices a shard that has slid by a billionth" {

@@ -2,7 +2,7 @@
 // floats on what a caller sees, and compares every pair of things.
 
 import ./geometry/exact { Point }
-import ./pattern { Crack, Edge, Pattern, Shard }
+import ./pattern { Crack, Edge, Pattern, Piece, Shard }
 
 data Stroke { from: Point, to: Point }
 
@@ -80,6 +80,9 @@ pub fn broken_rule(plate: Plate, pattern: Pattern) -> Str? {
   if not centers_balance(plate, pattern) { return "a shard doesn't balance on its center" }
   if not edges_are_shared(plate, pattern) { return "an edge is listed wrongly" }
   if not shards_come_free_in_order(plate, pattern) { return "a shard came free at the wrong time" }
+  if not seams_match_edges(plate, pattern) { return "a seam is listed wrongly" }
+  if not pieces_hold_together(plate, pattern) { return "a piece is wrong" }
+  if not free_shards_are_pieces(pattern) { return "a shard is a piece at the wrong time" }
   none
 }
 
@@ -249,4 +252,84 @@ fn shards_come_free_in_order(plate: Plate, pattern: Pattern) -> Bool {
 
       (shard.freed_at - last).abs() <= lateness
     })
+}
+
+fn seams_match_edges(plate: Plate, pattern: Pattern) -> Bool {
+  lateness = plate.tolerance() + 1e-13 * pattern.duration
+  var expected = List<(Int, Int, F64)>()
+  for index, shard in pattern.shards {
+    for edge in edges_of(shard) {
+      (crack, neighbor) = (pattern.cracks[edge.crack else continue], edge.neighbor else continue)
+      ends = max(passes_at(crack, edge.from), passes_at(crack, edge.to))
+      if index < neighbor { expected.push((index, neighbor, ends)) }
+    }
+  }
+
+  listed = pattern.seams.sorted_by(seam => (seam.lower, seam.higher, seam.cracked_at))
+  listed.size == expected.size and every i, (lower, higher, ends) in expected.sorted() {
+    (listed[i].lower, listed[i].higher) == (lower, higher)
+      and (listed[i].cracked_at - ends).abs() <= lateness
+  }
+}
+
+// Spreads each shard's index across the seams that still hold, until the lowest has got everywhere.
+fn shards_by_piece(pattern: Pattern, time: F64) -> List<List<Int>> {
+  indexes = List.filled_by(pattern.shards.size, index => Int(index))
+  holding = pattern.seams.filter(seam => time < seam.cracked_at)
+  var lowest = copy indexes
+  while holding.any(seam => lowest[seam.lower] != lowest[seam.higher]) {
+    for seam in holding {
+      least = min(lowest[seam.lower], lowest[seam.higher])
+      (lowest[seam.lower], lowest[seam.higher]) = (least, least)
+    }
+  }
+
+  indexes
+    .filter(first => lowest[first] == first)
+    .map(first => indexes.filter(index => lowest[index] == first))
+}
+
+fn has_mass_of_its_shards(plate: Plate, pattern: Pattern, piece: Piece) -> Bool {
+  shards = piece.shards.map(index => pattern.shards[index])
+  var moment = Point.zero()
+  for shard in shards { moment += (shard.center - piece.center) * shard.area }
+  (shards.sum(shard => shard.area) - piece.area).abs() <= plate.area_tolerance()
+    and moment.max_abs_component() <= plate.tolerance() * piece.area
+}
+
+// A few of the moments when shards come free, and the moment just before each.
+fn telling_times(pattern: Pattern) -> List<F64> {
+  List
+    .filled_by(5, i => pattern.shards[i * (pattern.shards.size - 1) / 4].freed_at)
+    .flat_map(time => [time.nextafter(-1.0), time].list())
+    .sorted()
+}
+
+fn pieces_hold_together(plate: Plate, pattern: Pattern) -> Bool {
+  var before = pattern.pieces_at(-1.0)
+  if before.size != 1 { return false }
+  for time in telling_times(pattern) {
+    pieces = pattern.pieces_at(time)
+    if pieces.map(piece => piece.shards.map(index => Int(index))) != shards_by_piece(pattern, time)
+        or not pieces.all(piece => has_mass_of_its_shards(plate, pattern, piece))
+        or not pieces.all(
+          piece => before.any(whole => piece.shards.all(s => whole.shards.has(s)))
+        ) {
+      return false
+    }
+
+    before = pieces
+  }
+
+  true
+}
+
+fn free_shards_are_pieces(pattern: Pattern) -> Bool {
+  pattern.shards.size == 1 or telling_times(pattern).all(time => {
+    pattern.pieces_at(time).all(piece => {
+      piece.shards.all(
+        index => (piece.shards.size == 1) == (pattern.shards[index].freed_at <= time)
+      )
+    })
+  })
 }
