@@ -394,3 +394,30 @@ test "any small outline that's accepted keeps the rules" (
   pattern = grow(outline, style, edit rng) catch :impact_outside { return }
   expect broken_rule(Plate { corners, holes }, pattern) is none
 }
+
+fn fingerprint(pattern: Pattern) -> u64 {
+  var numbers = List<F64>()
+  for crack in pattern.cracks {
+    numbers.extend([crack.from.x, crack.from.y, crack.to.x, crack.to.y, crack.starts, crack.stops])
+  }
+
+  for shard in pattern.shards {
+    numbers.extend([shard.area, shard.center.x, shard.center.y, shard.freed_at])
+    numbers.extend(shard.corners().map(corner => corner.x))
+  }
+
+  var hash: u64 = 0
+  for number in numbers { hash = hash *% 1_000_003 +% number.bits() }
+  hash
+}
+
+test "a seed gives the pattern that it always has, to the last digit" {
+  (style, expected) = each(
+    (Style.scatter(Scatter {}), u64(2487077930244434923)),
+    (Style.impact(Impact { at: point(150, 120) }), u64(9230257015003217982)),
+    (Style.split(Split {}), u64(16215221238372835077)),
+  )
+
+  var rng = random.new(7)
+  expect fingerprint(grow(Outline(rectangle(0, 0, 400, 300)), style, edit rng, 100.0)) == expected
+}
