@@ -13,6 +13,7 @@ import ./geometry/exact
 import ./outline as outlines
 import ./pattern as patterns
 import ./route
+import ./schedule
 import ./styles/forking
 import ./styles/impact
 import ./styles/scatter
@@ -25,7 +26,7 @@ pub type Point = exact.Point
 pub type Outline = outlines.Outline
 pub type OutlineError = outlines.OutlineError
 
-pub type Style = scatter(Scatter) | impact(Impact) | split(Split)
+pub type Style = schedule.Style
 pub type Scatter = scatter.Scatter
 pub type Impact = impact.Impact
 pub type Split = split.Split
@@ -63,12 +64,7 @@ pub fn grow(outline: Outline, style: Style, edit rng: Rng, speed: F64 = 1.0) -> 
   // The times have to fit in floats, without overflowing or vanishing.
   scale = patterns.Scale { length: outline.step, time: outline.step / speed }
   settings.check("speed", scale.time >= F64.smallest_normal() and scale.time.is_finite())
-  growth = match style {
-    :scatter(chosen) => scatter.grow(chosen, outline, edit rng)
-    :impact(chosen) => impact.grow(chosen, outline, edit rng)
-    :split(chosen) => split.grow(chosen, outline, edit rng)
-  }
-
+  growth = schedule.grow(style, outline, edit rng)
   pattern = patterns.read(growth, scale)
   settings.check("speed", pattern.duration.is_finite())
   if not patterns.areas_add_up(pattern, outline) { panic("the shards' areas add up") }

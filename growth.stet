@@ -15,6 +15,8 @@ import ./turns { Time, Turns }
 // What's known of a crack, apart from where it runs.
 pub data Trail {
   began: Time,
+  // The index of the blow that it's from.
+  blow: Size,
   speed: F64 = 1.0,
   kind: CrackKind = :primary,
   parent: Size? = none,
@@ -36,6 +38,7 @@ pub type Growth {
   // How many tips are growing along each line.
   lanes: Map<Lane, Int> = Map(),
   turns: Turns = Turns(),
+  last_stop: F64 = 0.0,
   // No crack can be longer than this.
   longest: F64,
 }
@@ -102,17 +105,28 @@ pub fn Growth.time_at(self, track: Size, at: Position) -> F64 {
   @trail(track).time_after(@distance_to(track, at))
 }
 
+// When the last tip stopped, or none if one is still moving.
+pub fn Growth.at_rest_since(self) -> F64? {
+  if @turns.due.is_empty() { @last_stop } else { none }
+}
+
 // Starts a crack in each direction from one point, and returns their tracks. The directions have to
 // differ, and to lead into the material or along its edge. Growth has to have been run until
 // `time`.
 //
 // Nothing starts on an existing crack, and no crack starts that `can_leave` refuses.
-pub fn Growth.start(edit self, point: Lattice, time: F64, directions: [Lattice]) -> List<Size> {
+pub fn Growth.start(
+  edit self,
+  point: Lattice,
+  time: F64,
+  directions: [Lattice],
+  blow: Size = 0,
+) -> List<Size> {
   vertex = @vertex_for_start(point) else return []
   lines = directions.map(direction => Line { anchor: point, direction })
   lines
     .filter(line => @can_leave(vertex, line))
-    .map(line => @launch(vertex, line, Position.zero(), Trail { began: time }))
+    .map(line => @launch(vertex, line, Position.zero(), Trail { began: time, blow }))
 }
 
 fn Growth.vertex_for_start(edit self, point: Lattice) -> Size? {
@@ -233,6 +247,7 @@ fn Growth.branch_off(edit self, parent: Size, sprout: Sprout) -> Size? {
   from = sprout.line.crossing(line) else panic("a branch isn't parallel to its parent")
   @launch(vertex, sprout.line, from, Trail {
     began: @time_at(parent, to),
+    blow: @trail(parent).blow,
     speed: sprout.speed,
     kind: sprout.kind,
     parent,
@@ -245,6 +260,7 @@ fn Growth.stop(edit self, track: Size, obstacle: Size) {
   Span { line, to, .. } = @paths.spans[track]
   there = @paths.spans[obstacle].line.crossing(line) else panic("tracks that meet aren't parallel")
   @mesh.extend(track, to, @mesh.vertex_on(obstacle, there))
+  @last_stop = max(@last_stop, @time_at(track, to))
 
   lane = Lane.of(line)
   edit growing = @lanes.get(lane) else panic("each tip is counted in its lane")

@@ -26,57 +26,68 @@ pub data Impact {
   branching: Branching = Branching { rate: 3.0, angle: 0.25 },
 }
 
-pub fn grow(impact: Impact, given: Outline, edit rng: Rng) -> Growth fails GrowError {
+// An impact on one outline, in lattice steps.
+pub type Web { impact: Impact, center: Lattice, reach: F64, forks: Forking }
+
+// It may bend an edge of the outline, by a rounding error.
+pub fn Web.new(impact: Impact, edit outline: Outline) -> Web fails GrowError {
   check("at", impact.at.is_finite())
   check("rays", impact.rays >= 3)
   check("rings", impact.rings >= 0)
   check("jitter", 0.0 <= impact.jitter <= 1.0)
 
-  (center, outline) = place(impact.at / given.step, given) else fail :impact_outside
+  center = place(impact.at / outline.step, edit outline) else fail :impact_outside
   farthest = outline.rims.map(edge => (edge.side.from - center.point()).length()).max()
   reach = farthest else panic("an outline has corners")
-  web = Web {
-    impact,
-    center: center.point(),
-    reach,
-    forks: Forking(impact.branching, reach, impact.jitter),
-  }
+  Web { impact, center, reach, forks: Forking(impact.branching, reach, impact.jitter) }
+}
 
+pub fn Web.expected_cracks(self) -> F64 {
+  F64(@impact.rays) * (@forks.multiplier() + F64(@impact.rings))
+}
+
+// Sends out the rays. Growth has to have been run until `time`.
+pub fn Web.strike(
+  self,
+  edit growth: Growth,
+  outline: Outline,
+  time: F64,
+  blow: Size,
+  edit rng: Rng,
+) {
   rim = outline.spans()
-  inward = impact.directions(edit rng).filter(direction => {
-    exact.surround(rim, Line { anchor: center, direction }, Position.zero())
+  inward = @impact.directions(edit rng).filter(direction => {
+    exact.surround(rim, Line { anchor: @center, direction }, Position.zero())
   })
 
-  var growth = Growth(outline, F64(impact.rays) * (web.forks.multiplier() + F64(impact.rings)))
-  for ray in growth.start(center, 0.0, inward) { web.on_start(edit growth, ray, edit rng) }
-  growth.run(F64.infinity(), (edit grown, branch) => web.on_start(edit grown, branch, edit rng))
-  growth
+  for ray in growth.start(@center, time, inward, blow) { @on_start(edit growth, ray, edit rng) }
 }
 
 // A point that was worked out to be on an edge can miss it by this many lattice steps.
 const rounding = 256.0
 
-// The impact's place on the lattice, and the outline to crack. It's none if it misses the material.
-fn place(at: Point, outline: Outline) -> (Lattice, Outline)? {
+// The impact's place on the lattice, or none if it misses the material.
+fn place(at: Point, edit outline: Outline) -> Lattice? {
   if not outline.bounds.holds(at, rounding) { return none }
   if outline.rims.min_by(rim => (rim.side.from - at).length()) is some(corner)
       and (corner.side.from - at).length() <= rounding {
-    return (corner.line.anchor, outline)
+    return corner.line.anchor
   }
 
   center = Lattice.nearest(at)
   spans = outline.spans()
-  if spans.any(span => span.holds(center)) { return (center, outline) }
+  if spans.any(span => span.holds(center)) { return center }
 
   // A slanted edge passes through few of the lattice's points, so it's the edge that has to move.
   if outline.rims.find_min_by(rim => rim.side.distance_to(at)) is some(edge)
       and outline.rims[edge].side.distance_to(at) <= rounding
       and outline.bent(edge, through: at) is some(bent) {
-    return (center, bent)
+    outline = bent
+    return center
   }
 
   probe = Line { anchor: center, direction: Lattice { x: 1, y: 0 } }
-  if exact.surround(spans, probe, Position.zero()) { (center, outline) } else { none }
+  if exact.surround(spans, probe, Position.zero()) { center } else { none }
 }
 
 // Each ray strays by less than half the gap, so no two coincide.
@@ -97,16 +108,13 @@ const max_missing = 0.3
 const max_stray = 0.4
 const max_tilt = 0.2
 
-// An impact on one outline, in lattice steps.
-type Web { impact: Impact, center: Point, reach: F64, forks: Forking }
-
 // Every ray and fork sends its ring cracks to its left, so each wedge gets them from one side.
-fn Web.on_start(self, edit growth: Growth, track: Size, edit rng: Rng) {
+pub fn Web.on_start(self, edit growth: Growth, track: Size, edit rng: Rng) {
   if growth.trail(track).kind == :ring { return }
   @forks.on_start(edit growth, track, edit rng)
 
   jitter = @impact.jitter
-  (start, heading) = (growth.point_after(track, 0.0) - @center, growth.heading(track))
+  (start, heading) = (growth.point_after(track, 0.0) - @center.point(), growth.heading(track))
   for ring in 1..=@impact.rings {
     share = (F64(ring) + within(edit rng, jitter * max_stray)) / (F64(@impact.rings) + 1.0)
     radius = @reach * share * share.sqrt()

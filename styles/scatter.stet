@@ -28,27 +28,51 @@ pub data Scatter {
   branching: Branching = Branching { rate: 2.0, angle: pi / 2.0, generations: 3 },
 }
 
-pub fn grow(scatter: Scatter, outline: Outline, edit rng: Rng) -> Growth fails GrowError {
+// A scatter on one outline, in lattice steps.
+pub type Crazing {
+  scatter: Scatter,
+  starts: Size,
+  began: F64,
+  period: F64,
+  forks: Forking,
+  // They're drawn as the first start is made.
+  points: List<Lattice> = [],
+  started: Size = 0,
+}
+
+pub fn Crazing.new(scatter: Scatter, outline: Outline, time: F64) -> Crazing fails GrowError {
   starts = Size.of(scatter.starts) else fail :bad_setting("starts")
   spacing = spacing_of(outline, F64(max(starts, 1)))
   period = scatter.stagger * spacing
-  check("stagger", scatter.stagger >= 0.0 and period.is_finite())
+  check("stagger", scatter.stagger >= 0.0 and (time + period).is_finite())
   check("grain", scatter.grain.is_finite())
   check("jitter", 0.0 <= scatter.jitter <= 1.0)
   forks = Forking(scatter.branching, spacing, scatter.jitter)
+  Crazing { scatter, starts, began: time, period, forks }
+}
 
-  var growth = Growth(outline, 2.0 * F64(starts) * forks.multiplier())
-  for index, point in sampling.points_in(outline, starts, edit rng) {
-    time = period * (F64(index) / F64(starts))
-    growth.run(time, (edit grown, fork) => forks.on_start(edit grown, fork, edit rng))
-    direction = scatter.direction(edit rng)
-    for track in growth.start(point, time, [direction, direction.reversed()]) {
-      forks.on_start(edit growth, track, edit rng)
-    }
+pub fn Crazing.expected_cracks(self) -> F64 { 2.0 * F64(@starts) * @forks.multiplier() }
+
+// When the next start is due, or none if they've all been made.
+pub fn Crazing.next_due(self) -> F64? {
+  if @started < @starts { @began + @period * (F64(@started) / F64(@starts)) } else { none }
+}
+
+// Makes the next start, if there is one. Growth has to have been run until it's due.
+pub fn Crazing.start(edit self, edit growth: Growth, outline: Outline, blow: Size, edit rng: Rng)
+    fails GrowError {
+  time = @next_due() else return
+  if @started == 0 { @points = sampling.points_in(outline, @starts, edit rng) }
+  direction = @scatter.direction(edit rng)
+  for track in growth.start(@points[@started], time, [direction, direction.reversed()], blow) {
+    @on_start(edit growth, track, edit rng)
   }
 
-  growth.run(F64.infinity(), (edit grown, fork) => forks.on_start(edit grown, fork, edit rng))
-  growth
+  @started += 1
+}
+
+pub fn Crazing.on_start(self, edit growth: Growth, track: Size, edit rng: Rng) {
+  @forks.on_start(edit growth, track, edit rng)
 }
 
 // By area alone, there would be no limit to the spacings along a hair, or to the forks on a crack

@@ -8,7 +8,6 @@ import ../geometry/exact { Lattice, Line, Point, Position }
 import ../geometry/plane { Mass, Side }
 import ../growth { Growth }
 import ../mesh { Mesh }
-import ../outline { Outline }
 import ./settings { GrowError, check, max_misses, within }
 
 // Each crack starts inside the largest piece when the crack before it has stopped, and runs both
@@ -41,29 +40,49 @@ fn Piece.of(face: Face, mesh: Mesh) -> Piece {
 
 fn is_larger(a: Piece, b: Piece) -> Bool { a.area > b.area }
 
-pub fn grow(split: Split, outline: Outline, edit rng: Rng) -> Growth fails GrowError {
+pub fn check_settings(split: Split) fails GrowError {
   check("pieces", split.pieces >= 1)
   check("jitter", 0.0 <= split.jitter <= 1.0)
+}
 
-  var growth = Growth(outline, 2.0 * F64(split.pieces)), time = 0.0
-  var pieces = Heap.of(faces.all(growth.mesh).map(face => Piece.of(face, growth.mesh)), is_larger)
-  while pieces.size < split.pieces {
-    largest = pieces.pop(is_larger) else panic("there's always a piece")
-    face = faces.beside(growth.mesh, largest.halves).remove(0)
-    cut = choose_cut(face, growth.mesh, split.jitter, edit rng)
-    tracks = growth.start(cut.anchor, time, [cut.direction, cut.direction.reversed()])
-    growth.run(F64.infinity())
-    for track in tracks {
-      time = max(time, growth.time_at(track, growth.paths.spans[track].to))
-    }
+pub fn expected_cracks(split: Split) -> F64 { 2.0 * F64(split.pieces) }
 
+// Starts a cut across the largest piece, or returns false if there are enough pieces already. No
+// tip can be moving.
+pub fn cut_largest(
+  split: Split,
+  edit growth: Growth,
+  edit pieces: Pieces,
+  time: F64,
+  blow: Size,
+  edit rng: Rng,
+) -> Bool fails GrowError {
+  pieces.catch_up(growth)
+  if pieces.heap.size >= split.pieces { return false }
+
+  largest = pieces.heap.pop(is_larger) else panic("there's always a piece")
+  face = faces.beside(growth.mesh, largest.halves).remove(0)
+  cut = choose_cut(face, growth.mesh, split.jitter, edit rng)
+  _ = growth.start(cut.anchor, time, [cut.direction, cut.direction.reversed()], blow)
+  pieces.being_cut = largest
+  true
+}
+
+// The pieces as they stood at the last cut, when there were this many tracks.
+pub type Pieces { heap: Heap<Piece> = Heap(), being_cut: Piece? = none, tracks: Size = 0 }
+
+pub fn Pieces.new() -> Pieces { Pieces {} }
+
+fn Pieces.catch_up(edit self, growth: Growth) {
+  (mesh, first) = (growth.mesh, @tracks)
+  @tracks = growth.paths.spans.size
+  if @being_cut.take() is some(piece) and @tracks == first + 2 {
     // The crack's two tracks run opposite ways, so they have its two sides on their left.
-    parts =
-      faces.beside(growth.mesh, largest.halves + tracks.map(track => growth.mesh.first_half(track)))
-    for part in parts { pieces.push(Piece.of(part, growth.mesh), is_larger) }
+    parts = faces.beside(mesh, piece.halves + [mesh.first_half(first), mesh.first_half(first + 1)])
+    for part in parts { @heap.push(Piece.of(part, mesh), is_larger) }
+  } else {
+    @heap = Heap.of(faces.all(mesh).map(face => Piece.of(face, mesh)), is_larger)
   }
-
-  growth
 }
 
 // Returns a line whose anchor is strictly inside the face. If the aimed cut won't do, the cut goes
