@@ -33,6 +33,9 @@ pub type Split = split.Split
 pub type Branching = forking.Branching
 pub type GrowError = settings.GrowError
 
+pub type Blow = schedule.Blow
+pub type BlowError = schedule.BlowError
+
 pub const no_branching: forking.Branching = forking.no_branching
 
 pub type Pattern = patterns.Pattern
@@ -61,11 +64,36 @@ pub fn grow(outline: Outline, style: Style, edit rng: Rng, speed: F64 = 1.0) -> 
     }
   }
 
+  grow_blows(outline, [Blow { style }], edit rng, speed) catch BlowError(refusal) {
+    fail refusal.problem
+  }
+}
+
+// Grows one pattern from several blows, which have to be in order of time. Their cracks all race
+// on one clock, so `speed` decides how far the earlier ones have got when the next blow begins.
+// Adding a blow to the end changes nothing that happened before its time.
+//
+// It fails with a GrowError for a bad `speed`, and with a BlowError for anything else.
+pub fn grow_blows(outline: Outline, blows: [Blow], edit rng: Rng, speed: F64 = 1.0) -> Pattern
+    fails GrowError | BlowError uses nothing {
+  claim if succeeds {
+    patterns.start_in_order(result.cracks) and patterns.areas_add_up(result, outline)
+  }
+
+  claim if succeeds {
+    patterns.are_mutual(result.shards) and patterns.are_in_order(result.shards)
+  }
+
+  claim if succeeds {
+    every shard in result.shards {
+      patterns.is_closed(shard) and patterns.names_its_neighbors(shard)
+    }
+  }
+
   // The times have to fit in floats, without overflowing or vanishing.
   scale = patterns.Scale { length: outline.step, time: outline.step / speed }
   settings.check("speed", scale.time >= F64.smallest_normal() and scale.time.is_finite())
-  growth = schedule.grow(style, outline, edit rng)
-  pattern = patterns.read(growth, scale)
+  pattern = patterns.read(schedule.grow(blows, outline, speed, edit rng), scale)
   settings.check("speed", pattern.duration.is_finite())
   if not patterns.areas_add_up(pattern, outline) { panic("the shards' areas add up") }
   pattern

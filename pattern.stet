@@ -19,6 +19,8 @@ pub data Crack {
   to: Point,
   starts: F64,
   stops: F64,
+  // The index of the blow that it's from, which is 0 if a single style was grown.
+  blow: Size,
   kind: CrackKind,
   // The index of the crack that it branched from, or none if it's primary.
   parent: Size?,
@@ -81,7 +83,7 @@ pub data Pattern {
   shards: List<Shard>,
   // Each edge between two shards, once.
   seams: List<Seam>,
-  // When the last crack stopped. The first starts at 0.
+  // When the last crack stopped, or 0 if there are none.
   duration: F64,
 }
 
@@ -144,6 +146,7 @@ fn crack_on(growth: Growth, track: Size, scale: Scale) -> Crack {
     to: ends.to * scale.length,
     starts: trail.began * scale.time,
     stops: growth.time_at(track, growth.paths.spans[track].to) * scale.time,
+    blow: trail.blow,
     kind: trail.kind,
     parent: trail.parent.map(parent => parent - growth.mesh.rim_count),
     generation: trail.generation,

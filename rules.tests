@@ -116,6 +116,7 @@ fn branches_leave_tips(plate: Plate, pattern: Pattern) -> Bool {
     index = crack.parent else return crack.generation == 0 and crack.kind == :primary
     parent = pattern.cracks[index]
     crack.generation == parent.generation + 1
+      and crack.blow == parent.blow
       and stroke_of(parent).distance_to(crack.from) <= plate.tolerance()
       and (passes_at(parent, crack.from) - crack.starts).abs() <= lateness
   })

@@ -1,4 +1,4 @@
-// Makes the starts that the styles ask for, in time order, while the tips move on in between.
+// Makes the starts that the blows ask for, in time order, while the tips move on in between.
 
 import random { Rng }
 
@@ -6,10 +6,23 @@ import ./growth { Growth }
 import ./outline { Outline }
 import ./styles/impact { Impact, Web }
 import ./styles/scatter { Crazing, Scatter }
-import ./styles/settings { GrowError }
+import ./styles/settings { GrowError, check }
 import ./styles/split { Pieces, Split }
 
 pub type Style = scatter(Scatter) | impact(Impact) | split(Split)
+
+pub data Blow {
+  style: Style,
+  // When it begins, on the pattern's clock. At least 0, and no earlier than the blow before it.
+  time: F64 = 0.0,
+}
+
+// The index of a blow that was refused, and why. A bad time is `:bad_setting("time")`.
+pub data BlowError { blow: Size, problem: GrowError }
+
+BlowError is Shown {
+  fn text(self) -> Text { "blow {@blow}: {@problem}" }
+}
 
 // A style once it's checked and measured.
 type Plan = scatter(Crazing) | impact(Web) | split(Split)
@@ -28,17 +41,43 @@ type Schedule {
   pieces: Pieces = Pieces(),
 }
 
-// Returns a growth that has run to its end.
-pub fn grow(style: Style, outline: Outline, edit rng: Rng) -> Growth fails GrowError {
-  var schedule = Schedule { outline }
-  schedule.add(style, 0.0)
+// Returns a growth that has run to its end. A blow draws no random numbers before its time, since
+// that would change the past.
+pub fn grow(blows: [Blow], outline: Outline, speed: F64, edit rng: Rng) -> Growth fails BlowError {
+  var schedule = Schedule { outline }, earliest = 0.0, began = 0.0
+  for index, blow in blows {
+    {
+      check("time", blow.time >= earliest)
+      earliest = blow.time
+      began = max(began, growth_time(blow.time, speed, outline.step))
+      schedule.add(blow.style, began)
+    } catch problem {
+      fail BlowError { blow: index, problem }
+    }
+  }
 
-  var growth = Growth(schedule.outline, schedule.plans[0].expected_cracks())
+  var growth = Growth(schedule.outline, schedule.plans.first()?.expected_cracks() else 0.0)
   loop {
     schedule.run(edit growth, schedule.queue.peek()?.time else F64.infinity(), edit rng)
     due = schedule.take_next(growth) else return growth
-    schedule.start(edit growth, due, edit rng)
+    schedule.start(edit growth, due, edit rng) catch problem {
+      fail BlowError { blow: due.blow, problem }
+    }
   }
+}
+
+// A caller's time in growth's units. Round numbers convert exactly, which keeps their dead heats.
+// If converting back would start a crack before its blow, it's rounded up instead.
+fn growth_time(time: F64, speed: F64, step: F64) -> F64 fails GrowError {
+  (nearest, unit) = (time * speed / step, step / speed)
+  converted = if nearest.is_finite() and nearest * unit >= time {
+    nearest
+  } else {
+    (time / unit).nextafter(F64.infinity())
+  }
+
+  check("time", (converted * unit).is_finite())
+  converted
 }
 
 fn Schedule.add(edit self, style: Style, time: F64) fails GrowError {

@@ -10,10 +10,11 @@ import ../growth { Growth }
 import ../mesh { Mesh }
 import ./settings { GrowError, check, max_misses, within }
 
-// Each crack starts inside the largest piece when the crack before it has stopped, and runs both
-// ways across that piece.
+// Each crack starts inside the largest piece as soon as no tip is moving, and runs both ways across
+// that piece.
 pub data Split {
-  // Exactly how many shards there will be. At least 1.
+  // It ends once the outline is in this many pieces or more, so by itself it makes exactly this
+  // many. At least 1.
   pieces: Int = 60,
   // From 0, where a crack goes through a piece's center and square to one of its sides, to 1.
   jitter: F64 = 0.6,

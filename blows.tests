@@ -1,0 +1,219 @@
+import random
+
+import ./cracks {
+  Blow, BlowError, Branching, Impact, Outline, Pattern, Point, Scatter, Split, Style,
+}
+import ./rules { Plate, broken_rule }
+import ./shapes { point, polygon, rectangle }
+
+fn pane() -> Plate { Plate { corners: rectangle(0, 0, 400, 300) } }
+
+fn grown_on(plate: Plate, blows: [Blow], seed: Int = 1, speed: F64 = 1.0) -> Pattern {
+  var rng = random.new(seed)
+  cracks.grow_blows(Outline(plate.corners, plate.holes), blows, edit rng, speed)
+}
+
+fn grown(blows: [Blow], seed: Int = 1) -> Pattern {
+  pattern = grown_on(pane(), blows, seed, 100.0)
+  if broken_rule(pane(), pattern) is some(rule) { panic("{rule}") }
+  pattern
+}
+
+fn plain_at(at: Point, time: F64, rays: Int = 4) -> Blow {
+  Blow {
+    style: :impact(Impact { at, rays, rings: 0, jitter: 0.0, branching: cracks.no_branching }),
+    time,
+  }
+}
+
+fn plain(x: Int, y: Int, time: F64, rays: Int = 4) -> Blow { plain_at(point(x, y), time, rays) }
+
+fn even_split(pieces: Int, time: F64) -> Blow {
+  Blow { style: :split(Split { pieces, jitter: 0.0 }), time }
+}
+
+fn areas(pattern: Pattern) -> List<F64> { pattern.shards.map(s => s.area.round_to(6)).sorted() }
+
+fn end_of(pattern: Pattern, index: Size) -> (Point, F64) {
+  (pattern.cracks[index].to, pattern.cracks[index].stops.round_to(9))
+}
+
+fn blows_of(pattern: Pattern) -> List<Int> { pattern.cracks.map(crack => Int(crack.blow)) }
+
+test "a second impact's rays stop on the first one's" {
+  pattern = grown([plain(100, 100, 0.0), plain(300, 200, 10.0)])
+  expect blows_of(pattern) == [0, 0, 0, 0, 1, 1, 1, 1]
+  expect end_of(pattern, 6) == (point(100, 200), 12.0) and pattern.cracks[6].stopped_by == 1
+  expect end_of(pattern, 7) == (point(300, 100), 11.0) and pattern.cracks[7].stopped_by == 0
+  expect areas(pattern) == [1e4, 1e4, 1e4, 2e4, 2e4, 2e4, 3e4] and pattern.duration == 12.0
+}
+
+test "a piece that one blow frees is broken by the next" {
+  pattern = grown([plain(100, 100, 0.0), plain(300, 200, 10.0)])
+  expect [0.5, 5.0, 11.5, 13.0].map(time => pattern.pieces_at(time).size) == [1, 4, 6, 7]
+  pieces = pattern.pieces_at(5.0)
+  expect pieces.map(piece => piece.area) == [1e4, 2e4, 3e4, 6e4]
+  expect pieces[3].shards.size == 4 and (pieces[3].center - point(250, 200)).length() < 1e-12
+}
+
+test "the tip that arrives later stops, whichever blow it's from" {
+  together = grown([plain(100, 100, 0.0), plain(300, 200, 0.0)])
+  expect end_of(together, 7) == (point(300, 0), 2.0)
+  expect end_of(together, 0) == (point(300, 100), 2.0)
+  expect end_of(together, 6) == (point(100, 200), 2.0)
+  expect areas(together) == [1e4, 1e4, 2e4, 2e4, 2e4, 2e4, 2e4] and together.duration == 2.0
+
+  later = grown([plain(100, 100, 0.0), plain(300, 200, 1.5)])
+  apart = grown([plain(100, 100, 0.0), plain(300, 200, 10.0)])
+  expect later.cracks.map(crack => crack.to) == apart.cracks.map(crack => crack.to)
+  expect areas(later) == areas(apart) and later.duration == 3.5
+}
+
+test "in a dead heat the earlier blow's tip goes on, and speed decides the race" {
+  // At speed 100, both tips get to (300, 100) at time 2.
+  blows = [plain(100, 100, 0.0), plain(300, 200, 1.0)]
+  expect grown(blows).cracks[0].to == point(400, 100)
+  expect grown_on(pane(), blows, speed: 99.0).cracks[0].to == point(300, 100)
+}
+
+test "a split waits until no tip is moving, and cuts the largest piece" {
+  pattern = grown([plain(100, 100, 0.0), even_split(5, 1.0)])
+  expect pattern.cracks[4..].map(crack => (crack.blow, crack.from, crack.starts))
+    == List.filled(2, (1, point(250, 200), 3.0))
+  expect [4, 5].map(cut => end_of(pattern, cut)).sorted_by(((to, _)) => to.y)
+    == [(point(250, 100), 4.0), (point(250, 300), 4.0)]
+  expect areas(pattern) == [1e4, 2e4, 3e4, 3e4, 3e4]
+}
+
+test "a split adds nothing if there are enough pieces" {
+  pattern = grown([plain(100, 100, 0.0), even_split(each(3, 4), each(1.0, 50.0))])
+  expect pattern.cracks.size == 4 and pattern.duration == 3.0
+}
+
+test "starts that are due together go in list order" {
+  expect blows_of(grown([even_split(2, 0.0), plain(50, 50, 0.0)])) == [0, 0, 1, 1, 1, 1]
+  expect blows_of(grown([plain(50, 50, 0.0), even_split(2, 0.0)])) == [0, 0, 0, 0]
+
+  // The first cut stops at 1.5, and the split's second is then due with the impact.
+  expect blows_of(grown([even_split(3, 0.0), plain(50, 50, 1.5)])) == [0, 0, 0, 0, 1, 1, 1, 1]
+  expect blows_of(grown([even_split(3, 0.0), plain(50, 50, 1.4)])) == [0, 0, 1, 1, 1, 1]
+  expect blows_of(grown([even_split(3, 0.0), even_split(4, 0.0)])) == [0, 0, 0, 0, 1, 1]
+
+  at_once = Scatter { starts: 2, stagger: 0.0, branching: cracks.no_branching }
+  expect blows_of(grown([Blow { style: :scatter(at_once) }, plain(50, 50, 0.0, rays: 3)]))
+    == [0, 0, 0, 0, 1, 1, 1]
+}
+
+test "a split cuts in the lulls between a scatter's starts" {
+  slow = Scatter { starts: 2, stagger: 100.0, branching: cracks.no_branching }
+  pattern = grown([Blow { style: :scatter(slow) }, even_split(4, 0.0)])
+  expect blows_of(pattern) == [0, 0, 1, 1, 1, 1, 0, 0] and pattern.shards.size == 5
+}
+
+test "a later scatter begins at its time, and takes its spacing from the whole outline" {
+  // Three starts on an area of 120,000 have a spacing of 200.
+  scatter = Scatter { starts: 3, stagger: 1.5, branching: cracks.no_branching }
+  pattern = grown([plain(100, 100, 0.0), Blow { style: :scatter(scatter), time: 7.0 }])
+  expect pattern.cracks[4..].map(crack => crack.starts) == [7.0, 7.0, 8.0, 8.0, 9.0, 9.0]
+}
+
+test "a later impact takes its reach from the whole outline" {
+  // The reach is 400, and its first ring of 3 is at an eighth of that.
+  impact = Impact {
+    at: point(80, 60),
+    rays: 4,
+    rings: 3,
+    jitter: 0.0,
+    branching: cracks.no_branching,
+  }
+
+  pattern = grown([plain(200, 150, 0.0), Blow { style: :impact(impact), time: 5.0 }])
+  expect (pattern.cracks[8].from - impact.at).length().round_to(9) == 50.0
+}
+
+test "forks and rings follow their own blow's settings" {
+  forking = Branching { rate: 9.0, angle: 0.5, generations: 1 }
+  pattern = grown([
+    Blow { style: :impact(Impact { at: point(100, 100), branching: cracks.no_branching }) },
+    Blow { style: :impact(Impact { at: point(300, 200), rings: 0, branching: forking }) },
+    Blow { style: :scatter(Scatter { starts: 5, branching: cracks.no_branching }), time: 0.1 },
+  ])
+
+  expect Set.of(pattern.cracks.map(crack => "{crack.blow} {crack.kind}")).keys().sorted()
+    == ["0 primary", "0 ring", "1 fork", "1 primary", "2 primary"]
+}
+
+test "a lone blow gives its style's pattern, from its own time on" (seed: Int) {
+  style = each(Style.scatter(Scatter {}), :impact(Impact { at: point(150, 120) }), :split(Split {}))
+  var rng = random.new(seed)
+  single = cracks.grow(Outline(pane().corners), style, edit rng, 100.0)
+  expect grown_on(pane(), [Blow { style }], seed, 100.0) == single
+  expect single.cracks.all(crack => crack.blow == 0)
+
+  later = grown_on(pane(), [Blow { style, time: 2.0 }], seed, 100.0)
+  expect later.cracks.size == single.cracks.size
+    and later.duration.is_near(single.duration + 2.0, 1e-12)
+  for i, crack in single.cracks {
+    moved = later.cracks[i]
+    expect (moved.from, moved.to, moved.stopped_by) == (crack.from, crack.to, crack.stopped_by)
+    expect moved.starts.is_near(crack.starts + 2.0, 1e-12)
+      and moved.stops.is_near(crack.stops + 2.0, 1e-12)
+  }
+
+  expect areas(later) == areas(single)
+}
+
+test "no blows leave one uncracked shard" {
+  pattern = grown([])
+  expect pattern.cracks.is_empty() and pattern.duration == 0.0
+  expect pattern.shards is [whole] and (whole.area, whole.freed_at) == (120_000.0, 0.0)
+  expect pattern.pieces_at(each(-1.0, 0.0, 9.0)) is [piece]
+    and (piece.shards, piece.area, piece.center) == ([0], 120_000.0, point(200, 150))
+}
+
+test "no crack starts before its blow, however the times round" {
+  (time, speed) = (F64(each(0..40)) * each(0.1, 1e-320, 1e250), each(49.0, 0.3, 1e-300))
+  starts = grown_on(pane(), [plain(100, 100, time)], speed: speed).cracks[0].starts
+  expect time <= starts <= time * (1.0 + 1e-15) + 1e-30 / speed
+}
+
+test "a time that's out of order, negative or not finite is refused" {
+  expect grown([plain(1, 1, 0.0), plain(2, 2, 2.0), plain(3, 3, 1.0)]) fails BlowError {
+    blow: 2,
+    problem: :bad_setting("time"),
+  }
+
+  // The last of these is finite, but not once it's measured in the lattice's steps.
+  time = each(-1.0, F64.nan(), F64.infinity(), 1e300)
+  expect grown([plain(1, 1, time)]) fails BlowError { blow: 0, problem: :bad_setting("time") }
+}
+
+test "a refusal names the blow that caused it" {
+  good = plain(100, 100, 0.0)
+  expect grown([good, plain(500, 100, 1.0)]) fails BlowError { blow: 1, problem: :impact_outside }
+  expect grown([good, plain(50, 50, 1.0, rays: 2)]) fails BlowError {
+    blow: 1,
+    problem: :bad_setting("rays"),
+  }
+
+  expect grown([good, good, even_split(0, 1.0)]) fails BlowError {
+    blow: 2,
+    problem: :bad_setting("pieces"),
+  }
+
+  // These corners are in line, but for their rounding.
+  flat = Plate { corners: polygon([(6, 0), (8, 2), (12, 6)]).map(corner => corner * (1.0 / 3.0)) }
+  expect grown_on(flat, [
+    even_split(1, 0.0),
+    Blow { style: :scatter(Scatter {}) },
+  ]) fails BlowError { blow: 1, problem: :too_thin }
+
+  expect "{BlowError { blow: 1, problem: :bad_setting("rays") }}"
+    == "blow 1: the setting rays is outside its range"
+}
+
+test "a bad speed is no blow's fault" {
+  expect grown_on(pane(), [plain(1, 1, 0.0)], speed: 0.0) fails cracks.GrowError.bad_setting(
+    "speed"
+  )
+}
