@@ -35,6 +35,7 @@
 - An outline's largest coordinate has to be between 1e-140 and 1e140, so that areas fit in floats.
 - An impact counts as on an edge or a corner if it's within rounding of it, which is about 1e-15 of the outline's largest coordinate. Only the rays that head inward grow, so at a sharp corner there may be none.
 - A scatter's start that lands exactly on a crack is left out, but an impact there sends out its rays. A start, a ray or a branch that would run along an edge or a crack, or along the line of a crack that's still growing, is left out. Random ones all but never do.
+- If all but one of an impact's rays are left out, away from any crack or edge, that one starts in the open. No later crack starts along its line, since nothing there would keep the two from overlapping.
 - A tip that gets to an impact's spot just as it strikes goes on. One that gets there later stops.
 - The blows' times and settings are all checked before anything grows, and the first blow that's wrong is the one that's named. A bad `speed` is no blow's fault.
 - Blows draw on the one `Rng` as they grow. So from its time on, a blow can also change where earlier ones fork, even in pieces that it doesn't touch.

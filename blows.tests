@@ -76,6 +76,56 @@ test "in a dead heat the earlier blow's tip goes on, and speed decides the race"
   expect grown_on(pane(), blows, speed: 99.0).cracks[0].to == point(300, 100)
 }
 
+test "an impact on the spot of an earlier one sends out the rays that are new" {
+  pattern = grown([plain(200, 150, 0.0), plain(200, 150, 10.0, rays: 8)])
+  expect blows_of(pattern) == [0, 0, 0, 0, 1, 1, 1, 1]
+  expect areas(pattern) == List.filled(4, 11_250.0) + List.filled(4, 18_750.0)
+  expect pattern.shards.all(shard => shard.freed_at.is_near(10.0 + 1.5 * F64(2).sqrt(), 1e-12))
+
+  // It's the same while the first one's rays are growing, or have yet to move.
+  sooner = grown([plain(200, 150, 0.0), plain(200, 150, each(0.0, 0.5), rays: 8)])
+  expect blows_of(sooner) == blows_of(pattern) and areas(sooner) == areas(pattern)
+}
+
+test "an impact in a growing crack's path stops it, and sends no ray along its line" {
+  pattern = grown([plain(100, 150, 0.0), plain(300, 150, each(0.0, 1.99))])
+  expect blows_of(pattern) == [0, 0, 0, 0, 1, 1]
+  expect end_of(pattern, 0) == (point(300, 150), 2.0) and pattern.cracks[0].stopped_by == 4
+  expect areas(pattern) == [15e3, 15e3, 3e4, 3e4, 3e4]
+}
+
+test "an impact on a crack breaks both sides, and doesn't stop a tip that has got there" {
+  // The tip is just there, a little further, or at the outline.
+  pattern = grown([plain(100, 150, 0.0), plain(300, 150, each(2.0, 2.01, 10.0))])
+  expect blows_of(pattern) == [0, 0, 0, 0, 1, 1] and end_of(pattern, 0) == (point(400, 150), 3.0)
+  expect areas(pattern) == [15e3, 15e3, 15e3, 15e3, 3e4, 3e4]
+}
+
+test "an impact where a crack has stopped sends a ray on along its line" {
+  pattern = grown([plain(100, 100, 0.0), plain(300, 200, 10.0), plain(100, 200, 20.0)])
+  expect pattern.cracks[8..].map(crack => crack.to) == [point(0, 200)]
+}
+
+test "an impact that misses a crack by the least amount breaks only its own side" {
+  (side, time) = (each(0.0, 300.0), each(2.5, 10.0))
+  near = Point { x: 300.0, y: F64(150).nextafter(side) }
+  rays = grown([plain(100, 150, 0.0), plain_at(near, time)]).cracks[4..].map(crack => crack.to.y)
+  expect rays.size == 4 and rays.has(side) and rays.has(150.0) and not rays.has(300.0 - side)
+}
+
+test "no crack runs along a ray that set out alone" {
+  // Impacts on the lines of the lone one's two slanted rays, a lattice direction's length away.
+  lone = point(200, 150)
+  up = Point { x: -536_870_912.0, y: 929_887_697.0 } / F64(1 << 23)
+  down = Point { x: up.x, y: -up.y }
+  first = [lone + up, lone + down, lone].map(at => plain_at(at, 0.0, rays: 3))
+  expect grown(first).cracks[6..].map(crack => (crack.from, crack.to.y)) == [(lone, 150.0)]
+
+  behind = grown(first + [plain(190, 150, 0.5)])
+  after = grown(first + [plain(190, 150, 50.0), even_split(30, 60.0)])
+  expect behind.cracks.count(c => c.blow == 3) == 2 and after.cracks.count(c => c.blow == 3) == 2
+}
+
 test "a split waits until no tip is moving, and cuts the largest piece" {
   pattern = grown([plain(100, 100, 0.0), even_split(5, 1.0)])
   expect pattern.cracks[4..].map(crack => (crack.blow, crack.from, crack.starts))

@@ -35,7 +35,7 @@ pub type Growth {
   pub readonly mesh: Mesh,
   pub readonly paths: Paths,
   pub readonly trails: List<Trail> = [],
-  // How many tips are growing along each line.
+  // How many tips are growing along each line, and how many cracks on it have a loose start.
   lanes: Map<Lane, Int> = Map(),
   turns: Turns = Turns(),
   last_stop: F64 = 0.0,
@@ -110,11 +110,8 @@ pub fn Growth.at_rest_since(self) -> F64? {
   if @turns.due.is_empty() { @last_stop } else { none }
 }
 
-// Starts a crack in each direction from one point, and returns their tracks. The directions have to
-// differ, and to lead into the material or along its edge. Growth has to have been run until
-// `time`.
-//
-// Nothing starts on an existing crack, and no crack starts that `can_leave` refuses.
+// Like `strike`, but nothing starts on a crack or in a growing one's path, so there's no need to
+// `watch` the point.
 pub fn Growth.start(
   edit self,
   point: Lattice,
@@ -122,37 +119,65 @@ pub fn Growth.start(
   directions: [Lattice],
   blow: Size = 0,
 ) -> List<Size> {
-  vertex = @vertex_for_start(point) else return []
-  lines = directions.map(direction => Line { anchor: point, direction })
-  lines
-    .filter(line => @can_leave(vertex, line))
-    .map(line => @launch(vertex, line, Position.zero(), Trail { began: time, blow }))
+  // A growing tip may be past its last waypoint, so all of its line counts.
+  is_on_crack = @paths.near(point).any(track => {
+    at = @paths.spans[track].line.position_of(point) else return false
+    track >= @paths.rim_count and (@paths.is_growing(track) or @paths.spans[track].covers(at))
+  })
+
+  if is_on_crack { [] } else { @strike(point, time, directions, blow) }
 }
 
-fn Growth.vertex_for_start(edit self, point: Lattice) -> Size? {
-  var on_rim: (Size, Position)? = none
+// A crack's span only reaches its tip's last waypoint. This gives one to each tip that's headed
+// through a point, so that the next run tells whether it has got there.
+pub fn Growth.watch(edit self, point: Lattice) {
   for track in @paths.near(point) {
     at = @paths.spans[track].line.position_of(point) else continue
-    if track < @mesh.rim_count {
-      if @paths.spans[track].covers(at) { on_rim = (track, at) }
-    } else if @paths.is_growing(track) or @paths.spans[track].covers(at) {
-      // A growing tip may be past its last waypoint, so all of its line counts.
-      return none
-    }
+    @paths.watch(track, at)
+    reschedule(edit @turns, @paths, @trails, [track])
+  }
+}
+
+// Starts a crack in each direction that `can_leave` allows from one point, and returns their
+// tracks. The directions have to differ, and to lead into the material or along its edge. The point
+// has to have been watched, and growth then run until `time`.
+pub fn Growth.strike(
+  edit self,
+  point: Lattice,
+  time: F64,
+  directions: [Lattice],
+  blow: Size,
+) -> List<Size> {
+  junction = @junction_at(point)
+  vertex = junction else @mesh.add_vertex(point.point())
+  lines = directions
+    .map(direction => Line { anchor: point, direction })
+    .filter(line => @can_leave(vertex, line))
+
+  // Nothing lies across the start of a crack that sets out alone, so nothing would stop another
+  // from running into it end on. Its lane stays closed for good.
+  if junction is none and lines is [lone] { @lanes.increment(Lane.of(lone)) }
+  lines.map(line => @launch(vertex, line, Position.zero(), Trail { began: time, blow }))
+}
+
+// The vertex at a point that's on an edge or a crack. Tracks that share a point share a vertex
+// there, so any of them will do.
+fn Growth.junction_at(edit self, point: Lattice) -> Size? {
+  for track in @paths.near(point) {
+    at = @paths.spans[track].line.position_of(point) else continue
+    if @paths.spans[track].covers(at) { return @mesh.vertex_on(track, at) }
   }
 
-  if on_rim is some((track, at)) {
-    @mesh.vertex_on(track, at)
-  } else {
-    @mesh.add_vertex(point.point())
-  }
+  none
 }
 
 // A crack can't run along an existing edge. Nor can it share a line with a tip that's still
 // growing, since the two could meet head on, where neither has a track across its path to stop it.
 fn Growth.can_leave(self, vertex: Size, line: Line) -> Bool {
-  not @mesh.has_edge_toward(vertex, line.direction) and not @lanes.has(Lane.of(line))
+  not @mesh.has_edge_toward(vertex, line.direction) and @is_open(line)
 }
+
+pub fn Growth.is_open(self, line: Line) -> Bool { not @lanes.has(Lane.of(line)) }
 
 fn Lane.of(line: Line) -> Lane {
   upward = if line.direction.is_upward() { line.direction } else { line.direction.reversed() }

@@ -140,6 +140,17 @@ pub fn Paths.plan_branch(edit self, track: Size, at: Position, sprout: Sprout) {
   _ = @scouts.add_waypoint(@spans, track, Waypoint { at, purpose: :branch(sprout) })
 }
 
+// Has a tip's span reach a position as soon as the tip does. It does nothing if the track has
+// stopped, or is already there.
+pub fn Paths.watch(edit self, track: Size, at: Position) {
+  claim @rim_count == old @rim_count and @spans == old @spans
+  claim every other: Size {
+    other == track or @next_stop(other) == (old self).next_stop(other)
+  }
+
+  _ = @scouts.add_waypoint(@spans, track, Waypoint { at, purpose: :pass })
+}
+
 // Moves a tip to its next waypoint.
 //
 // All of the waypoints at one position are taken together. Otherwise a tip could seem to have

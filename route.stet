@@ -12,7 +12,10 @@ pub data Sprout { kind: CrackKind, line: Line, speed: F64 }
 
 pub data Waypoint { at: Position, purpose: Purpose }
 
-pub type Purpose = meet(Size) | branch(Sprout)
+pub type Purpose =
+  | meet(Size)
+  | branch(Sprout)
+  | pass  // Something needs to know whether the tip has got this far.
 
 pub type Route { waypoints: Heap<Waypoint> = Heap() }
   claim is_heap(@waypoints.items(), is_nearer)

@@ -121,6 +121,11 @@ fn Schedule.take_next(edit self, growth: Growth) -> Due? {
 }
 
 fn Schedule.start(edit self, edit growth: Growth, due: Due, edit rng: Rng) fails GrowError {
+  if @plans[due.blow] is :impact(web) {
+    growth.watch(web.center)
+    @run(edit growth, due.time, edit rng)
+  }
+
   match edit @plans[due.blow] {
     :scatter(crazing) => {
       crazing.start(edit growth, @outline, due.blow, edit rng)

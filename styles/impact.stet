@@ -13,7 +13,7 @@ import ./settings { GrowError, check, within }
 // Its reach is the distance from the impact to the outline's farthest corner.
 pub data Impact {
   // Inside the outline, or on its edge within rounding. From an edge, only the rays that head
-  // inward grow.
+  // inward grow. On a crack it breaks both sides, and beside one, however near, only its own.
   at: Point,
   // At least 3.
   rays: Int = 14,
@@ -27,7 +27,7 @@ pub data Impact {
 }
 
 // An impact on one outline, in lattice steps.
-pub type Web { impact: Impact, center: Lattice, reach: F64, forks: Forking }
+pub type Web { impact: Impact, pub readonly center: Lattice, reach: F64, forks: Forking }
 
 // It may bend an edge of the outline, by a rounding error.
 pub fn Web.new(impact: Impact, edit outline: Outline) -> Web fails GrowError {
@@ -46,7 +46,7 @@ pub fn Web.expected_cracks(self) -> F64 {
   F64(@impact.rays) * (@forks.multiplier() + F64(@impact.rings))
 }
 
-// Sends out the rays. Growth has to have been run until `time`.
+// Sends out the rays. The center has to have been watched, and growth then run until `time`.
 pub fn Web.strike(
   self,
   edit growth: Growth,
@@ -60,7 +60,7 @@ pub fn Web.strike(
     exact.surround(rim, Line { anchor: @center, direction }, Position.zero())
   })
 
-  for ray in growth.start(@center, time, inward, blow) { @on_start(edit growth, ray, edit rng) }
+  for ray in growth.strike(@center, time, inward, blow) { @on_start(edit growth, ray, edit rng) }
 }
 
 // A point that was worked out to be on an edge can miss it by this many lattice steps.

@@ -63,7 +63,7 @@ pub fn cut_largest(
 
   largest = pieces.heap.pop(is_larger) else panic("there's always a piece")
   face = faces.beside(growth.mesh, largest.halves).remove(0)
-  cut = choose_cut(face, growth.mesh, split.jitter, edit rng)
+  cut = choose_cut(face, growth, split.jitter, edit rng)
   _ = growth.start(cut.anchor, time, [cut.direction, cut.direction.reversed()], blow)
   pieces.being_cut = largest
   true
@@ -88,8 +88,8 @@ fn Pieces.catch_up(edit self, growth: Growth) {
 
 // Returns a line whose anchor is strictly inside the face. If the aimed cut won't do, the cut goes
 // through the center in any direction.
-fn choose_cut(face: Face, mesh: Mesh, jitter: F64, edit rng: Rng) -> Line fails GrowError {
-  (sides, spans) = (face.sides(mesh), face.spans(mesh))
+fn choose_cut(face: Face, growth: Growth, jitter: F64, edit rng: Rng) -> Line fails GrowError {
+  (sides, spans) = (face.sides(growth.mesh), face.spans(growth.mesh))
   center = Mass.of(sides).center
   for attempt in 0..max_misses {
     (through, direction) = if attempt == 0 {
@@ -109,7 +109,8 @@ fn choose_cut(face: Face, mesh: Mesh, jitter: F64, edit rng: Rng) -> Line fails 
     }
 
     cut = Line { anchor: Lattice.nearest(middle), direction: Lattice.toward(direction) }
-    if not spans.any(span => span.holds(cut.anchor))
+    if growth.is_open(cut)
+        and not spans.any(span => span.holds(cut.anchor))
         and exact.surround(spans, cut, Position.zero()) {
       return cut
     }
