@@ -33,7 +33,7 @@
 - An uncracked outline is one shard, which is free at time 0.
 - Repeated corners are dropped, including a last one that repeats the first. The others come back exactly as they were given.
 - An outline's largest coordinate has to be between 1e-140 and 1e140, so that areas fit in floats.
-- An impact counts as on an edge or a corner if it's within rounding of it, which is about 1e-15 of the outline's largest coordinate. Only the rays that head inward grow, so at a sharp corner there may be none.
+- An impact counts as on an edge or a corner if it's within rounding of it, which is about 1e-15 of the outline's largest coordinate. Only the rays that head inward grow, so at a sharp corner there may be none. After the first blow, rays from a slanted edge may start a rounding error apart, and one within about a millionth of a radian of the edge may count as running along it.
 - A scatter's start that lands exactly on a crack is left out, but an impact there sends out its rays. A start, a ray or a branch that would run along an edge or a crack, or along the line of a crack that's still growing, is left out. Random ones all but never do.
 - If all but one of an impact's rays are left out, away from any crack or edge, that one starts in the open. No later crack starts along its line, since nothing there would keep the two from overlapping.
 - A tip that gets to an impact's spot just as it strikes goes on. One that gets there later stops.

@@ -126,6 +126,64 @@ test "no crack runs along a ray that set out alone" {
   expect behind.cracks.count(c => c.blow == 3) == 2 and after.cracks.count(c => c.blow == 3) == 2
 }
 
+fn wedge() -> Plate { Plate { corners: polygon([(0, 0), (100, 0), (100, 200)]) } }
+
+test "a later impact on a slanted edge sends rays inward only, and frees the shards between them" {
+  x = each(0.1, 0.7, 33.3, 77.7)
+  at = Point { x, y: (2.0 * x).nextafter(each(0.0, 2.0 * x, 200.0)) }
+  blows = [even_split(1, 0.0), plain_at(at, 1.0, rays: 8), plain_at(at, each(1.0, 500.0), rays: 16)]
+  pattern = grown_on(wedge(), blows)
+  expect broken_rule(wedge(), pattern) is none
+  expect blows_of(pattern) == [1, 1, 1, 1, 2, 2, 2, 2] and pattern.shards.size == 9
+  expect pattern.cracks.all(crack => (crack.from - at).length() < 1e-12)
+  expect pattern.shards.all(shard => shard.neighbors.size <= 2)
+}
+
+test "an impact where a crack meets a slanted edge breaks both sides" {
+  // The first impact's level ray ends at (y / 2, y), or is on its way there.
+  y = each(0.3, 1.1, 33.3, 77.7)
+  at = Point { x: (y / 2.0).nextafter(each(0.0, y / 2.0, 100.0)), y }
+  blows = [plain_at(Point { x: 90.0, y }, 0.0), plain_at(at, each(1.0, 500.0), rays: 8)]
+  pattern = grown_on(wedge(), blows)
+  expect broken_rule(wedge(), pattern) is none
+  rays = pattern.cracks[4..]
+  expect rays.size == 3 and rays.all(ray => (ray.to - ray.from).length() > 0.1)
+}
+
+test "a later impact sends no ray along an edge that's diagonal but for rounding" {
+  plate = Plate { corners: polygon([(1, 9), (6, 4), (7, 9)]).map(corner => corner / 10.0) }
+  at = plate.corners[0].mix(plate.corners[1], F64(each(1..10)) / 10.0)
+  pattern = grown_on(plate, [even_split(1, 0.0), plain_at(at, 1.0, rays: 8)])
+  expect broken_rule(plate, pattern) is none
+  expect pattern.cracks.size >= 3
+    and pattern.cracks.all(crack => (crack.from - at).length() < 1e-14)
+}
+
+// The cracks that have started by a time, and where their tips are.
+fn tips_at(pattern: Pattern, time: F64) -> List<(Point, Point)> {
+  pattern.cracks.filter_map(crack => (crack.from, try crack.tip_at(time)))
+}
+
+test "an impact on a slanted edge doesn't move an earlier scatter" {
+  (triangle, seed) = (Plate { corners: polygon([(0, 0), (1, 0), (1, 2)]) }, each(1..=100))
+  first = Blow { style: :scatter(Scatter {}) }
+
+  // The first of these is right on the edge, and the second is a rounding error away.
+  second = Blow {
+    style: :impact(Impact { at: Point { x: 0.1, y: each(0.2, 0.3 - 0.1) } }),
+    time: 1.0,
+  }
+
+  (alone, both) = (grown_on(triangle, [first], seed), grown_on(triangle, [first, second], seed))
+  for time in [0.0, 0.3, 0.7, F64(1).nextafter(0.0)] {
+    (before, after) = (tips_at(alone, time), tips_at(both, time))
+    expect before.size == after.size
+    for i, (from, tip) in before {
+      expect after[i].0 == from and (after[i].1 - tip).length() < 1e-14
+    }
+  }
+}
+
 test "a split waits until no tip is moving, and cuts the largest piece" {
   pattern = grown([plain(100, 100, 0.0), even_split(5, 1.0)])
   expect pattern.cracks[4..].map(crack => (crack.blow, crack.from, crack.starts))

@@ -6,6 +6,7 @@
 // Distances are in lattice steps, and a tip of speed 1 takes one unit of time for each.
 
 import ./geometry/exact { Lattice, Line, Point, Position, Span }
+import ./geometry/plane { slack }
 import ./mesh { Mesh }
 import ./outline { Outline }
 import ./paths { Paths }
@@ -158,6 +159,50 @@ pub fn Growth.strike(
   // from running into it end on. Its lane stays closed for good.
   if junction is none and lines is [lone] { @lanes.increment(Lane.of(lone)) }
   lines.map(line => @launch(vertex, line, Position.zero(), Trail { began: time, blow }))
+}
+
+// Like `strike`, for a point that's within rounding of an edge of the outline but not on it. The
+// cracks' lines fan out from just outside, and each crack starts where its line comes in.
+pub fn Growth.strike_edge(
+  edit self,
+  edge: Size,
+  point: Lattice,
+  time: F64,
+  directions: [Lattice],
+  blow: Size,
+) -> List<Size> {
+  rim = @paths.spans[edge]
+  source = @just_outside(rim.line, point)
+  var entries = List<(Size, Line, Position)>()
+  for direction in directions {
+    line = Line { anchor: source, direction }
+    from = line.crossing(rim.line) else continue
+    at = rim.line.crossing(line) else panic("crossing is mutual")
+
+    // One that takes far longer than that to come in is running along the edge.
+    comes_in = rim.line.direction.cross(direction) > 0
+      and distance_along(line, Position.zero(), from) <= slack
+    if comes_in and rim.from.is_before(at) and at.is_before(rim.to) {
+      vertex = @mesh.vertex_on(edge, at)
+      if @can_leave(vertex, line) { entries.push((vertex, line, from)) }
+    }
+  }
+
+  entries.map(((vertex, line, from)) => @launch(vertex, line, from, Trail { began: time, blow }))
+}
+
+// The nearest place outside an edge, to within a step. A point that's on a crack's line stays on
+// it, which is all but impossible unless that's level, upright or diagonal.
+fn Growth.just_outside(self, rim: Line, point: Lattice) -> Lattice {
+  near = @paths.near(point).map(track => Lane.of(@paths.spans[track].line))
+  places = [(1, 0), (0, 1), (1, 1), (1, -1)].filter_map(((x, y)) => {
+    line = Line { anchor: point, direction: Lattice { x, y } }
+    is_cracked = near.has(Lane.of(line)) or not @is_open(line)
+    (try rim.first_not_left(point, line.direction, 4096), is_cracked)
+  })
+
+  best = places.max_by(((place, is_cracked)) => (is_cracked, rim.side_of(place)))
+  (best else panic("the point is within rounding of the edge")).0
 }
 
 // The vertex at a point that's on an edge or a crack. Tracks that share a point share a vertex

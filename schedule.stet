@@ -84,7 +84,7 @@ fn Schedule.add(edit self, style: Style, time: F64) fails GrowError {
   @queue.push(Due { time, blow: @plans.size }, goes_first)
   @plans.push(match style {
     :scatter(chosen) => :scatter(Crazing(chosen, @outline, time))
-    :impact(chosen) => :impact(Web(chosen, edit @outline))
+    :impact(chosen) => :impact(Web(chosen, edit @outline, is_first: @plans.is_empty()))
     :split(chosen) => {
       split.check_settings(chosen)
       :split(chosen)
@@ -122,7 +122,7 @@ fn Schedule.take_next(edit self, growth: Growth) -> Due? {
 
 fn Schedule.start(edit self, edit growth: Growth, due: Due, edit rng: Rng) fails GrowError {
   if @plans[due.blow] is :impact(web) {
-    growth.watch(web.center)
+    growth.watch(web.spot.center)
     @run(edit growth, due.time, edit rng)
   }
 

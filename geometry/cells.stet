@@ -219,7 +219,8 @@ fn cell_at(line: Line, at: Position, side: Side) -> Cell {
 fn index_at(anchor: Int, direction: Int, at: Position, side: Side) -> Int {
   claim result == index_of(anchor, direction, at, side)
 
-  Int((anchor * at.denominator + direction * at.numerator).floor_div(side * at.denominator))
+  // The anchor is added afterward, since a crossing with an edge has too large a denominator.
+  Int(anchor + (i128(direction) * at.numerator).floor_div(at.denominator)).floor_div(side)
 }
 
 // The cell that has the point at a position on a line.

@@ -87,6 +87,21 @@ pub fn Line.position_of(self, point: Lattice) -> Position? {
   @crossing(Line { anchor: point, direction: Lattice { x: -@direction.y, y: @direction.x } })
 }
 
+// Moves a point by whole strides, to the first place that's on this line or to its right. It's none
+// if that takes more than `limit` of them.
+pub fn Line.first_not_left(self, point: Lattice, stride: Lattice, limit: Size) -> Lattice? {
+  claim if result is some(moved) { @side_of(moved) <= 0 }
+
+  gain = @direction.cross(stride)
+  if gain == 0 { return none }
+  strides = (-@side_of(point)).floor_div(gain.abs()) * gain.sign()
+  if strides.abs() > limit { return none }
+  Lattice {
+    x: try Coordinate.of(point.x + strides * stride.x),
+    y: try Coordinate.of(point.y + strides * stride.y),
+  }
+}
+
 pub fn Line.point_at(self, position: Position) -> Point {
   @anchor.point() + @direction.point() * position.rounded()
 }

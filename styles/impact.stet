@@ -27,19 +27,23 @@ pub data Impact {
 }
 
 // An impact on one outline, in lattice steps.
-pub type Web { impact: Impact, pub readonly center: Lattice, reach: F64, forks: Forking }
+pub type Web { impact: Impact, pub readonly spot: Spot, reach: F64, forks: Forking }
 
-// It may bend an edge of the outline, by a rounding error.
-pub fn Web.new(impact: Impact, edit outline: Outline) -> Web fails GrowError {
+// An impact's place on the lattice, and any edge that it counts as on but just misses.
+pub data Spot { center: Lattice, beside: Size? = none }
+
+// The first blow may bend an edge of the outline, by a rounding error. If a later one did, the
+// blows before it would choose other starts and cuts, and break ties the other way.
+pub fn Web.new(impact: Impact, edit outline: Outline, is_first: Bool) -> Web fails GrowError {
   check("at", impact.at.is_finite())
   check("rays", impact.rays >= 3)
   check("rings", impact.rings >= 0)
   check("jitter", 0.0 <= impact.jitter <= 1.0)
 
-  center = place(impact.at / outline.step, edit outline) else fail :impact_outside
-  farthest = outline.rims.map(edge => (edge.side.from - center.point()).length()).max()
+  spot = place(impact.at / outline.step, edit outline, is_first) else fail :impact_outside
+  farthest = outline.rims.map(edge => (edge.side.from - spot.center.point()).length()).max()
   reach = farthest else panic("an outline has corners")
-  Web { impact, center, reach, forks: Forking(impact.branching, reach, impact.jitter) }
+  Web { impact, spot, reach, forks: Forking(impact.branching, reach, impact.jitter) }
 }
 
 pub fn Web.expected_cracks(self) -> F64 {
@@ -55,39 +59,49 @@ pub fn Web.strike(
   blow: Size,
   edit rng: Rng,
 ) {
-  rim = outline.spans()
-  inward = @impact.directions(edit rng).filter(direction => {
-    exact.surround(rim, Line { anchor: @center, direction }, Position.zero())
-  })
+  (center, directions) = (@spot.center, @impact.directions(edit rng))
+  rays = if @spot.beside is some(edge) {
+    growth.strike_edge(edge, center, time, directions, blow)
+  } else {
+    rim = outline.spans()
+    inward = directions.filter(direction => {
+      exact.surround(rim, Line { anchor: center, direction }, Position.zero())
+    })
 
-  for ray in growth.strike(@center, time, inward, blow) { @on_start(edit growth, ray, edit rng) }
+    growth.strike(center, time, inward, blow)
+  }
+
+  for ray in rays { @on_start(edit growth, ray, edit rng) }
 }
 
 // A point that was worked out to be on an edge can miss it by this many lattice steps.
 const rounding = 256.0
 
-// The impact's place on the lattice, or none if it misses the material.
-fn place(at: Point, edit outline: Outline) -> Lattice? {
+// It's none if the impact misses the material.
+fn place(at: Point, edit outline: Outline, may_bend: Bool) -> Spot? {
   if not outline.bounds.holds(at, rounding) { return none }
   if outline.rims.min_by(rim => (rim.side.from - at).length()) is some(corner)
       and (corner.side.from - at).length() <= rounding {
-    return corner.line.anchor
+    return Spot { center: corner.line.anchor }
   }
 
   center = Lattice.nearest(at)
   spans = outline.spans()
-  if spans.any(span => span.holds(center)) { return center }
+  if spans.any(span => span.holds(center)) { return Spot { center } }
 
-  // A slanted edge passes through few of the lattice's points, so it's the edge that has to move.
+  // A slanted edge passes through few of the lattice's points, so it's the edge that moves, if it
+  // may.
   if outline.rims.find_min_by(rim => rim.side.distance_to(at)) is some(edge)
-      and outline.rims[edge].side.distance_to(at) <= rounding
-      and outline.bent(edge, through: at) is some(bent) {
-    outline = bent
-    return center
+      and outline.rims[edge].side.distance_to(at) <= rounding {
+    if not may_bend { return Spot { center, beside: edge } }
+    if outline.bent(edge, through: at) is some(bent) {
+      outline = bent
+      return Spot { center }
+    }
   }
 
   probe = Line { anchor: center, direction: Lattice { x: 1, y: 0 } }
-  if exact.surround(spans, probe, Position.zero()) { center } else { none }
+  if exact.surround(spans, probe, Position.zero()) { Spot { center } } else { none }
 }
 
 // Each ray strays by less than half the gap, so no two coincide.
@@ -114,7 +128,7 @@ pub fn Web.on_start(self, edit growth: Growth, track: Size, edit rng: Rng) {
   @forks.on_start(edit growth, track, edit rng)
 
   jitter = @impact.jitter
-  (start, heading) = (growth.point_after(track, 0.0) - @center.point(), growth.heading(track))
+  (start, heading) = (growth.point_after(track, 0.0) - @spot.center.point(), growth.heading(track))
   for ring in 1..=@impact.rings {
     share = (F64(ring) + within(edit rng, jitter * max_stray)) / (F64(@impact.rings) + 1.0)
     radius = @reach * share * share.sqrt()
