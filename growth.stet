@@ -85,13 +85,19 @@ fn reschedule(edit turns: Turns, paths: Paths, trails: [Trail], tracks: [Size]) 
   }
 }
 
-// The number of cracks to expect only affects speed.
+// The number of cracks to expect only affects speed, and how the times round where three cracks
+// meet.
 pub fn Growth.new(outline: Outline, expected_cracks: F64) -> Growth {
   Growth {
     mesh: Mesh(outline),
     paths: Paths(outline.rims.map(rim => rim.line), outline.cells_for(expected_cracks)),
     longest: outline.bounds.diagonal(),
   }
+}
+
+// Says how many cracks to expect in all, now that there are to be more.
+pub fn Growth.make_room(edit self, outline: Outline, expected_cracks: F64) {
+  @paths.refine(outline.cells_for(expected_cracks))
 }
 
 pub fn Growth.trail(self, track: Size) -> Trail { @trails[track - @paths.rim_count] }

@@ -39,6 +39,17 @@ test "the tip that arrives later stops, even if it started first" {
   expect bench.growth.paths.obstacles[far] == near
 }
 
+test "tips still meet old cracks and each other after a move to a finer grid" {
+  var bench = Bench()
+  stopped = bench.start(3, 4, 0, 1)[0]
+  growing = bench.start(4, 6, 1, 0, time: 20.0)[0]
+  bench.growth.make_room(bench.outline, 1e4)
+  across = bench.start(9, 4, 0, 1, time: 21.0)[0]
+  back = bench.start(5, 9, -1, 0, time: 22.0)[0]
+  expect bench.end_of(growing) == point(9, 6) and bench.end_of(across) == point(9, 12)
+  expect bench.end_of(back) == point(3, 9) and bench.growth.paths.obstacles[back] == stopped
+}
+
 test "in a dead heat, the crack that started first goes on" {
   var bench = Bench()
   first = bench.start(1, 6, 1, 0)[0]

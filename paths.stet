@@ -103,6 +103,16 @@ pub fn Paths.next_stop(self, track: Size) -> Position? {
 // The nearest waypoint, unless the tip has to scout further before it can go there.
 pub fn Paths.next_waypoint(self, track: Size) -> Position? { @scouts.next_waypoint(track) }
 
+// Moves to another grid, if its cells are enough smaller to repay the work. It has to be empty.
+pub fn Paths.refine(edit self, take empty: Cells) {
+  require empty.spans.is_empty()
+
+  claim @rim_count == old @rim_count and @spans == old @spans
+  claim every track: Size { @next_stop(track) == (old self).next_stop(track) }
+
+  if 3 * empty.side < 2 * @scouts.cells.side { @scouts.cells = entered(@scouts.cells.spans, empty) }
+}
+
 // Begins a crack as the last track. Returns the tracks whose next stops may have changed.
 pub fn Paths.launch(edit self, line: Line, from: Position) -> List<Size> {
   claim @rim_count == old @rim_count

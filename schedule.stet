@@ -39,10 +39,13 @@ type Schedule {
   // The splits that have begun and not ended. They wait for the tips, and not for a time.
   splits: Deque<Due> = Deque(),
   pieces: Pieces = Pieces(),
+  // How many blows have begun, and about how many cracks they'll make.
+  begun: Size = 0,
+  expected_cracks: F64 = 0.0,
 }
 
-// Returns a growth that has run to its end. A blow draws no random numbers before its time, since
-// that would change the past.
+// Returns a growth that has run to its end. Before its time, a blow draws no random numbers and
+// has no say in the size of the grid, since either could change the past.
 pub fn grow(blows: [Blow], outline: Outline, speed: F64, edit rng: Rng) -> Growth fails BlowError {
   var schedule = Schedule { outline }, earliest = 0.0, began = 0.0
   for index, blow in blows {
@@ -56,7 +59,7 @@ pub fn grow(blows: [Blow], outline: Outline, speed: F64, edit rng: Rng) -> Growt
     }
   }
 
-  var growth = Growth(schedule.outline, schedule.plans.first()?.expected_cracks() else 0.0)
+  var growth = Growth(schedule.outline, schedule.plans.first()?.cracks_after(0.0) else 0.0)
   loop {
     schedule.run(edit growth, schedule.queue.peek()?.time else F64.infinity(), edit rng)
     due = schedule.take_next(growth) else return growth
@@ -92,11 +95,12 @@ fn Schedule.add(edit self, style: Style, time: F64) fails GrowError {
   })
 }
 
-fn Plan.expected_cracks(self) -> F64 {
+// About how many cracks there will be once it's done. A split only makes up the number.
+fn Plan.cracks_after(self, before: F64) -> F64 {
   match self {
-    :scatter(crazing) => crazing.expected_cracks()
-    :impact(web) => web.expected_cracks()
-    :split(chosen) => split.expected_cracks(chosen)
+    :scatter(crazing) => before + crazing.expected_cracks()
+    :impact(web) => before + web.expected_cracks()
+    :split(chosen) => max(before, split.expected_cracks(chosen))
   }
 }
 
@@ -121,6 +125,12 @@ fn Schedule.take_next(edit self, growth: Growth) -> Due? {
 }
 
 fn Schedule.start(edit self, edit growth: Growth, due: Due, edit rng: Rng) fails GrowError {
+  if due.blow == @begun {
+    @begun += 1
+    @expected_cracks = @plans[due.blow].cracks_after(@expected_cracks)
+    growth.make_room(@outline, @expected_cracks)
+  }
+
   if @plans[due.blow] is :impact(web) {
     growth.watch(web.spot.center)
     @run(edit growth, due.time, edit rng)

@@ -151,6 +151,30 @@ fn Scouts.add_waypoint(edit self, spans: [Span], track: Size, waypoint: Waypoint
   true
 }
 
+// Enters spans in an empty grid.
+fn entered(spans: [Span], take empty: Cells) -> Cells {
+  require empty.spans.is_empty()
+
+  claim result.spans == spans
+
+  var grid = empty
+  for done, span in spans {
+    invariant grid.spans == spans[..done]
+
+    var marks = List<Position>(), mark = a_cell_further(Span { ..span, to: span.from }, grid.side)
+    while mark.is_before(span.to) {
+      marks.push(mark)
+      mark = a_cell_further(Span { ..span, to: mark }, grid.side)
+    }
+
+    marks.push(span.to)
+    id = grid.add(span.line, span.from)
+    _ = grid.extend(id, marks)
+  }
+
+  grid
+}
+
 // Scouting ends at whole ticks, of which this many make 1 in a position. That keeps the fractions
 // small enough for the grid.
 const ticks: i128 = 1 << 20
