@@ -159,9 +159,17 @@ test "a later impact sends no ray along an edge that's diagonal but for rounding
     and pattern.cracks.all(crack => (crack.from - at).length() < 1e-14)
 }
 
-// The cracks that have started by a time, and where their tips are.
-fn tips_at(pattern: Pattern, time: F64) -> List<(Point, Point)> {
-  pattern.cracks.filter_map(crack => (crack.from, try crack.tip_at(time)))
+// Whether the same cracks have started by a time, at the same indexes, and have got just as far.
+fn has_same_past(before: Pattern, after: Pattern, time: F64) -> Bool {
+  was = before.cracks.filter(crack => crack.starts <= time)
+  was.size == after.cracks.count(crack => crack.starts <= time) and every i, crack in was {
+    now = after.cracks[i]
+    (now.from, now.starts, now.blow, now.parent)
+        == (crack.from, crack.starts, crack.blow, crack.parent)
+      and now.tip_at(time) is some(tip)
+      and crack.tip_at(time) is some(old_tip)
+      and (tip - old_tip).length() < 1e-12
+  }
 }
 
 test "an impact on a slanted edge doesn't move an earlier scatter" {
@@ -175,13 +183,7 @@ test "an impact on a slanted edge doesn't move an earlier scatter" {
   }
 
   (alone, both) = (grown_on(triangle, [first], seed), grown_on(triangle, [first, second], seed))
-  for time in [0.0, 0.3, 0.7, F64(1).nextafter(0.0)] {
-    (before, after) = (tips_at(alone, time), tips_at(both, time))
-    expect before.size == after.size
-    for i, (from, tip) in before {
-      expect after[i].0 == from and (after[i].1 - tip).length() < 1e-14
-    }
-  }
+  expect [0.0, 0.3, 0.7, F64(1).nextafter(0.0)].all(time => has_same_past(alone, both, time))
 }
 
 test "a split waits until no tip is moving, and cuts the largest piece" {
@@ -324,4 +326,117 @@ test "a bad speed is no blow's fault" {
   expect grown_on(pane(), [plain(1, 1, 0.0)], speed: 0.0) fails cracks.GrowError.bad_setting(
     "speed"
   )
+}
+
+type Few = Int where 0 <= it <= 6
+
+type Shot =
+  | even_impact(Few, Few, Few)
+  | rough_impact(Few, Few)
+  | edge_impact(Few, Few)
+  | scatter(Few, Few)
+  | split(Few)
+
+data Step { shot: Shot, wait: Few, is_regular: Bool }
+
+type Steps = List<Step> where it.size <= 5
+
+type Shape = square | sieve | kite
+
+// The points (x, y) with both from 1 to 7 are in the material, or on its edge.
+fn Shape.plate(self) -> Plate {
+  match self {
+    :square => Plate { corners: rectangle(0, 0, 8, 8) }
+    :sieve => Plate {
+      corners: polygon([(0, 0), (9, 0), (9, 7), (7, 7), (7, 9), (0, 9)]),
+      holes: [rectangle(2, 2, 3, 3), polygon([(5, 4), (6, 5), (5, 5)])],
+    }
+    :kite => Plate { corners: polygon([(3, -7), (91, 4), (83, 97), (-9, 77)]).map(c => c / 10.0) }
+  }
+}
+
+fn Step.style(self, plate: Plate) -> Style {
+  jitter = if @is_regular { 0.0 } else { 0.7 }
+  match @shot {
+    :even_impact(x, y, rays) => plain(1 + x, 1 + y, 0.0, [3, 4, 4, 6, 8, 8, 16][rays]).style
+    :rough_impact(x, y) => :impact(Impact { at: point(1 + x, 1 + y), rays: 4, rings: 2, jitter })
+    :edge_impact(edge, along) => {
+      (from, to) = (edge % plate.corners.size, (edge + 1) % plate.corners.size)
+      at = plate.corners[from].mix(plate.corners[to], F64(along) / 7.0)
+      :impact(Impact { at, rays: 8, rings: 1, jitter })
+    }
+    :scatter(starts, stagger) => :scatter(Scatter { starts, stagger: F64(stagger), jitter })
+    :split(pieces) => :split(Split { pieces: 1 + 4 * pieces, jitter })
+  }
+}
+
+// With so few spots and times, blows keep landing on cracks, on tips and on each other.
+fn blows_for(steps: [Step], plate: Plate) -> List<Blow> {
+  var blows = List<Blow>(), time = 0.0
+  for step in steps {
+    time += [0.0, 0.0, 1.0, 2.0, 3.0, 5.0, 40.0][step.wait]
+    blows.push(Blow { style: step.style(plate), time })
+  }
+
+  blows
+}
+
+test "mixed blows keep every rule" (shape: Shape, steps: Steps, seed: Int) {
+  blows = blows_for(steps, shape.plate())
+  pattern = grown_on(shape.plate(), blows, seed)
+  expect broken_rule(shape.plate(), pattern) is none
+  expect pattern.cracks.all(crack => crack.starts >= blows[crack.blow].time)
+  for blow in blows {
+    if blow.style is :split(split) { expect pattern.shards.size >= split.pieces }
+  }
+}
+
+fn areas_at(pattern: Pattern, time: F64) -> List<F64> {
+  pattern.pieces_at(time).map(piece => piece.area).sorted()
+}
+
+test "a blow never changes the past" (shape: Shape, steps: Steps, last: Step, seed: Int) {
+  blows = blows_for(steps + [last], shape.plate())
+  before = grown_on(shape.plate(), blows[..steps.size], seed)
+  after = grown_on(shape.plate(), blows, seed)
+
+  // No crack stops within rounding of this time, as one may of a whole number.
+  time = blows[steps.size].time - 1e-5 / 3.0
+  expect has_same_past(before, after, time)
+  (was, now) = (areas_at(before, time), areas_at(after, time))
+  expect was.size == now.size and every i, area in was { now[i].is_near(area, 1e-10) }
+}
+
+test "each cut is across the largest piece, at the first moment when no tip is moving" (
+  shape: Shape,
+  steps: Steps,
+  seed: Int,
+) {
+  blows = blows_for(steps, shape.plate())
+  pattern = grown_on(shape.plate(), blows, seed)
+  cuts = List
+    .filled_by(pattern.cracks.size, index => index)
+    .filter(index => blows[pattern.cracks[index].blow].style is :split(_))
+  for pair in cuts.chunks(2) {
+    (cut, earlier) = (pattern.cracks[pair[0]], pattern.cracks[..pair[0]])
+    expect earlier.all(crack => crack.stops <= cut.starts)
+    expect cut.starts == blows[cut.blow].time or earlier.any(crack => crack.stops == cut.starts)
+
+    // Some tip was moving whenever another crack started while the split was waiting.
+    for index, other in earlier {
+      if blows[cut.blow].time < other.starts and other.blow > cut.blow {
+        expect earlier[..index].any(crack => crack.stops > other.starts)
+      }
+    }
+
+    pieces = pattern.pieces_at(cut.starts + 1e-12)
+    expect blows[cut.blow].style is :split(split)
+      and pattern.pieces_at(cut.starts - 1e-12).size < split.pieces
+    for piece in pieces {
+      edges = piece.shards.flat_map(index => pattern.shards[index].outline)
+      if edges.any(edge => edge.crack == pair[0]) {
+        expect pieces.all(other => other.area <= piece.area + 1e-10)
+      }
+    }
+  }
 }
