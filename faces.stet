@@ -54,7 +54,12 @@ pub fn all(mesh: Mesh) -> List<Face> {
 }
 
 // The faces that these halves border. There has to be at least one half from each of their loops.
-pub fn beside(mesh: Mesh, halves: [Size]) -> List<Face> {
+pub fn beside(mesh: Mesh, halves: [Size]) -> List<Face> { group(mesh, loops_through(mesh, halves)) }
+
+// The loops that these halves are in, each once.
+pub fn loops_through(mesh: Mesh, halves: [Size]) -> List<Loop> {
+  claim every found in result { is_closed(mesh, found) }
+
   var seen = Set<Size>(), loops = List<Loop>()
   for first in halves {
     if seen.has(first) { continue }
@@ -63,7 +68,12 @@ pub fn beside(mesh: Mesh, halves: [Size]) -> List<Face> {
     loops.push(found)
   }
 
-  group(mesh, loops)
+  loops
+}
+
+// Whether a loop runs around a face, and not around a hole in one.
+pub fn is_outer(mesh: Mesh, halves: Loop) -> Bool {
+  exact.is_counterclockwise(spans_of(mesh, halves))
 }
 
 fn walk(mesh: Mesh, first: Size) -> Loop {
@@ -91,7 +101,7 @@ fn group(mesh: Mesh, take loops: List<Loop>) -> List<Face> {
   for found in take loops {
     invariant every hole in holes { is_closed(mesh, hole) }
 
-    if exact.is_counterclockwise(spans_of(mesh, found)) {
+    if is_outer(mesh, found) {
       faces.push(Face { outer: found, holes: [] })
     } else {
       holes.push(found)
@@ -148,8 +158,7 @@ pub fn Face.without_slits(take self, mesh: Mesh) -> Face {
     loops.append(cut_slits(mesh, hole))
   }
 
-  outer = loops.find_where(found => exact.is_counterclockwise(spans_of(mesh, found)))
-    else panic("a face has an outer loop")
+  outer = loops.find_where(found => is_outer(mesh, found)) else panic("a face has an outer loop")
   Face { outer: loops.remove(outer), holes: loops }
 }
 

@@ -165,6 +165,14 @@ pub fn Mesh.has_edge_toward(self, vertex: Size, direction: Lattice) -> Bool {
 
 pub fn Mesh.half_count(self) -> Size { @twins.of.size }
 
+pub fn Mesh.track_count(self) -> Size { @tracks.size }
+
+// The halves of this track and all later ones, with those that run forward first.
+pub fn Mesh.halves_since(self, track: Size) -> List<Size> {
+  forward = @tracks[track..].flat_map(later => later.forward)
+  forward + forward.map(half => @twin(half))
+}
+
 pub fn Mesh.twin(self, half: Size) -> Size { @twins.of[half] }
 
 // The half that follows this one around the region on its left.

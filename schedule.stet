@@ -5,9 +5,10 @@ import random { Rng }
 import ./growth { Growth }
 import ./outline { Outline }
 import ./styles/impact { Impact, Web }
+import ./styles/ranking { Ranking }
 import ./styles/scatter { Crazing, Scatter }
 import ./styles/settings { GrowError, check }
-import ./styles/split { Pieces, Split }
+import ./styles/split { Split }
 
 pub type Style = scatter(Scatter) | impact(Impact) | split(Split)
 
@@ -38,7 +39,7 @@ type Schedule {
   queue: Heap<Due> = Heap(),
   // The splits that have begun and not ended. They wait for the tips, and not for a time.
   splits: Deque<Due> = Deque(),
-  pieces: Pieces = Pieces(),
+  pieces: Ranking = Ranking(),
   // How many blows have begun, and about how many cracks they'll make.
   begun: Size = 0,
   expected_cracks: F64 = 0.0,

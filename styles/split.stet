@@ -7,7 +7,7 @@ import ../faces { Face }
 import ../geometry/exact { Lattice, Line, Point, Position }
 import ../geometry/plane { Mass, Side }
 import ../growth { Growth }
-import ../mesh { Mesh }
+import ./ranking { Ranking }
 import ./settings { GrowError, check, max_misses, within }
 
 // Each crack starts inside the largest piece as soon as no tip is moving, and runs both ways across
@@ -29,18 +29,6 @@ const max_stray = 0.2
 const min_clearance = 0.1
 const choosy_attempts = 10
 
-// A piece's edges are divided as its neighbors crack, so this keeps just one half from each loop.
-data Piece { area: F64, halves: List<Size> }
-
-fn Piece.of(face: Face, mesh: Mesh) -> Piece {
-  Piece {
-    area: Mass.of(face.sides(mesh)).area,
-    halves: face.holes.map(hole => hole[0]) + [face.outer[0]],
-  }
-}
-
-fn is_larger(a: Piece, b: Piece) -> Bool { a.area > b.area }
-
 pub fn check_settings(split: Split) fails GrowError {
   check("pieces", split.pieces >= 1)
   check("jitter", 0.0 <= split.jitter <= 1.0)
@@ -53,37 +41,17 @@ pub fn expected_cracks(split: Split) -> F64 { 2.0 * F64(split.pieces) }
 pub fn cut_largest(
   split: Split,
   edit growth: Growth,
-  edit pieces: Pieces,
+  edit pieces: Ranking,
   time: F64,
   blow: Size,
   edit rng: Rng,
 ) -> Bool fails GrowError {
-  pieces.catch_up(growth)
-  if pieces.heap.size >= split.pieces { return false }
+  pieces.catch_up(growth.mesh)
+  if pieces.count >= split.pieces { return false }
 
-  largest = pieces.heap.pop(is_larger) else panic("there's always a piece")
-  face = faces.beside(growth.mesh, largest.halves).remove(0)
-  cut = choose_cut(face, growth, split.jitter, edit rng)
+  cut = choose_cut(pieces.take_largest(growth.mesh), growth, split.jitter, edit rng)
   _ = growth.start(cut.anchor, time, [cut.direction, cut.direction.reversed()], blow)
-  pieces.being_cut = largest
   true
-}
-
-// The pieces as they stood at the last cut, when there were this many tracks.
-pub type Pieces { heap: Heap<Piece> = Heap(), being_cut: Piece? = none, tracks: Size = 0 }
-
-pub fn Pieces.new() -> Pieces { Pieces {} }
-
-fn Pieces.catch_up(edit self, growth: Growth) {
-  (mesh, first) = (growth.mesh, @tracks)
-  @tracks = growth.paths.spans.size
-  if @being_cut.take() is some(piece) and @tracks == first + 2 {
-    // The crack's two tracks run opposite ways, so they have its two sides on their left.
-    parts = faces.beside(mesh, piece.halves + [mesh.first_half(first), mesh.first_half(first + 1)])
-    for part in parts { @heap.push(Piece.of(part, mesh), is_larger) }
-  } else {
-    @heap = Heap.of(faces.all(mesh).map(face => Piece.of(face, mesh)), is_larger)
-  }
 }
 
 // Returns a line whose anchor is strictly inside the face. If the aimed cut won't do, the cut goes

@@ -129,6 +129,10 @@ fn main() {
   ])
 
   run_blows("5,000 shots", pane, shots(5_000))
+  run_blows("a split between a slow scatter's starts", pane, [
+    Blow { style: :scatter(Scatter { starts: 2_000, stagger: 2e4 }) },
+    Blow { style: :split(Split { pieces: 30_000 }) },
+  ])
 
   run("200,000 corners in a row", ruler(200_000), :split(Split { pieces: 2 }))
 
