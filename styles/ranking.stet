@@ -19,6 +19,8 @@ pub type Ranking {
   // The piece that keeps each of those halves.
   keepers: Map<Size, Size> = Map(),
   heap: Heap<Entry> = Heap(),
+  // The piece that was taken since it last caught up.
+  taken: Size? = none,
   // How many tracks there were when it last caught up.
   tracks: Size = 0,
 }
@@ -30,9 +32,9 @@ pub fn Ranking.catch_up(edit self, mesh: Mesh) {
   first = replace(edit @tracks, mesh.track_count())
   if first == 0 { return @start_over(mesh) }
 
-  fresh = mesh.halves_since(first)
-  var kept = List<Size>()
-  for found in faces.loops_through(mesh, fresh) {
+  var kept = List<Size>(), unplaced = first
+  if @taken.take() is some(piece) { (kept, unplaced) = (@remove(piece), first + 2) }
+  for found in faces.loops_through(mesh, mesh.halves_since(unplaced)) {
     // Cracks that only touch each other make a hole, and nothing tells which piece that's in.
     if found.all(half => mesh.track_of(half) >= first) and not faces.is_outer(mesh, found) {
       return @start_over(mesh)
@@ -43,15 +45,17 @@ pub fn Ranking.catch_up(edit self, mesh: Mesh) {
     }
   }
 
-  for face in faces.beside(mesh, kept + fresh) { @add(face, mesh) }
+  for face in faces.beside(mesh, kept + mesh.halves_since(first)) { @add(face, mesh) }
 }
 
-// The piece that's returned has to be cracked before the next call.
+// The next two tracks have to be a cut across the piece that's returned.
 pub fn Ranking.take_largest(edit self, mesh: Mesh) -> Face {
   loop {
     largest = @heap.pop(is_larger) else panic("there's always a piece")
     halves = @halves[largest.piece]
-    if not halves.is_empty() { return faces.beside(mesh, halves).remove(0) }
+    if halves.is_empty() { continue }
+    @taken = largest.piece
+    return faces.beside(mesh, halves).remove(0)
   }
 }
 
