@@ -159,6 +159,35 @@ test "a later impact sends no ray along an edge that's diagonal but for rounding
     and pattern.cracks.all(crack => (crack.from - at).length() < 1e-14)
 }
 
+type Percent = Int where 1 <= it <= 99
+
+// Strikes one edge of a triangle twice, and compares that with each impact by itself.
+fn a_bend_changes_nothing(seed: Int, percents: (Percent, Percent)) -> Bool {
+  var rng = random.new(seed)
+  corners = polygon([(-9, -9), (9, -9), (0, 9)])
+    .map(corner => { (corner + Point { x: rng.float(), y: rng.float() }) * 1.55 })
+
+  // Each spot is off the edge by as much as a few roundings.
+  spots = [percents.0, percents.1].map(percent => {
+    corners[1].mix(corners[2], F64(percent) / 100.0) + point(1, 0) * (rng.float() - 0.5) * 2e-14
+  })
+
+  plate = Plate { corners }
+  blows = spots.map(at => plain_at(at, 0.0, rays: 7))
+  alone = blows.map(blow => grown_on(plate, [blow]).cracks.size) catch _ { return true }
+  both = grown_on(plate, [blows[0], Blow { ..blows[1], time: 99.0 }])
+  broken_rule(plate, both) is none and (percents.0 == percents.1 or both.cracks.size == alone.sum())
+}
+
+test "a spot that counts as on an edge still does once the first blow has bent it" (
+  seed: Int,
+  percents: (Percent, Percent),
+) {
+  expect a_bend_changes_nothing(seed, percents)
+}
+
+expect a_bend_changes_nothing(10, (31, 32))
+
 // Whether the same cracks have started by a time, at the same indexes, and have got just as far.
 fn has_same_past(before: Pattern, after: Pattern, time: F64) -> Bool {
   was = before.cracks.filter(crack => crack.starts <= time)
@@ -285,6 +314,14 @@ test "no crack starts before its blow, however the times round" {
   (time, speed) = (F64(each(0..40)) * each(0.1, 1e-320, 1e250), each(49.0, 0.3, 1e-300))
   starts = grown_on(pane(), [plain(100, 100, time)], speed: speed).cracks[0].starts
   expect time <= starts <= time * (1.0 + 1e-15) + 1e-30 / speed
+}
+
+test "blows keep the rules so late that every tip takes no time at all" {
+  time = each(1.7e9, 1e18, 1e280)
+  impact = Blow { style: :impact(Impact { at: point(150, 120) }), time }
+  scatter = Blow { style: :scatter(Scatter { starts: 5 }), time }
+  pattern = grown([plain(100, 100, 0.0), impact, impact, scatter, even_split(400, time)])
+  expect pattern.shards.size >= 400 and pattern.pieces_at(time / 2.0).size == 4
 }
 
 test "a time that's out of order, negative or not finite is refused" {

@@ -34,6 +34,7 @@ data Due { time: F64, blow: Size }
 fn goes_first(a: Due, b: Due) -> Bool { a.time < b.time or (a.time == b.time and a.blow < b.blow) }
 
 type Schedule {
+  // The first blow may have bent it.
   outline: Outline,
   plans: List<Plan> = [],
   queue: Heap<Due> = Heap(),
@@ -54,7 +55,7 @@ pub fn grow(blows: [Blow], outline: Outline, speed: F64, edit rng: Rng) -> Growt
       check("time", blow.time >= earliest)
       earliest = blow.time
       began = max(began, growth_time(blow.time, speed, outline.step))
-      schedule.add(blow.style, began)
+      schedule.add(blow.style, began, outline)
     } catch problem {
       fail BlowError { blow: index, problem }
     }
@@ -84,11 +85,11 @@ fn growth_time(time: F64, speed: F64, step: F64) -> F64 fails GrowError {
   converted
 }
 
-fn Schedule.add(edit self, style: Style, time: F64) fails GrowError {
+fn Schedule.add(edit self, style: Style, time: F64, given: Outline) fails GrowError {
   @queue.push(Due { time, blow: @plans.size }, goes_first)
   @plans.push(match style {
     :scatter(chosen) => :scatter(Crazing(chosen, @outline, time))
-    :impact(chosen) => :impact(Web(chosen, edit @outline, is_first: @plans.is_empty()))
+    :impact(chosen) => :impact(Web(chosen, given, edit @outline, is_first: @plans.is_empty()))
     :split(chosen) => {
       split.check_settings(chosen)
       :split(chosen)

@@ -34,13 +34,14 @@ pub data Spot { center: Lattice, beside: Size? = none }
 
 // The first blow may bend an edge of the outline, by a rounding error. If a later one did, the
 // blows before it would choose other starts and cuts, and break ties the other way.
-pub fn Web.new(impact: Impact, edit outline: Outline, is_first: Bool) -> Web fails GrowError {
+pub fn Web.new(impact: Impact, given: Outline, edit outline: Outline, is_first: Bool) -> Web
+    fails GrowError {
   check("at", impact.at.is_finite())
   check("rays", impact.rays >= 3)
   check("rings", impact.rings >= 0)
   check("jitter", 0.0 <= impact.jitter <= 1.0)
 
-  spot = place(impact.at / outline.step, edit outline, is_first) else fail :impact_outside
+  spot = place(impact.at / outline.step, given, edit outline, is_first) else fail :impact_outside
   farthest = outline.rims.map(edge => (edge.side.from - spot.center.point()).length()).max()
   reach = farthest else panic("an outline has corners")
   Web { impact, spot, reach, forks: Forking(impact.branching, reach, impact.jitter) }
@@ -77,8 +78,9 @@ pub fn Web.strike(
 // A point that was worked out to be on an edge can miss it by this many lattice steps.
 const rounding = 256.0
 
-// It's none if the impact misses the material.
-fn place(at: Point, edit outline: Outline, may_bend: Bool) -> Spot? {
+// It's none if the impact misses the material. Whether it's on an edge goes by the outline as it
+// was given, since a bend may have moved that edge away.
+fn place(at: Point, given: Outline, edit outline: Outline, may_bend: Bool) -> Spot? {
   if not outline.bounds.holds(at, rounding) { return none }
   if outline.rims.min_by(rim => (rim.side.from - at).length()) is some(corner)
       and (corner.side.from - at).length() <= rounding {
@@ -91,8 +93,8 @@ fn place(at: Point, edit outline: Outline, may_bend: Bool) -> Spot? {
 
   // A slanted edge passes through few of the lattice's points, so it's the edge that moves, if it
   // may.
-  if outline.rims.find_min_by(rim => rim.side.distance_to(at)) is some(edge)
-      and outline.rims[edge].side.distance_to(at) <= rounding {
+  if given.rims.any(rim => rim.side.distance_to(at) <= rounding)
+      and outline.rims.find_min_by(rim => rim.side.distance_to(at)) is some(edge) {
     if not may_bend { return Spot { center, beside: edge } }
     if outline.bent(edge, through: at) is some(bent) {
       outline = bent
