@@ -1,11 +1,11 @@
-// Prints an animated SVG of dried mud, crazed glaze and a broken window. Each shard takes its color
-// at the moment it comes free. An argument chooses the random numbers.
+// Prints an animated SVG of dried mud, crazed glaze, a broken window and one that's shot twice.
+// Each shard takes its color at the moment it comes free. An argument chooses the random numbers.
 
 import math { tau }
 import random
 import vectors { vec2 }
 
-import cracks { Crack, Edge, Impact, Outline, Pattern, Point, Scatter, Shard, Split }
+import cracks { Blow, Crack, Edge, Impact, Outline, Pattern, Point, Scatter, Shard, Split }
 
 // How long each picture takes to crack.
 const seconds = 4.0
@@ -77,12 +77,20 @@ fn picture(seed: Int) -> Text {
   pane = Outline(polygon([(0, 0), (400, 0), (400, 400), (0, 400)]))
   window = cracks.grow(pane, :impact(Impact { at: vec2(160.0, 170.0) }), edit rng)
 
+  shots = [
+    Blow { style: :impact(Impact { at: vec2(110.0, 120.0), rays: 9, rings: 3 }) },
+    Blow { style: :impact(Impact { at: vec2(290.0, 280.0) }), time: 200.0 },
+  ]
+
+  twice = cracks.grow_blows(pane, shots, edit rng)
+
   """
-    <svg xmlns="http://www.w3.org/2000/svg" viewBox="0 0 1280 440">
-    <rect width="1280" height="440" fill="#1d2026"/>
+    <svg xmlns="http://www.w3.org/2000/svg" viewBox="0 0 1700 440">
+    <rect width="1700" height="440" fill="#1d2026"/>
     {draw(mud, 20, Palette { hue: 24, saturation: 38, ground: "#7a5b40", line: "#2e1e12" })}
     {draw(glaze, 440, Palette { hue: 140, saturation: 24, ground: "#9dbfae", line: "#34483f" })}
     {draw(window, 860, Palette { hue: 196, saturation: 55, ground: "#5f93b0", line: "#ffffff" })}
+    {draw(twice, 1280, Palette { hue: 250, saturation: 40, ground: "#7f7bb0", line: "#ffffff" })}
     </svg>
     """
 }
