@@ -38,6 +38,7 @@
 - If all but one of an impact's rays are left out, away from any crack or edge, that one starts in the open. No later crack starts along its line, since nothing there would keep the two from overlapping.
 - A tip that gets to an impact's spot just as it strikes goes on. One that gets there later stops.
 - The blows' times and settings are all checked before anything grows, and the first blow that's wrong is the one that's named. A bad `speed` is no blow's fault.
+- Times are floats, so the later a blow is, the coarser its races: tips that arrive within about 2e-16 of the time are in a dead heat.
 - Blows draw on the one `Rng` as they grow. So from its time on, a blow can also change where earlier ones fork, even in pieces that it doesn't touch.
 - Of two splits that are waiting, the earlier in the list makes all of its cuts first.
 - Directions are rounded to about a billionth of a radian. So in a regular pattern, cracks that would meet at one point may miss by that much, and leave a tiny edge or shard. Its length or area may round to 0, and then its `center` is only known to be within its bounds.

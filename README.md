@@ -27,7 +27,7 @@ fn main() {
 }
 ```
 
-The demo draws mud, glaze and glass as an animated SVG:
+The demo draws mud, glaze, glass, and glass that's shot twice, as an animated SVG:
 
     stet build demo/main.stet -o tmp/demo && tmp/demo > tmp/cracks.svg
 
@@ -43,21 +43,59 @@ The demo draws mud, glaze and glass as an animated SVG:
 
 `jitter` runs from 0, for a regular pattern, to 1. `branching` is a `Branching { rate, angle, generations }`, or `cracks.no_branching`. Angles are in radians, and no setting depends on the outline's size. The files in styles/ give each setting's meaning and range, and `grow` fails with a `GrowError` that names one that's outside it.
 
+## Several blows
+`grow_blows` grows one pattern from a list of blows. A `Blow` is any style, and the `time` when it begins.
+
+```stet
+import random
+import vectors { vec2 }
+
+import art/cracks { Blow, Impact, Outline }
+
+fn main() {
+  pane = Outline([vec2(0.0, 0.0), vec2(400.0, 0.0), vec2(400.0, 300.0), vec2(0.0, 300.0)])
+  shots = [
+    Blow { style: :impact(Impact { at: vec2(100.0, 100.0) }), time: 0.0 },
+    Blow { style: :impact(Impact { at: vec2(300.0, 200.0) }), time: 10.0 },
+  ]
+
+  var rng = random.new(7)
+  pattern = cracks.grow_blows(pane, shots, edit rng, speed: 100.0)
+
+  // What the first shot has left, before the second breaks some of it again.
+  for piece in pattern.pieces_at(9.0) {
+    Console.print("shards {piece.shards} are one piece, of area {piece.area.to_fixed(0)}")
+  }
+}
+```
+
+- **All cracks race on one clock,** which isn't shifted to the first blow. So `speed` decides how far earlier cracks have got. The tip that arrives later stops, whichever blow it's from, and starts that are due together go in list order.
+- **A blow never changes the past.** When the player shoots again, add a blow to the end and grow the list again from the same seed. Up to its time, the same cracks, at the same indexes, have got just as far. The shards are numbered afresh.
+- **A scatter** makes its first start at its time. Its spacing, and an impact's reach, are measured on the whole outline.
+- **An impact** sends out its rays even if it's exactly on a crack, in a growing crack's path, or on the spot of an earlier impact. A ray is left out if it would run along an edge or a crack, or along the line of a crack that's still growing. **An impact that misses a crack, however narrowly, breaks only its own side.** A point that you work out on a slanted crack will nearly always miss it.
+- **A split** makes each cut at the first moment, from its time on, when no tip is moving. It cuts the largest piece, whichever blows made it, and ends once the whole outline is in at least `pieces`. So it may add nothing.
+
+An empty list leaves one uncracked shard. A time is refused if it's negative, not finite, or earlier than the one before it. For that, or anything else that a blow causes, `grow_blows` fails with a `BlowError`, which has the `blow`'s index and the `problem` as a `GrowError`. For a bad `speed` it fails with a plain `GrowError`.
+
 ## What you get
 | Type | Fields |
 |-|-|
-| `Pattern` | `cracks` in the order they started, `shards` in the order they came free, and `duration` |
-| `Crack` | `from`, `to`, the times `starts` and `stops`, `tip_at(time)`, `kind` (primary, fork or ring), `parent`, `generation`, and `stopped_by` (none at the outline) |
+| `Pattern` | `cracks` in the order they started, `shards` in the order they came free, `seams`, `duration` and `pieces_at(time)` |
+| `Crack` | `from`, `to`, the times `starts` and `stops`, `tip_at(time)`, `blow` (0 for a single style), `kind` (primary, fork or ring), `parent`, `generation`, and `stopped_by` (none at the outline) |
 | `Shard` | `outline` and `holes` as edges, `corners()`, `neighbors`, `area`, `center` and `freed_at` |
 | `Edge` | `from`, `to`, the `crack` that made it, and the `neighbor` across it (both none on the outline) |
+| `Seam` | An edge that two shards share: their indexes `lower` and `higher`, and `cracked_at`, when it finished cracking |
+| `Piece` | `shards` from the lowest up, `area` and `center` |
 
-Cracks and shards refer to each other by their indexes in the pattern. A time is a distance divided by `speed`, which is 1 unless you give it. A shard's outline runs counterclockwise with y up, and its holes run clockwise.
+`pieces_at` lists any pattern's pieces at a time, by their lowest shards. Two shards are in the same piece if an edge that they share hasn't finished cracking by then, and so on through their neighbors. A shard that has neighbors is a piece by itself from its `freed_at` on.
+
+Cracks and shards refer to each other by their indexes in the pattern. A tip takes its distance divided by `speed`, which is 1 unless you give it. A shard's outline runs counterclockwise with y up, and its holes run clockwise.
 
 ## What's proved, and what's tested
 Where cracks meet is worked out in whole numbers and fractions, so near misses and dead heats can't tangle the pattern. The outline, the starts and the directions are rounded once, on the way in. After that, only the times and the returned coordinates are.
 
 ### Proved of growth
-These hold of the exact cracks, at every step, in any style. Turning those into the floats in a `Pattern` is only tested.
+These hold of the exact cracks, at every step, in any style or mix of blows. Turning those into the floats in a `Pattern` is only tested.
 - **Cracks never pass through each other.** Where two that aren't parallel share a point, one of them starts or stops there. A crack only touches an edge of the outline at its own ends, unless they're parallel. The grid that finds meetings is part of this proof.
 - **The tip that arrives later is the one that stops.** A tip stops at the first point after its start where the outline, or a crack that got there on an earlier step, lies across its path, and nowhere else. It ends on the one that stopped it.
 - **Tips move in time order.** One only takes its next step when no other is due to take one sooner, and in a dead heat the one that started first goes. That compares rounded times. Working those out from distances and speeds is only tested.
@@ -69,34 +107,44 @@ These hold of the exact cracks, at every step, in any style. Turning those into 
 - **Every edge between two shards is listed by both.** The neighbor has the same edge, run the other way, and names the same crack and the first shard.
 - `neighbors` has just the shards that the edges name, each once, from the lowest up.
 - `tip_at` is none just when the crack hasn't started, and is exactly `to` once it has stopped.
-- `grow` reads no clock, file or other outside thing, so only its arguments decide the pattern.
+- `grow` and `grow_blows` read no clock, file or other outside thing, so only their arguments decide the pattern.
 
-Nothing proves that `grow` returns, that it accepts good settings, or that it makes the cracks that a style asks for. These proofs cover whatever pattern it does return.
+Nothing proves that they return, that they accept good settings, or that they make the cracks that a style asks for. These proofs cover whatever pattern they do return.
+
+### Proved of pieces
+These hold of whatever `pieces_at` returns, and go by the pattern's `seams`. That those match the shards' edges, with the right times, is only tested.
+- **At any time, each shard is in exactly one piece.** Pieces are in order of their lowest shards, and list theirs from the lowest up.
+- Two shards are in one piece just when a chain of seams that haven't cracked joins them.
+- **Pieces only ever divide.** Shards that are in one piece were in one at every earlier time.
 
 ### Checked on every call
-`grow` panics if one of these fails, which would be a bug in this package. The proofs about edges rely on the last three.
+Growing panics if one of these fails, which would be a bug in this package. The proofs about edges rely on the last three.
 - **The shards' areas add up to the outline's.** It allows about 1e-10 of a square's area with the default settings, and more for long cracks or many of them. It says little of an outline that's a billionth as thick as its largest coordinate, whether that's a hair or a distant speck.
 - An edge along a crack has a different shard on each side, and one on the outline has no neighbor.
 - No side of an edge goes to two shards.
 - The cracks that have one shard on both sides can be cut out of its outline in pairs, without tangling.
 
 ### Only tested
-A separate checker (rules.tests) tries these on generated outlines and settings, including grids where everything coincides:
+A separate checker (rules.tests) tries these on generated outlines, settings and mixes of blows, including grids where everything coincides:
 - **Shards never overlap, or leave a gap.** It measures that over the whole outline.
 - The returned coordinates and times keep the rules of growth, within rounding.
 - Cracks start inside the outline, and a branch starts at its parent's tip.
 - Each `area`, `center` and `freed_at`, and the `duration`, is right. Of shards that come free together, the smaller is first.
+- Each seam, and each piece's `area` and `center`, is right. A shard with neighbors is a piece by itself from the moment it came free, and never before.
 
 Other tests cover:
-- That nothing starts on a crack, and that no crack runs along another or along the outline.
+- **That a blow never changes the past,** on generated mixes of blows (blows.tests).
+- When each blow starts, which rays an impact on a crack sends out, and when and what a split cuts.
+- That a scatter starts nothing on a crack, and that no crack runs along another or along the outline.
 - The speeds of forks and rings, and what each setting does to a pattern (looks.tests).
 - That splitting leaves no shard too small to see, on concave and holed outlines that aren't hair-thin.
 - That with the default branching, a scatter's shards are in proportion to its starts, however thin the outline.
-- Which outlines, settings and impacts are refused.
+- Which outlines, settings, impacts and times are refused.
 
 ## Speed
-A pattern takes about 25 microseconds and 2 to 3 KB for each shard, up to the million that were tried. These take time that grows with their square:
-- Rays: 3,000 take 3 s.
+A pattern takes about 25 microseconds and 2 to 3 KB for each shard, up to the million that were tried. Blows cost about the same: 50,000 impacts make 650,000 shards in 12 s, and `pieces_at` then takes 0.1 s. These take time that grows with their square:
+- Rays from one spot, from one blow or many: 3,000 take 3 s.
 - Holes: 40,000 take 2 s to check, and 35 s to scatter into 260,000 shards. Splitting an outline with 10,000 takes 11 s.
 - Holes times corners: 5,000 holes inside 25,000 corners take 4 s to check.
+- Impacts times corners: 500 on an outline with 50,000 take 8 s.
 - Edges that crowd together: a comb of 5,000 long teeth takes 8 s, and so does a pinhole with 50,000 corners.
