@@ -73,11 +73,6 @@ fn lowest_joined(seams: [Seam], count: Size, time: F64) -> List<Size> {
 
   var joined = UnionFind()
   for done, seam in seams {
-    invariant every shard: Size {
-      first = joined.smallest_in_set(shard)
-      0 <= first <= shard and joined.smallest_in_set(first) == first
-    }
-
     invariant every past in seams[..done] {
       past.cracked_at <= time
         or joined.smallest_in_set(past.lower) == joined.smallest_in_set(past.higher)

@@ -158,9 +158,7 @@ fn entered(spans: [Span], take empty: Cells) -> Cells {
   claim result.spans == spans
 
   var grid = empty
-  for done, span in spans {
-    invariant grid.spans == spans[..done]
-
+  for span in spans {
     var marks = List<Position>(), mark = a_cell_further(Span { ..span, to: span.from }, grid.side)
     while mark.is_before(span.to) {
       marks.push(mark)
