@@ -4,11 +4,11 @@ import math { tau }
 import random
 import vectors { vec2 }
 
-import cracks { Blow, Impact, Outline, Pattern, Point, Scatter, Shard, Split, Style }
+import cracks { Impact, Outline, Pattern, Point, Scatter, Shard, Split, Style }
 
 pub data Plate { corners: List<Point>, holes: List<List<Point>> = [] }
 
-data Broken { rule: Text }
+pub data Broken { rule: Text }
 
 pub fn square(center: Point, half: F64) -> List<Point> {
   [vec2(-half, -half), vec2(half, -half), vec2(half, half), vec2(-half, half)].map(
@@ -52,7 +52,7 @@ fn is_convex(shard: Shard) -> Bool {
   )
 }
 
-fn check(plate: Plate, pattern: Pattern) {
+pub fn check(plate: Plate, pattern: Pattern) {
   area = area_within(plate.corners) - plate.holes.sum(hole => area_within(hole))
   if not pattern.shards.sum(shard => shard.area).is_near(area, 1e-11 * area) {
     fail Broken { rule: "the areas add up" }
@@ -94,27 +94,6 @@ pub fn run(name: Str, plate: Plate, style: Style) {
   check(plate, pattern)
 }
 
-fn run_blows(name: Str, plate: Plate, blows: [Blow]) {
-  var rng = random.new(1)
-  began = Clock.monotonic()
-  pattern = cracks.grow_blows(Outline(plate.corners, plate.holes), blows, edit rng)
-  pieces = pattern.pieces_at(pattern.duration / 2.0)
-  Console.print("{name}: {pattern.shards.size} shards in {Clock.monotonic() - began}")
-  check(plate, pattern)
-  if pieces.sum(piece => piece.shards.size) != pattern.shards.size {
-    fail Broken { rule: "each shard is in one piece" }
-  }
-}
-
-// Shots at random spots, each after the last has stopped.
-fn shots(count: Size) -> List<Blow> {
-  var rng = random.new(2)
-  List.filled_by(count, i => {
-    at = vec2(rng.float(), rng.float()) * 200.0 - 100.0
-    Blow { style: :impact(Impact { at }), time: 1000.0 * F64(i) }
-  })
-}
-
 fn main() {
   at = vec2(0.0, 0.0)
   pane = Plate { corners: square(at, 100.0) }
@@ -122,17 +101,6 @@ fn main() {
   run("impact", pane, :impact(Impact { at, rays: 300, rings: 300 }))
   run("split", pane, :split(Split { pieces: 100_000 }))
   run("1,000 rays", pane, :impact(Impact { at, rays: 1_000 }))
-
-  run_blows("fine crazing after a few cuts", pane, [
-    Blow { style: :split(Split { pieces: 4 }) },
-    Blow { style: :scatter(Scatter { starts: 15_000 }), time: 250.0 },
-  ])
-
-  run_blows("5,000 shots", pane, shots(5_000))
-  run_blows("a split between a slow scatter's starts", pane, [
-    Blow { style: :scatter(Scatter { starts: 2_000, stagger: 2e4 }) },
-    Blow { style: :split(Split { pieces: 30_000 }) },
-  ])
 
   run("200,000 corners in a row", ruler(200_000), :split(Split { pieces: 2 }))
 
