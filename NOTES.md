@@ -5,8 +5,6 @@
 - The spec says that the user supplies "random numbers". They're taken as a `random.Rng`.
 - The spec doesn't say which tip stops when two arrive together. The crack that started first goes on.
 - The spec gives no sizes. Outlines are taken to have up to some thousands of holes, and their corners not to crowd into one spot. Beyond that they're slow (README.md, Speed), and would need a tree in place of the even grid.
-- The ticket on blows accepts any finite time. One that's over about 1e290 times as long as a tip takes to cross the outline doesn't fit in floats, and is refused too.
-- That ticket says that an impact which misses a crack "however narrowly" breaks only its own side. An impact is still rounded on the way in, by up to about 3e-18 of the outline's largest coordinate, so a miss that's narrower than that is a hit.
 
 ## Rules that always hold
 1. Cracks never pass through each other, or leave the outline.
@@ -15,11 +13,14 @@
 4. Every edge between two shards is listed by both.
 5. A shard comes free at the moment when the last edge that it shares has cracked, and shards are listed in that order.
 6. Cracks are listed in the order that they started, and `starts` never goes down along the list.
-7. The same outline, style or blows, and random numbers give the same pattern.
+7. The same outline, style or blows, settings and random numbers give the same pattern.
 8. All of these hold across blows, whichever blow a crack is from.
 9. A blow never changes the past. With the same random numbers, adding one to the end of the list leaves the same cracks, at the same indexes, just as far along at any time before its own.
 10. At any time, each shard is in exactly one piece, and pieces only ever divide.
 11. A shard that has neighbors is a piece by itself from the moment it came free, and never before.
+12. No shard is under the smallest area, within rounding, unless it's the only one.
+13. Two shards that are each big enough by themselves never end up as one.
+14. A smallest area changes neither the cracks nor the duration, and one of 0 changes nothing.
 
 ## Other rules
 - A crack never ends in the open, so every one reaches another crack or the outline.
@@ -30,6 +31,9 @@
 - A crack that only reaches a hole may have the same shard on both sides. It's in `cracks`, but it isn't an edge of that shard, and doesn't delay its `freed_at`.
 - A split takes the longest stretch of its line that's in the piece. If the middle of that is nearer to an edge than a tenth of its length, the cut goes through the piece's center in a random direction instead, even with no `jitter`. After ten tries, any cut will do.
 - Shards that touch at only a point aren't neighbors.
+- An area that's short of the smallest by no more than 1e-11 of it is big enough, so that rounding doesn't make a crumb of one that's exactly the smallest.
+- A shard keeps a corner wherever a crack meets its edge, even a crack that has that shard on both sides.
+- Where a shard touches itself at a point, its outline or its hole passes through that point twice.
 - An uncracked outline is one shard, which is free at time 0.
 - Repeated corners are dropped, including a last one that repeats the first. The others come back exactly as they were given.
 - An outline's largest coordinate has to be between 1e-140 and 1e140, so that areas fit in floats.
@@ -37,7 +41,9 @@
 - A scatter's start that lands exactly on a crack is left out, but an impact there sends out its rays. A start, a ray or a branch that would run along an edge or a crack, or along the line of a crack that's still growing, is left out. Random ones all but never do.
 - If all but one of an impact's rays are left out, away from any crack or edge, that one starts in the open. No later crack starts along its line, since nothing there would keep the two from overlapping.
 - A tip that gets to an impact's spot just as it strikes goes on. One that gets there later stops.
-- The blows' times and settings are all checked before anything grows, and the first blow that's wrong is the one that's named. A bad `speed` is no blow's fault.
+- The blows' times and settings are all checked before anything grows, and the first blow that's wrong is the one that's named. A bad `speed` or `smallest_area` is no blow's fault, and is refused before any blow is.
+- A blow's time is refused if it's over about 1e290 times as long as a tip takes to cross the outline, since that doesn't fit in floats.
+- An impact is rounded on the way in, by up to about 3e-18 of the outline's largest coordinate, so one that misses a crack by less than that hits it.
 - Times are floats, so the later a blow is, the coarser its races: tips that arrive within about 2e-16 of the time are in a dead heat.
 - Blows draw on the one `Rng` as they grow. So from its time on, a blow can also change where earlier ones fork, even in pieces that it doesn't touch.
 - Of two splits that are waiting, the earlier in the list makes all of its cuts first.
