@@ -45,7 +45,7 @@ pub fn all(mesh: Mesh) -> List<Face> {
   var loops = List<Loop>()
   for first in 0..is_seen.size {
     if is_seen[first] { continue }
-    found = walk(mesh, first)
+    found = walk(mesh, first, _ => false)
     for half in found { is_seen[half] = true }
     loops.push(found)
   }
@@ -60,10 +60,29 @@ pub fn beside(mesh: Mesh, halves: [Size]) -> List<Face> { group(mesh, loops_thro
 pub fn loops_through(mesh: Mesh, halves: [Size]) -> List<Loop> {
   claim every found in result { is_closed(mesh, found) }
 
+  loops_without(mesh, halves, _ => false)
+}
+
+// The one face that's left when the edges between several are taken out. It needs all of their
+// halves, and those edges have to connect them all.
+pub fn joined(mesh: Mesh, halves: [Size]) -> Face {
+  claim result.is_closed(mesh)
+
+  // A slit is left out too, since neither of its halves is in a face.
+  inside = Set.of(halves)
+  face_of(
+    mesh,
+    loops_without(mesh, halves, half => inside.has(half) == inside.has(mesh.twin(half))),
+  )
+}
+
+fn loops_without(mesh: Mesh, halves: [Size], is_left_out: pure fn(Size) -> Bool) -> List<Loop> {
+  claim every found in result { is_closed(mesh, found) }
+
   var seen = Set<Size>(), loops = List<Loop>()
   for first in halves {
-    if seen.has(first) { continue }
-    found = walk(mesh, first)
+    if seen.has(first) or is_left_out(first) { continue }
+    found = walk(mesh, first, is_left_out)
     seen.extend(found)
     loops.push(found)
   }
@@ -76,7 +95,8 @@ pub fn is_outer(mesh: Mesh, halves: Loop) -> Bool {
   exact.is_counterclockwise(spans_of(mesh, halves))
 }
 
-fn walk(mesh: Mesh, first: Size) -> Loop {
+// Goes around a loop, as if the edges that are left out weren't there.
+fn walk(mesh: Mesh, first: Size, is_left_out: pure fn(Size) -> Bool) -> Loop {
   claim is_closed(mesh, result)
 
   var halves: Loop = [first], half = mesh.next(first)
@@ -84,8 +104,12 @@ fn walk(mesh: Mesh, first: Size) -> Loop {
     invariant halves.size > 0 and halves[0] == first and is_chain(mesh, halves)
     invariant mesh.head_of(halves[halves.size - 1]) == mesh.tail_of(half)
 
-    halves.push(half)
-    half = mesh.next(half)
+    if is_left_out(half) {
+      half = mesh.next(mesh.twin(half))
+    } else {
+      halves.push(half)
+      half = mesh.next(half)
+    }
   }
 
   halves
@@ -157,6 +181,14 @@ pub fn Face.without_slits(take self, mesh: Mesh) -> Face {
 
     loops.append(cut_slits(mesh, hole))
   }
+
+  face_of(mesh, loops)
+}
+
+fn face_of(mesh: Mesh, take loops: List<Loop>) -> Face {
+  proved require every found in loops { is_closed(mesh, found) }
+
+  claim result.is_closed(mesh)
 
   outer = loops.find_where(found => is_outer(mesh, found)) else panic("a face has an outer loop")
   Face { outer: loops.remove(outer), holes: loops }
