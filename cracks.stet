@@ -48,8 +48,16 @@ pub type Piece = patterns.Piece
 
 // Grows cracks until every one has stopped. `speed` is how far a tip goes in one unit of time. It
 // scales the times, and doesn't change the pattern.
-pub fn grow(outline: Outline, style: Style, edit rng: Rng, speed: F64 = 1.0) -> Pattern
-    fails GrowError uses nothing {
+//
+// A shard that would be under `smallest_area` stays attached to a neighbor, and they're returned as
+// one. The cracks are just what they'd be without it.
+pub fn grow(
+  outline: Outline,
+  style: Style,
+  edit rng: Rng,
+  speed: F64 = 1.0,
+  smallest_area: F64 = 0.0,
+) -> Pattern fails GrowError uses nothing {
   claim if succeeds {
     patterns.start_in_order(result.cracks) and patterns.areas_add_up(result, outline)
   }
@@ -64,7 +72,7 @@ pub fn grow(outline: Outline, style: Style, edit rng: Rng, speed: F64 = 1.0) -> 
     }
   }
 
-  grow_blows(outline, [Blow { style }], edit rng, speed) catch BlowError(refusal) {
+  grow_blows(outline, [Blow { style }], edit rng, speed, smallest_area) catch BlowError(refusal) {
     fail refusal.problem
   }
 }
@@ -73,9 +81,15 @@ pub fn grow(outline: Outline, style: Style, edit rng: Rng, speed: F64 = 1.0) -> 
 // on one clock, so `speed` decides how far the earlier ones have got when the next blow begins.
 // Adding a blow to the end changes nothing that happened before its time.
 //
-// It fails with a GrowError for a bad `speed`, and with a BlowError for anything else.
-pub fn grow_blows(outline: Outline, blows: [Blow], edit rng: Rng, speed: F64 = 1.0) -> Pattern
-    fails GrowError | BlowError uses nothing {
+// It fails with a GrowError for a bad `speed` or `smallest_area`, and with a BlowError for anything
+// else.
+pub fn grow_blows(
+  outline: Outline,
+  blows: [Blow],
+  edit rng: Rng,
+  speed: F64 = 1.0,
+  smallest_area: F64 = 0.0,
+) -> Pattern fails GrowError | BlowError uses nothing {
   claim if succeeds {
     patterns.start_in_order(result.cracks) and patterns.areas_add_up(result, outline)
   }
@@ -93,7 +107,8 @@ pub fn grow_blows(outline: Outline, blows: [Blow], edit rng: Rng, speed: F64 = 1
   // The times have to fit in floats, without overflowing or vanishing.
   scale = patterns.Scale { length: outline.step, time: outline.step / speed }
   settings.check("speed", scale.time >= F64.smallest_normal() and scale.time.is_finite())
-  pattern = patterns.read(schedule.grow(blows, outline, speed, edit rng), scale)
+  settings.check("smallest_area", smallest_area >= 0.0 and smallest_area.is_finite())
+  pattern = patterns.read(schedule.grow(blows, outline, speed, edit rng), scale, smallest_area)
   settings.check("speed", pattern.duration.is_finite())
   if not patterns.areas_add_up(pattern, outline) { panic("the shards' areas add up") }
   pattern

@@ -4,6 +4,7 @@ part pieces
 
 import graph { UnionFind }
 
+import ./crumbs { Border, Clump }
 import ./faces { Face }
 import ./geometry/exact { Point }
 import ./geometry/plane { Mass, slack }
@@ -93,7 +94,7 @@ pub data Scale { length: F64, time: F64 }
 type Region { face: Face, mass: Mass, freed_at: F64 }
 
 // Reads the pattern from a growth that has run to its end.
-pub fn read(growth: Growth, scale: Scale) -> Pattern {
+pub fn read(growth: Growth, scale: Scale, smallest_area: F64) -> Pattern {
   claim if scale.time > 0.0 { start_in_order(result.cracks) }
   claim are_mutual(result.shards) and are_in_order(result.shards)
   claim every shard in result.shards { is_closed(shard) and names_its_neighbors(shard) }
@@ -112,7 +113,7 @@ pub fn read(growth: Growth, scale: Scale) -> Pattern {
 
   var duration = 0.0
   for crack in cracks { duration = max(duration, crack.stops) }
-  regions = regions_of(growth, scale)
+  regions = regions_of(growth, scale, smallest_area)
   shards = link(growth.mesh, regions, scale.length)
   Pattern { cracks, shards, seams: seams_of(growth, regions, scale), duration }
 }
@@ -157,7 +158,7 @@ fn crack_on(growth: Growth, track: Size, scale: Scale) -> Crack {
   }
 }
 
-fn regions_of(growth: Growth, scale: Scale) -> List<Region> {
+fn regions_of(growth: Growth, scale: Scale, smallest_area: F64) -> List<Region> {
   claim every region in result { region.face.is_closed(growth.mesh) }
   claim every i in 1..result.size { not result[i].freed_at < result[i - 1].freed_at }
 
@@ -166,10 +167,51 @@ fn regions_of(growth: Growth, scale: Scale) -> List<Region> {
     regions.push(region_of(growth, face.without_slits(growth.mesh), scale))
   }
 
+  if regions.any(region => crumbs.is_crumb(region.mass.area, smallest_area)) {
+    regions = without_crumbs(growth, regions, scale, smallest_area)
+  }
+
   // Sorting is stable, so area breaks the ties.
   regions.sort_by(region => region.mass.area)
   regions.sort_by(region => region.freed_at)
   regions
+}
+
+fn without_crumbs(
+  growth: Growth,
+  regions: [Region],
+  scale: Scale,
+  smallest_area: F64,
+) -> List<Region> {
+  proved require every region in regions { region.face.is_closed(growth.mesh) }
+
+  claim every region in result { region.face.is_closed(growth.mesh) }
+
+  areas = regions.map(region => region.mass.area)
+  clumps = crumbs.gather(areas, borders_of(growth, regions, scale), smallest_area)
+  clumps.map(clump => region_for(growth, clump, regions, scale))
+}
+
+fn borders_of(growth: Growth, regions: [Region], scale: Scale) -> List<List<Border>> {
+  // Scaling could round two times into a tie, and `speed` would then change the shards.
+  unscaled = Scale { ..scale, time: 1.0 }
+  owners = owners_of(regions, growth.mesh.half_count())
+  regions.map(region => region.face.halves().filter_map(half => {
+    crack = try crack_index(growth.mesh, growth.mesh.track_of(half))
+    neighbor = owners[growth.mesh.twin(half)] else panic("an edge along a crack has two regions")
+    Border { neighbor, cracked_at: cracked_at(growth, half, unscaled), crack }
+  }))
+}
+
+fn region_for(growth: Growth, clump: Clump, regions: [Region], scale: Scale) -> Region {
+  if clump.members is [only] { return regions[only] }
+
+  halves = clump.members.flat_map(member => regions[member].face.halves())
+  var region = region_of(growth, faces.joined(growth.mesh, halves), scale)
+
+  // This is the area that was found to be big enough. The face's own is rounded differently.
+  region.mass.area = clump.area
+  region
 }
 
 fn seams_of(growth: Growth, regions: [Region], scale: Scale) -> List<Seam> {

@@ -1,0 +1,125 @@
+import random
+
+import ./cracks { Blow, GrowError, Impact, Outline, Pattern, Scatter, Split, Style }
+import ./rules { Plate, broken_rule }
+import ./shapes { point, rectangle }
+
+fn pane() -> Plate { Plate { corners: rectangle(0, 0, 400, 300) } }
+
+fn grown(style: Style, smallest_area: F64, seed: Int = 1, plate: Plate = pane()) -> Pattern {
+  var rng = random.new(seed)
+  cracks.grow(Outline(plate.corners, plate.holes), style, edit rng, 100.0, smallest_area)
+}
+
+fn checked(style: Style, smallest_area: F64, plate: Plate = pane()) -> Pattern {
+  pattern = grown(style, smallest_area, plate: plate)
+  if broken_rule(plate, pattern) is some(rule) { panic("{rule}") }
+  pattern
+}
+
+fn grown_from(blows: [Blow], smallest_area: F64, seed: Int = 1) -> Pattern {
+  var rng = random.new(seed)
+  cracks.grow_blows(Outline(pane().corners), blows, edit rng, 100.0, smallest_area)
+}
+
+fn plain(x: Int, y: Int, rays: Int = 4) -> Style {
+  :impact(Impact { at: point(x, y), rays, rings: 0, jitter: 0.0, branching: cracks.no_branching })
+}
+
+fn default_styles() -> List<Style> {
+  [:scatter(Scatter {}), :impact(Impact { at: point(150, 120) }), :split(Split {})]
+}
+
+fn areas(pattern: Pattern) -> List<F64> { pattern.shards.map(shard => shard.area.round_to(6)) }
+
+fn are_free_at(pattern: Pattern, time: F64) -> Bool {
+  pattern.shards.all(shard => shard.freed_at.is_near(time, 1e-12))
+}
+
+test "a shard of exactly the smallest area is big enough" {
+  pattern = checked(plain(10, 0), 3_000.0)
+  expect areas(pattern) == [3_000.0, 117_000.0] and are_free_at(pattern, 3.0)
+
+  // This corner's area is 420.5, but it's rounded down.
+  corner = checked(plain(29, 0, rays: 8), 420.5).shards[0]
+  expect 420.4 < corner.area < 420.5
+}
+
+test "a shard that's too small stays attached, and its crack is still listed" {
+  pattern = checked(plain(10, 0), 3_001.0)
+  expect areas(pattern) == [120_000.0] and are_free_at(pattern, 0.0)
+  expect pattern.shards[0].neighbors.is_empty() and pattern.shards[0].center == point(200, 150)
+  expect pattern.cracks.map(crack => crack.to) == [point(10, 300)] and pattern.duration == 3.0
+}
+
+test "a crack within a shard is none of its edges, and frees no piece" {
+  expect areas(checked(plain(10, 0, rays: 8), 0.0)) == [50.0, 2_950.0, 45_000.0, 72_000.0]
+
+  pattern = checked(plain(10, 0, rays: 8), 100.0)
+  first = pattern.shards[0]
+  expect areas(pattern) == [3_000.0, 45_000.0, 72_000.0]
+  expect (first.center, first.freed_at, first.neighbors) == (point(5, 150), 3.0, [1])
+  expect pattern.cracks.size == 3 and pattern.cracks[2].to == point(0, 10)
+  expect pattern.shards.all(shard => shard.outline.all(edge => edge.crack != 2))
+  expect [1.0, 3.5, 5.0].map(time => pattern.pieces_at(time).size) == [1, 2, 3]
+}
+
+test "shards that are too small together stay attached to another" {
+  pattern = checked(plain(10, 0, rays: 8), 5_000.0)
+  expect areas(pattern) == [48_000.0, 72_000.0] and are_free_at(pattern, 3.0 * F64(2).sqrt())
+  expect checked(plain(10, 0, rays: 8), 48_000.0) == pattern
+  expect areas(checked(plain(10, 0, rays: 8), 50_000.0)) == [120_000.0]
+}
+
+test "a crumb with two neighbors stays with just one" {
+  expect areas(checked(plain(10, 10), 0.0)) == [100.0, 2_900.0, 3_900.0, 113_100.0]
+
+  // Both of its edges finish together, and the downward ray is the later crack.
+  expect areas(checked(plain(10, 10), 200.0)) == [2_900.0, 4_000.0, 113_100.0]
+
+  // Here the ray to the left finishes last.
+  expect areas(checked(plain(11, 10), 200.0)) == [3_300.0, 3_890.0, 112_810.0]
+}
+
+test "an outline that's too small is the only shard, and keeps its hole" {
+  plate = Plate { ..pane(), holes: [rectangle(100, 100, 200, 200)] }
+  pattern = checked(plain(150, 50), each(200_000.0, F64.max_value()), plate)
+  expect pattern.cracks.size == 4 and areas(pattern) == [110_000.0]
+  expect pattern.shards[0].holes is [hole]
+    and plate.holes[0].all(corner => hole.any(edge => edge.from == corner))
+}
+
+test "a list of blows takes a smallest area too" {
+  blows = [Blow { style: plain(10, 0) }, Blow { style: plain(200, 0), time: 10.0 }]
+  pattern = grown_from(blows, 5_000.0)
+  expect areas(pattern) == [60_000.0, 60_000.0] and are_free_at(pattern, 13.0)
+  expect broken_rule(pane(), pattern) is none
+  expect grown_from([], 200_000.0) == grown_from([], 0.0)
+}
+
+test "a split may return fewer shards than it was asked for" {
+  style = Style.split(Split { pieces: 16, jitter: 0.0 })
+  expect areas(checked(style, 7_500.0)) == List.filled(16, 7_500.0)
+  expect areas(checked(style, 7_501.0)) == List.filled(8, 15_000.0)
+}
+
+test "the default styles keep their cracks and their big shards, and lose their crumbs" {
+  (style, seed) = (each(default_styles()), each(1..=100))
+  var rng = random.new(seed)
+  without = cracks.grow(Outline(pane().corners), style, edit rng, 100.0)
+  expect grown(style, 0.0, seed) == without
+
+  pattern = grown(style, 10.0, seed)
+  expect pattern.shards.all(shard => shard.area >= 10.0)
+  expect pattern.cracks == without.cracks and pattern.duration == without.duration
+  expect pattern.shards.size >= without.shards.count(shard => shard.area >= 10.0)
+}
+
+test "a smallest area that's negative or not finite is refused, and is no blow's fault" {
+  area = each(-1.0, -1e-320, F64.infinity(), -F64.infinity(), F64.nan())
+  expect grown(plain(10, 0), area) fails GrowError.bad_setting("smallest_area")
+  expect grown_from([Blow { style: plain(10, 0) }], area) fails GrowError.bad_setting(
+    "smallest_area"
+  )
+  expect grown_from([], area) fails GrowError.bad_setting("smallest_area")
+}
