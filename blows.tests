@@ -8,9 +8,15 @@ import ./shapes { point, polygon, rectangle }
 
 fn pane() -> Plate { Plate { corners: rectangle(0, 0, 400, 300) } }
 
-fn grown_on(plate: Plate, blows: [Blow], seed: Int = 1, speed: F64 = 1.0) -> Pattern {
+fn grown_on(
+  plate: Plate,
+  blows: [Blow],
+  seed: Int = 1,
+  speed: F64 = 1.0,
+  smallest_area: F64 = 0.0,
+) -> Pattern {
   var rng = random.new(seed)
-  cracks.grow_blows(Outline(plate.corners, plate.holes), blows, edit rng, speed)
+  cracks.grow_blows(Outline(plate.corners, plate.holes), blows, edit rng, speed, smallest_area)
 }
 
 fn grown(blows: [Blow], seed: Int = 1) -> Pattern {
@@ -425,6 +431,25 @@ test "mixed blows keep every rule" (shape: Shape, steps: Steps, seed: Int) {
   expect pattern.cracks.all(crack => crack.starts >= blows[crack.blow].time)
   for blow in blows {
     if blow.style is :split(split) { expect pattern.shards.size >= split.pieces }
+  }
+}
+
+test "mixed blows keep every rule with a smallest area" (
+  shape: Shape,
+  steps: Steps,
+  seed: Int,
+  size: Few,
+) {
+  (plate, blows) = (shape.plate(), blows_for(steps, shape.plate()))
+  smallest_area = [1e-300, 0.01, 0.5, 1.0, 4.0, 20.0, 100.0][size]
+  (pattern, without) =
+    (grown_on(plate, blows, seed, 1.0, smallest_area), grown_on(plate, blows, seed))
+  expect rules.broken_with_smallest(plate, pattern, without, smallest_area) is none
+
+  // No crumb holds two pieces together that have come apart and are each big enough.
+  for time in blows.map(blow => blow.time) + [pattern.duration / 2.0] {
+    expect pattern.pieces_at(time).size
+      >= without.pieces_at(time).count(piece => piece.area >= smallest_area)
   }
 }
 

@@ -32,9 +32,15 @@ fn Shape.plate(self) -> Plate {
   }
 }
 
-fn grown(shape: Shape, style: Style, seed: Int = 1, speed: F64 = 1.0) -> Pattern {
+fn grown(
+  shape: Shape,
+  style: Style,
+  seed: Int = 1,
+  speed: F64 = 1.0,
+  smallest_area: F64 = 0.0,
+) -> Pattern {
   var rng = random.new(seed)
-  grow(Outline(shape.plate().corners, shape.plate().holes), style, edit rng, speed)
+  grow(Outline(shape.plate().corners, shape.plate().holes), style, edit rng, speed, smallest_area)
 }
 
 type Jitter = Int where 0 <= it <= 4
@@ -366,6 +372,30 @@ test "branching's settings are checked" {
   )
 
   expect grown(:square, :scatter(Scatter { branching })) fails :bad_setting(wrong) and wrong == name
+}
+
+test "a smallest area keeps the rules at any scale" (
+  shape: Shape,
+  seed: Int,
+  rank: Percent,
+  jitter: Jitter,
+) {
+  style = each(
+    Style.scatter(Scatter { starts: 6, jitter: F64(jitter) / 4.0 }),
+    Style.impact(Impact {
+      at: shape.place(point(1, 1)),
+      rays: 8,
+      rings: 3,
+      jitter: F64(jitter) / 4.0,
+    }),
+    Style.split(Split { pieces: 20, jitter: F64(jitter) / 4.0 }),
+  )
+
+  without = grown(shape, style, seed)
+  areas = without.shards.map(shard => shard.area).sorted()
+  smallest_area = areas[rank * (areas.size - 1) / 100]
+  pattern = grown(shape, style, seed, 1.0, smallest_area)
+  expect rules.broken_with_smallest(shape.plate(), pattern, without, smallest_area) is none
 }
 
 type Spot = Int where 0 <= it <= 8

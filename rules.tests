@@ -2,7 +2,7 @@
 // floats on what a caller sees, and compares every pair of things.
 
 import ./geometry/exact { Point }
-import ./pattern { Crack, Edge, Pattern, Piece, Shard }
+import ./pattern { Crack, Edge, Pattern, Piece, Seam, Shard }
 
 data Stroke { from: Point, to: Point }
 
@@ -333,4 +333,47 @@ fn free_shards_are_pieces(pattern: Pattern) -> Bool {
       )
     })
   })
+}
+
+// Like `broken_rule`, for a pattern with a smallest area. `without` is the same one with none.
+pub fn broken_with_smallest(
+  plate: Plate,
+  pattern: Pattern,
+  without: Pattern,
+  smallest: F64,
+) -> Str? {
+  if (pattern.cracks, pattern.duration) != (without.cracks, without.duration) {
+    return "the cracks have changed"
+  }
+
+  if pattern.shards.size > 1
+      and pattern.shards.any(shard => smallest - shard.area > 1.1e-11 * smallest) {
+    return "a shard is too small"
+  }
+
+  parts = parts_of_shards(pattern, without)
+  if parts.size != pattern.shards.size { return "a shard isn't made of neighbors" }
+  if parts.any(indexes => indexes.count(index => without.shards[index].area >= smallest) > 1) {
+    return "two shards that were big enough are one"
+  }
+
+  broken_rule(plate, pattern)
+}
+
+// Groups the shards of `without` across the edges that the pattern no longer has.
+fn parts_of_shards(pattern: Pattern, without: Pattern) -> List<List<Int>> {
+  kept =
+    pattern.shards.flat_map(shard => edges_of(shard)).map(edge => Edge { ..edge, neighbor: none })
+  var seams = List<Seam>()
+  for lower, shard in without.shards {
+    for edge in edges_of(shard) {
+      if edge.neighbor is some(higher)
+          and lower < higher
+          and not kept.has(Edge { ..edge, neighbor: none }) {
+        seams.push(Seam { lower, higher, cracked_at: F64.infinity() })
+      }
+    }
+  }
+
+  shards_by_piece(Pattern { ..without, seams }, 0.0)
 }

@@ -1,6 +1,6 @@
 import random
 
-import ./cracks { Blow, GrowError, Impact, Outline, Pattern, Scatter, Split, Style }
+import ./cracks { Blow, GrowError, Impact, Outline, Pattern, Scatter, Seam, Split, Style }
 import ./rules { Plate, broken_rule }
 import ./shapes { point, rectangle }
 
@@ -122,4 +122,77 @@ test "a smallest area that's negative or not finite is refused, and is no blow's
     "smallest_area"
   )
   expect grown_from([], area) fails GrowError.bad_setting("smallest_area")
+}
+
+// README.md's rule, followed slowly on a pattern that has no smallest area. Returns the areas that
+// are left, from the smallest up.
+fn areas_by_the_rule(without: Pattern, smallest_area: F64) -> List<F64> {
+  var groups = List.filled_by(without.shards.size, index => [Int(index)].list())
+  loop {
+    groups.sort_by(group => group.sum(index => without.shards[index].area))
+    totals = groups.map(group => group.sum(index => without.shards[index].area))
+    if groups.size == 1 or totals[0] >= smallest_area { return totals }
+
+    crumb = groups.remove(0)
+    edges = without.seams.filter(seam => crumb.has(seam.lower) != crumb.has(seam.higher))
+    last = edges.max_by(seam => (seam.cracked_at, crack_along(without, seam)))
+      else panic("it has a neighbor")
+    for edit group in groups {
+      if group.has(last.lower) or group.has(last.higher) { group.extend(crumb) }
+    }
+  }
+}
+
+// On the pane, shards are convex, so two only meet along one line.
+fn crack_along(pattern: Pattern, seam: Seam) -> Size {
+  edge = pattern.shards[seam.lower].outline.first_where(edge => edge.neighbor == seam.higher)
+  edge?.crack else panic("a seam is an edge")
+}
+
+test "each crumb stays with the neighbor that README.md says" {
+  (style, seed) = (each(default_styles()), each(1..=10))
+  smallest_area = each(10.0, 500.0, 3_000.0, 25_000.0)
+  expected = areas_by_the_rule(grown(style, 0.0, seed), smallest_area)
+  expect areas(grown(style, smallest_area, seed)).sorted() == expected.map(area => area.round_to(6))
+}
+
+test "a later blow's crumbs don't change the pieces that came before it" {
+  first = Blow { style: each(default_styles()) }
+  second = Blow { style: :impact(Impact { at: point(300, 200) }), time: each(2.0, 200.0) }
+  (seed, smallest_area) = (each(1..=10), each(10.0, 2_000.0))
+  (before, after) =
+    (grown_from([first], smallest_area, seed), grown_from([first, second], smallest_area, seed))
+  expect piece_areas(before, 0.99 * second.time) == piece_areas(after, 0.99 * second.time)
+}
+
+fn piece_areas(pattern: Pattern, time: F64) -> List<F64> {
+  pattern.pieces_at(time).map(piece => piece.area.round_to(6)).sorted()
+}
+
+test "speed doesn't change which shards stay together, even where edges all but tie" {
+  style = Style.impact(Impact {
+    at: point(200, 150),
+    rays: each(3..=20),
+    jitter: 0.0,
+    branching: cracks.no_branching,
+  })
+
+  var rng = random.new(1)
+  other = cracks.grow(Outline(pane().corners), style, edit rng, each(0.3, 1.0, 49.0), 900.0)
+  expect centers(other) == centers(grown(style, 900.0))
+}
+
+fn centers(pattern: Pattern) -> List<(F64, F64)> {
+  pattern.shards.map(shard => (shard.center.x, shard.center.y)).sorted()
+}
+
+test "the check of the rules notices a crumb that's left, or big shards that are joined" {
+  without = grown(plain(10, 10), 0.0)
+  (pattern, rule) = each(
+    (without, "a shard is too small"),
+    (grown(plain(10, 10), 3_000.0), "two shards that were big enough are one"),
+    (grown(plain(10, 11), 200.0), "the cracks have changed"),
+  )
+
+  expect rules.broken_with_smallest(pane(), pattern, without, 200.0) == rule
 }
