@@ -53,10 +53,8 @@ fn is_convex(shard: Shard) -> Bool {
 }
 
 pub fn check(plate: Plate, pattern: Pattern) {
-  area = area_within(plate.corners) - plate.holes.sum(hole => area_within(hole))
-  if not pattern.shards.sum(shard => shard.area).is_near(area, 1e-11 * area) {
-    fail Broken { rule: "the areas add up" }
-  }
+  check_areas(plate, pattern)
+  check_edges(pattern)
 
   // On a square, every shard is convex. One with cracks that crossed inside it wouldn't be.
   if plate.corners.size == 4
@@ -64,7 +62,16 @@ pub fn check(plate: Plate, pattern: Pattern) {
       and not pattern.shards.all(shard => is_convex(shard)) {
     fail Broken { rule: "cracks never cross" }
   }
+}
 
+pub fn check_areas(plate: Plate, pattern: Pattern) {
+  area = area_within(plate.corners) - plate.holes.sum(hole => area_within(hole))
+  if not pattern.shards.sum(shard => shard.area).is_near(area, 1e-11 * area) {
+    fail Broken { rule: "the areas add up" }
+  }
+}
+
+pub fn check_edges(pattern: Pattern) {
   // Each shared edge has to cancel out with the same edge, run the other way by the neighbor.
   var unmatched = Map<(Int, Int, u64, u64, u64, u64), Int>()
   for index, shard in pattern.shards {
