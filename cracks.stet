@@ -72,6 +72,8 @@ pub fn grow(
     }
   }
 
+  claim if succeeds { patterns.are_big_enough(result.shards, smallest_area) }
+
   grow_blows(outline, [Blow { style }], edit rng, speed, smallest_area) catch BlowError(refusal) {
     fail refusal.problem
   }
@@ -103,6 +105,8 @@ pub fn grow_blows(
       patterns.is_closed(shard) and patterns.names_its_neighbors(shard)
     }
   }
+
+  claim if succeeds { patterns.are_big_enough(result.shards, smallest_area) }
 
   // The times have to fit in floats, without overflowing or vanishing.
   scale = patterns.Scale { length: outline.step, time: outline.step / speed }

@@ -9,6 +9,11 @@ pub data Clump { members: List<Size>, area: F64 }
 // A crumb that's waiting for its turn, with its area and its number of members at the time.
 data Waiting { area: F64, size: Size, clump: Size }
 
+// False once the clump has grown, or has been attached to another.
+fn Waiting.describes(self, clump: Clump) -> Bool {
+  @area == clump.area and @size == clump.members.size
+}
+
 // An area that's exactly the smallest may have been rounded down by this share.
 const rounding = 1e-11
 
@@ -21,26 +26,74 @@ pub fn is_crumb(area: F64, smallest: F64) -> Bool { area < smallest * (1.0 - rou
 // smallest goes first, a region only moves to a clump that's at least twice as big, so it seldom
 // moves.
 pub fn gather(areas: [F64], borders: [List<Border>], smallest: F64) -> List<Clump> {
+  require every area in areas { area >= 0.0 }
+
+  claim result.size == 1 or every clump in result { not is_crumb(clump.area, smallest) }
+
+  // No clump has two members that are big enough by themselves.
+  claim every clump in result {
+    every i in 1..clump.members.size { is_crumb(areas[clump.members[i]], smallest) }
+  }
+
   var clumps = List.filled_by(areas.size, index => Clump { members: [index], area: areas[index] })
   var homes = List<Size>.filled_by(areas.size, index => index), queue = Heap<Waiting>()
-  for index, clump in clumps { enqueue(edit queue, clump, index, smallest) }
+  for index, clump in clumps {
+    invariant are_waiting(clumps[..index], queue, smallest)
+    invariant every other in queue.items() { is_crumb(other.area, smallest) }
+
+    enqueue(edit queue, clump, index, smallest)
+  }
 
   while queue.pop(goes_first) is some(waiting) {
-    // It has grown since then, or has been attached.
-    if clumps[waiting.clump].members.size != waiting.size { continue }
+    invariant are_waiting(clumps, queue, smallest)
+    invariant every other in queue.items() { is_crumb(other.area, smallest) }
+    invariant every clump in clumps {
+      clump.area >= 0.0 and only_adds_crumbs(clump, areas, smallest)
+    }
 
+    if not waiting.describes(clumps[waiting.clump]) { continue }
     crumb = replace(edit clumps[waiting.clump], Clump { members: [], area: 0.0 })
     if crumb.members.size == areas.size { return [crumb] }
+
+    prove every member in crumb.members {
+      member < areas.size and is_crumb(areas[member], smallest)
+    }
 
     host = host_for(crumb, borders, homes)
     for member in crumb.members { homes[member] = host }
     clumps[host].members.extend(crumb.members)
+    proof adding_makes_no_crumb(clumps[host].area, crumb.area, smallest)
     clumps[host].area += crumb.area
+    prove only_adds_crumbs(clumps[host], areas, smallest)
     enqueue(edit queue, clumps[host], host, smallest)
   }
 
   clumps.retain(clump => not clump.members.is_empty())
   clumps
+}
+
+// Whether each clump that's a crumb is in the queue, as it is now.
+spec fn are_waiting(clumps: [Clump], queue: Heap<Waiting>, smallest: F64) -> Bool {
+  every index, clump in clumps {
+    if clump.members.size > 0 and is_crumb(clump.area, smallest) {
+      any waiting in queue.items() { waiting.clump == index and waiting.describes(clump) }
+    }
+  }
+}
+
+// Whether every member but the first is a crumb by itself, and the first is too if the clump is.
+spec fn only_adds_crumbs(clump: Clump, areas: [F64], smallest: F64) -> Bool {
+  every i, member in clump.members {
+    member < areas.size
+      and (is_crumb(areas[member], smallest) or (i == 0 and not is_crumb(clump.area, smallest)))
+  }
+}
+
+proof fn adding_makes_no_crumb(area: F64, more: F64, smallest: F64) {
+  require area >= 0.0, more >= 0.0
+
+  claim area + more >= area
+  claim is_crumb(area, smallest) or not is_crumb(area + more, smallest)
 }
 
 fn enqueue(edit queue: Heap<Waiting>, clump: Clump, index: Size, smallest: F64) {

@@ -99,6 +99,7 @@ pub fn read(growth: Growth, scale: Scale, smallest_area: F64) -> Pattern {
   claim are_mutual(result.shards) and are_in_order(result.shards)
   claim every shard in result.shards { is_closed(shard) and names_its_neighbors(shard) }
   claim every shard in result.shards { follows(shard, growth.mesh, scale.length) }
+  claim are_big_enough(result.shards, smallest_area)
 
   cracks = List.filled_by(
     growth.paths.spans.size - growth.paths.rim_count,
@@ -161,6 +162,8 @@ fn crack_on(growth: Growth, track: Size, scale: Scale) -> Crack {
 fn regions_of(growth: Growth, scale: Scale, smallest_area: F64) -> List<Region> {
   claim every region in result { region.face.is_closed(growth.mesh) }
   claim every i in 1..result.size { not result[i].freed_at < result[i - 1].freed_at }
+  claim result.size == 1
+    or every region in result { not crumbs.is_crumb(region.mass.area, smallest_area) }
 
   var regions = List<Region>()
   for face in take faces.all(growth.mesh) {
@@ -186,6 +189,8 @@ fn without_crumbs(
   proved require every region in regions { region.face.is_closed(growth.mesh) }
 
   claim every region in result { region.face.is_closed(growth.mesh) }
+  claim result.size == 1
+    or every region in result { not crumbs.is_crumb(region.mass.area, smallest_area) }
 
   areas = regions.map(region => region.mass.area)
   clumps = crumbs.gather(areas, borders_of(growth, regions, scale), smallest_area)
@@ -204,10 +209,16 @@ fn borders_of(growth: Growth, regions: [Region], scale: Scale) -> List<List<Bord
 }
 
 fn region_for(growth: Growth, clump: Clump, regions: [Region], scale: Scale) -> Region {
-  if clump.members is [only] { return regions[only] }
+  proved require every region in regions { region.face.is_closed(growth.mesh) }
 
-  halves = clump.members.flat_map(member => regions[member].face.halves())
-  var region = region_of(growth, faces.joined(growth.mesh, halves), scale)
+  claim result.face.is_closed(growth.mesh) and identical(result.mass.area, clump.area)
+
+  var region = if clump.members is [only] {
+    regions[only]
+  } else {
+    halves = clump.members.flat_map(member => regions[member].face.halves())
+    region_of(growth, faces.joined(growth.mesh, halves), scale)
+  }
 
   // This is the area that was found to be big enough. The face's own is rounded differently.
   region.mass.area = clump.area
@@ -233,6 +244,11 @@ fn cracked_at(growth: Growth, half: Size, scale: Scale) -> F64 {
 
 pub spec fn are_in_order(shards: [Shard]) -> Bool {
   every i in 1..shards.size { not shards[i].freed_at < shards[i - 1].freed_at }
+}
+
+// Whether no shard is under the smallest area, within rounding, unless it's the only one.
+pub spec fn are_big_enough(shards: [Shard], smallest_area: F64) -> Bool {
+  shards.size == 1 or every shard in shards { not shard.area < smallest_area * (1.0 - 1e-11) }
 }
 
 pub spec fn is_closed(shard: Shard) -> Bool {
@@ -311,6 +327,7 @@ fn link(mesh: Mesh, regions: [Region], length: F64) -> List<Shard> {
   claim every shard in result { follows(shard, mesh, length) }
   claim result.size == regions.size
   claim every index, region in regions { identical(result[index].freed_at, region.freed_at) }
+  claim every index, region in regions { identical(result[index].area, region.mass.area) }
 
   owners = owners_of(regions, mesh.half_count())
   regions.map(region => shard_of(mesh, region, owners, length))
@@ -341,7 +358,7 @@ fn owners_of(regions: [Region], half_count: Size) -> List<Size?> {
 }
 
 fn shard_of(mesh: Mesh, region: Region, owners: [Size?], length: F64) -> Shard {
-  claim identical(result.freed_at, region.freed_at)
+  claim identical(result.freed_at, region.freed_at) and identical(result.area, region.mass.area)
   claim names_its_neighbors(result)
   claim if region.face.is_closed(mesh) { is_closed(result) }
   claim every half: Size {
