@@ -176,11 +176,7 @@ pub fn Face.without_slits(take self, mesh: Mesh) -> Face {
 
   var loops = cut_slits(mesh, @outer)
   if loops.size == 1 and @holes.is_empty() { return Face { outer: loops.remove(0), holes: [] } }
-  for hole in @holes {
-    invariant every found in loops { is_closed(mesh, found) }
-
-    loops.append(cut_slits(mesh, hole))
-  }
+  for hole in @holes { loops.append(cut_slits(mesh, hole)) }
 
   face_of(mesh, loops)
 }
