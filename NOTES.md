@@ -5,6 +5,7 @@
 - The spec says that the user supplies "random numbers". They're taken as a `random.Rng`.
 - The spec doesn't say which tip stops when two arrive together. The crack that started first goes on.
 - The spec gives no sizes. Outlines are taken to have up to some thousands of holes, and their corners not to crowd into one spot. Beyond that they're slow (README.md, Speed), and would need a tree in place of the even grid.
+- The ticket on a smallest area doesn't say whether a later blow may change the pieces before its time. Rule 9 only speaks of cracks. Crumbs are attached so that those pieces stay the same too, with one exception: where two that are too small have the same area, as in a regular pattern, rounding decides which goes first, and a later blow can change that.
 
 ## Rules that always hold
 1. Cracks never pass through each other, or leave the outline.

@@ -75,7 +75,23 @@ fn main() {
 - **An impact** sends out its rays even if it's exactly on a crack, in a growing crack's path, or on the spot of an earlier impact. A ray is left out if it would run along an edge or a crack, or along the line of a crack that's still growing. **An impact that misses a crack, however narrowly, breaks only its own side.** A point that you work out on a slanted crack will nearly always miss it.
 - **A split** makes each cut at the first moment, from its time on, when no tip is moving. It cuts the largest piece, whichever blows made it, and ends once the whole outline is in at least `pieces`. So it may add nothing.
 
-An empty list leaves one uncracked shard. A time is refused if it's negative, not finite, or earlier than the one before it. For that, or anything else that a blow causes, `grow_blows` fails with a `BlowError`, which has the `blow`'s index and the `problem` as a `GrowError`. For a bad `speed` it fails with a plain `GrowError`.
+An empty list leaves one uncracked shard. A time is refused if it's negative, not finite, or earlier than the one before it. For that, or anything else that a blow causes, `grow_blows` fails with a `BlowError`, which has the `blow`'s index and the `problem` as a `GrowError`. For a bad `speed` or `smallest_area` it fails with a plain `GrowError`.
+
+## A smallest area
+Patterns have crumbs that are too small to see, or to hand to a physics engine. To get none, give `grow` or `grow_blows` a `smallest_area`, in the outline's units:
+
+```stet
+pattern = cracks.grow(pane, :impact(Impact { at: vec2(150.0, 120.0) }), edit rng, smallest_area: 10.0)
+```
+
+A shard that would be smaller stays attached to a neighbor, and they're returned as one ordinary shard. Two that are each big enough never end up as one. If the whole outline is smaller, it's the only shard. An area that's exactly the smallest is big enough, and to allow for rounding, so is one that's short by up to 1e-11 of it.
+
+- **A crumb stays with the neighbor that it would have parted from last,** which is the one across the last of its edges to crack. If two edges finish together, it's the one on the crack that's listed later. The smallest crumb goes first. If it and its neighbor are still too small, they count as one crumb from then on, so several may be big enough together.
+- **So a crumb never holds together two pieces that have come apart and are each big enough.** What an earlier blow has knocked out isn't stuck back on by a later blow's crumbs.
+- **The cracks and the duration don't change,** so every crack can still be drawn. A stretch with the same shard on both sides isn't an edge or a seam, and doesn't delay `freed_at`. A split counts crumbs among its `pieces`, so it may return fewer shards.
+- **Such a shard can have any shape.** It may be concave, have a narrow neck, touch itself at a point, or have other shards in a hole.
+
+The default is 0, which changes nothing. One that's negative or not finite fails with `:bad_setting("smallest_area")`.
 
 ## What you get
 | Type | Fields |
@@ -106,10 +122,14 @@ These hold of the exact cracks, at every step, in any style or mix of blows. Tur
 - A shard's outline and holes are closed: each edge begins exactly where the one before it ends.
 - **Every edge between two shards is listed by both.** The neighbor has the same edge, run the other way, and names the same crack and the first shard.
 - `neighbors` has just the shards that the edges name, each once, from the lowest up.
+- **No shard's `area` is under the smallest,** by more than 1e-11 of it, unless it's the only shard. That the `area` matches the shard's edges is only tested.
 - `tip_at` is none just when the crack hasn't started, and is exactly `to` once it has stopped.
 - `grow` and `grow_blows` read no clock, file or other outside thing, so only their arguments decide the pattern.
 
 Nothing proves that they return, that they accept good settings, or that they make the cracks that a style asks for. These proofs cover whatever pattern they do return.
+
+### Proved of crumbs
+- The choice of which shards stay together never puts two together that are each big enough. Measuring them beforehand, and making one shard of those that were chosen, is only tested.
 
 ### Proved of pieces
 These hold of whatever `pieces_at` returns, and go by the pattern's `seams`. That those match the shards' edges, with the right times, is only tested.
@@ -120,6 +140,7 @@ These hold of whatever `pieces_at` returns, and go by the pattern's `seams`. Tha
 ### Checked on every call
 Growing panics if one of these fails, which would be a bug in this package. The proofs about edges rely on the last three.
 - **The shards' areas add up to the outline's.** It allows about 1e-10 of a square's area with the default settings, and more for long cracks or many of them. It says little of an outline that's a billionth as thick as its largest coordinate, whether that's a hair or a distant speck.
+- A crumb has a neighbor, unless it's the whole outline.
 - An edge along a crack has a different shard on each side, and one on the outline has no neighbor.
 - No side of an edge goes to two shards.
 - The cracks that have one shard on both sides can be cut out of its outline in pairs, without tangling.
@@ -131,9 +152,12 @@ A separate checker (rules.tests) tries these on generated outlines, settings and
 - Cracks start inside the outline, and a branch starts at its parent's tip.
 - Each `area`, `center` and `freed_at`, and the `duration`, is right. Of shards that come free together, the smaller is first.
 - Each seam, and each piece's `area` and `center`, is right. A shard with neighbors is a piece by itself from the moment it came free, and never before.
+- With a smallest area, all of those still hold, the cracks and the duration are unchanged, and no returned shard has two in it that were big enough.
 
 Other tests cover:
 - **That a blow never changes the past,** on generated mixes of blows (blows.tests).
+- Which neighbor a crumb stays with, against a slow version of the rule (smallest.tests), and that it doesn't join pieces that have come apart.
+- That with no smallest area, a seed gives the pattern that it always has.
 - When each blow starts, which rays an impact on a crack sends out, and when and what a split cuts.
 - That a scatter starts nothing on a crack, and that no crack runs along another or along the outline.
 - The speeds of forks and rings, and what each setting does to a pattern (looks.tests).
@@ -142,7 +166,7 @@ Other tests cover:
 - Which outlines, settings, impacts and times are refused.
 
 ## Speed
-A pattern takes about 25 microseconds and 2 to 3 KB for each shard, up to the million that were tried. Blows cost about the same: 50,000 impacts make 650,000 shards in 12 s, and `pieces_at` then takes 0.1 s. These take time that grows with their square:
+A pattern takes about 25 microseconds and 2 to 3 KB for each shard, up to the million that were tried. Blows cost about the same: 50,000 impacts make 650,000 shards in 12 s, and `pieces_at` then takes 0.1 s. A smallest area adds little, however large it is. These take time that grows with their square:
 - Rays from one spot, from one blow or many: 3,000 take 3 s.
 - Holes: 40,000 take 2 s to check, and 35 s to scatter into 260,000 shards. Splitting an outline with 10,000 takes 11 s.
 - Holes times corners: 5,000 holes inside 25,000 corners take 4 s to check.
