@@ -87,7 +87,7 @@ pattern = cracks.grow(pane, :impact(Impact { at: vec2(150.0, 120.0) }), edit rng
 A shard that would be smaller stays attached to a neighbor, and they're returned as one ordinary shard. Two that are each big enough never end up as one. If the whole outline is smaller, it's the only shard. An area that's exactly the smallest is big enough, and to allow for rounding, so is one that's short by up to 1e-11 of it.
 
 - **A crumb stays with the neighbor that it would have parted from last,** which is the one across the last of its edges to crack. If two edges finish together, it's the one on the crack that's listed later. The smallest crumb goes first. If it and its neighbor are still too small, they count as one crumb from then on, so several may be big enough together.
-- **So a crumb never holds together two pieces that have come apart and are each big enough.** What an earlier blow has knocked out isn't stuck back on by a later blow's crumbs.
+- **So a crumb never holds together two pieces that have come apart and are each big enough.** Nor does a later blow change the pieces before its time, unless two that are too small have the same area, as in a regular pattern. Either may then go first.
 - **The cracks and the duration don't change,** so every crack can still be drawn. A stretch with the same shard on both sides isn't an edge or a seam, and doesn't delay `freed_at`. A split counts crumbs among its `pieces`, so it may return fewer shards.
 - **Such a shard can have any shape.** It may be concave, have a narrow neck, touch itself at a point, or have other shards in a hole.
 
