@@ -111,16 +111,18 @@ Cracks and shards refer to each other by their indexes in the pattern. A tip tak
 Where cracks meet is worked out in whole numbers and fractions, so near misses and dead heats can't tangle the pattern. The outline, the starts and the directions are rounded once, on the way in. After that, only the times and the returned coordinates are.
 
 ### Proved of growth
-These hold of the exact cracks, at every step, in any style or mix of blows. Turning those into the floats in a `Pattern` is only tested.
-- **Cracks never pass through each other.** Where two that aren't parallel share a point, one of them starts or stops there. A crack only touches an edge of the outline at its own ends, unless they're parallel. The grid that finds meetings is part of this proof.
-- **The tip that arrives later is the one that stops.** A tip stops at the first point after its start where the outline, or a crack that got there on an earlier step, lies across its path, and nowhere else. It ends on the one that stopped it.
-- **Tips move in time order.** One only takes its next step when no other is due to take one sooner, and in a dead heat the one that started first goes. That compares rounded times. Working those out from distances and speeds is only tested.
+Tips move one at a time, in steps. These hold of the exact cracks after every step, in any style or mix of blows.
+- **Cracks never pass through each other.** Where two meet at an angle, one of them starts or stops there. Where a crack meets the outline at an angle, it starts or stops there.
+- **A tip stops at the first crack or edge that's already across its path,** and nowhere else. It ends on the one that stopped it.
+- **Tips that have started move in time order,** going by rounded times. In a dead heat, the one that started first goes.
 - The crossing of two lines, and the order of two crossings along a line, are exact and can't overflow.
+
+So **the tip that arrives later is the one that stops,** provided that each crack is started on time, and that its times follow from its distances and speed. Those two things are only tested. So are turning the exact cracks into the floats in a `Pattern`, and that no crack runs along another or along the outline. REVIEWS.md has cases where one does.
 
 ### Proved of every pattern that's returned
 - Cracks are in order of `starts`, and shards are in order of `freed_at`.
 - A shard's outline and holes are closed: each edge begins exactly where the one before it ends.
-- **Every edge between two shards is listed by both.** The neighbor has the same edge, run the other way, and names the same crack and the first shard.
+- **Every edge between two shards is listed by both.** They run it in opposite directions, name the same crack, and name each other as the neighbor.
 - `neighbors` has just the shards that the edges name, each once, from the lowest up.
 - **No shard's `area` is under the smallest,** by more than 1e-11 of it, unless it's the only shard. That the `area` matches the shard's edges is only tested.
 - `tip_at` is none just when the crack hasn't started, and is exactly `to` once it has stopped.
@@ -129,7 +131,7 @@ These hold of the exact cracks, at every step, in any style or mix of blows. Tur
 Nothing proves that they return, that they accept good settings, or that they make the cracks that a style asks for. These proofs cover whatever pattern they do return.
 
 ### Proved of crumbs
-- The choice of which shards stay together never puts two together that are each big enough. Measuring them beforehand, and making one shard of those that were chosen, is only tested.
+- **Two shards that were each judged big enough are never chosen to stay together.** Measuring them, not mistaking a big one for a crumb, and joining the chosen ones into one shard are only tested.
 
 ### Proved of pieces
 These hold of whatever `pieces_at` returns, and go by the pattern's `seams`. That those match the shards' edges, with the right times, is only tested.
