@@ -35,3 +35,30 @@ README.md or NOTES.md names each of these gaps, so they aren't counted as bugs. 
 
 ### What's called proved
 Two slips were planted in a copy, and all 190 claims were still proved. One counted anything under twice the smallest area as a crumb, which joins shards that are big enough. The other ran every tip to its end before making the next start, so that a tip that arrives later can win. README.md now says that those parts are only tested.
+
+## 2027-01-07, a second review, at 1ef5974
+One more bug was found, a close relative of bug 2 above. The code hasn't changed since that review, so its bugs are still open. The speed, the seed, the pane and "plain" are as they are there, and the numbering carries on.
+
+### What was tried
+- 200,000 small outlines with up to three holes, scaled and moved to extremes, against an exact check of which are valid. None was wrongly accepted or refused.
+- Feeding the package its own answers. About 160,000 returned shards were used as outlines and broken again. In 48,000 mixes of blows, impacts were aimed at the corners, edges and centers of earlier shards, often just as a crack started or stopped. The outlines included regular polygons, stars and turned shapes.
+- On those mixes, a new checker found no panic, crossing, wrong tip stopped, or wrong area or crack time. Every split waited for the tips, cut the largest piece and stopped at the right count. With no smallest area, each pattern was exactly what a9de32d gives, from before that ticket's work.
+- Striking one spot on a slanted edge twice, about 15,000 times. Whether a later blow changes earlier pieces, on 1,500 default patterns with a smallest area. Extreme units, speeds and times. The demo on 103 seeds. None of these went wrong.
+- About 40 large runs, with clustered blows, unlimited generations, 10,000 rings, strips, spirals, stars and distant outlines. The slowest was 1,000 default impacts on one spot, at 22 s, which README.md warns of.
+
+### Bugs
+**3. An impact on a corner of a regular triangle or hexagon sends rays along its edges.**
+- Input: the equilateral triangle (0, 0), (400, 0), (200, 346.41016151377545), with a plain impact of 6 rays exactly on the top corner.
+- Right answer: no cracks, one shard that's free at 0, and a duration of 0. Two rays lie along the edges, which README.md says are left out, and the other four head outward. The same impact gives that answer at either of the other two corners. NOTES.md lets rounding leave a tiny shard where cracks would meet at a point, but doesn't let a crack run along an edge.
+- What it did: two cracks run the whole length of the slanted edges, never more than 6e-8 from them. There are 3 shards, two of area 0.000012. All are free at 4, which is also the duration. With 7 rings, those rays send ring cracks across the triangle, and it breaks into 8 visible shards and 8 slivers, where the other two corners leave it whole. A smallest area of 10 removes the two slivers, but not the cracks or the duration.
+- How often: it also happens at 4 of the 6 corners of a regular hexagon that has two of them on the x axis. Unlike bug 2, the impact is exactly on the outline, and it happens to a later blow too.
+
+**Bug 2 doesn't need a slanted edge.** On the rectangle from (0, 0) to (0.4, 0.3), a plain impact at (0.2, 0.7 - 0.4) is one rounding below the top, so NOTES.md counts it as on that edge. It should give 1 crack and 2 shards, as one at (0.2, 0.1 + 0.2) does. It gave 3 cracks, two of them along the top, and 4 shards, two of area 6e-18.
+
+### For the owner to decide
+README.md, NOTES.md or a comment in the code names each of these, so they aren't counted as bugs.
+
+5. **Should a growing crack cancel rays that it can never reach?** Make the pane a U, by cutting out the notch from (100, 100) to (300, 300). Strike plain impacts at (50, 200) and (350, 200) together. The second loses both of its level rays, though the first one's stop in the other arm. That gives 5 shards. Struck 0.5 later, it keeps them, and there are 7.
+6. **Should shards that meet corner to corner be neighbors in a regular web?** A plain impact of 8 rays and 1 ring at (200, 150) should have 24 pairs of neighbors, and lists 32. The extra pairs share only an edge that rounding made. With 14 rays and 7 rings it's 78 of 260 pairs, each sharing under 5e-8. A caller who puts a joint between neighbors gets those too.
+7. **Should every shard be usable as an outline?** Strike default impacts at (150, 120) at times 0 and 10, with a smallest area of 10. For 15 of seeds 1 to 100, such as 8 (shard 133), a shard touches itself, so `Outline` refuses it and it can't be broken again by itself. No shard was refused without a smallest area.
+8. **Should an impact on an edge have rings on both sides?** A plain impact with 7 rings at (200, 0) breaks the left half of the pane into 8 shards, and leaves the right half whole. Ring cracks only leave a ray to its left, which README.md doesn't say.
