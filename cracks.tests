@@ -451,3 +451,23 @@ test "a seed gives the pattern that it always has, to the last digit" {
   var rng = random.new(7)
   expect fingerprint(grow(Outline(rectangle(0, 0, 400, 300)), style, edit rng, 100.0)) == expected
 }
+
+test "the default styles give the patterns and the neighbors that they always have" {
+  (style, expected) = each(
+    (Style.scatter(Scatter {}), u64(2756057633007021962)),
+    (Style.impact(Impact { at: point(150, 120) }), u64(6770638225390329525)),
+    (Style.split(Split {}), u64(8390999125344377035)),
+  )
+
+  var hash: u64 = 0
+  for seed in 1..=100 {
+    var rng = random.new(seed)
+    pattern = grow(Outline(rectangle(0, 0, 400, 300)), style, edit rng, 100.0)
+    hash = hash *% 1_000_003 +% fingerprint(pattern)
+    for shard in pattern.shards {
+      for neighbor in shard.neighbors { hash = hash *% 1_000_003 +% u64(neighbor) }
+    }
+  }
+
+  expect hash == expected
+}
