@@ -2,9 +2,9 @@
 
 import random
 
-import ./cracks { Blow, Crack, Impact, Outline, Pattern, Point }
+import ./cracks { Blow, Crack, Impact, Outline, Pattern, Point, Split }
 import ./rules { Plate, broken_rule }
-import ./shapes { point, rectangle }
+import ./shapes { point, polygon, rectangle }
 
 fn pane() -> Plate { Plate { corners: rectangle(0, 0, 400, 300) } }
 
@@ -60,4 +60,81 @@ test "an impact on a corner has rings on both sides" {
   expect pattern.cracks[1..].all(ring => rounded(ring.from) == (125.0, 125.0))
   expect areas(pattern) == [11_048.54, 11_048.54, 33_951.46, 63_951.46]
   expect are_free_at(pattern, 4.474)
+}
+
+type Few = Int where 0 <= it <= 12
+
+// A place on the outline or on a hole. It's a corner if `sevenths` is a multiple of 7.
+data Place { ring: Few, edge: Few, sevenths: Few }
+
+fn Place.on(self, plate: Plate) -> Point {
+  ring = ([plate.corners].list() + plate.holes)[@ring % (1 + plate.holes.size)]
+  ring[@edge % ring.size].mix(ring[(@edge + 1) % ring.size], F64(@sevenths % 7) / 7.0)
+}
+
+// It has level, upright and slanted edges, and corners that turn both ways.
+fn ragged() -> Plate {
+  Plate {
+    corners: polygon([(0, 0), (400, 0), (400, 290), (230, 210), (170, 330), (-20, 270)]),
+    holes: [rectangle(70, 70, 140, 140), polygon([(230, 60), (330, 80), (270, 150)])],
+  }
+}
+
+// An impact is placed differently once there's been another blow, even this one that does nothing.
+fn first_or_later(blow: Blow, is_later: Bool) -> List<Blow> {
+  if is_later { [Blow { style: :split(Split { pieces: 1 }) }, blow] } else { [blow] }
+}
+
+test "the first ring closes every wedge around an impact on the outline" (
+  place: Place,
+  rays: Few,
+  is_later: Bool,
+) {
+  at = place.on(ragged())
+  pattern = grown(ragged(), first_or_later(plain(at, 3 + rays, rings: 15), is_later))
+
+  // The first of 15 rings is at a 64th of the reach.
+  radius = (ragged().corners.map(corner => (corner - at).length()).max() else 0.0) / 64.0
+  for shard in pattern.shards {
+    distances = shard.corners().map(corner => (corner - at).length())
+    if not pattern.cracks.is_empty() and distances.any(distance => distance < 1e-9) {
+      expect distances.all(distance => distance < radius + 1e-6)
+    }
+  }
+}
+
+// How far a ring crack turns from the way out from the impact. A turn to the right is negative.
+fn turn_of(ring: Crack, at: Point) -> F64 {
+  (outward, run) = (ring.from - at, ring.to - ring.from)
+  outward.cross(run).atan2(outward.dot(run))
+}
+
+test "with jitter, the ring cracks to the right mirror those that their ray sends left" (
+  place: Place,
+  is_later: Bool,
+  seed: Int,
+) {
+  at = place.on(ragged())
+  all = grown(
+    ragged(),
+    first_or_later(Blow { style: :impact(Impact { at }) }, is_later),
+    seed,
+  ).cracks
+  rings = all.filter(crack => crack.kind == :ring)
+  rightward = rings.filter(ring => turn_of(ring, at) < 0.0)
+  ray = rightward.first()?.parent else return
+  leftward = rings.filter(ring => ring.parent == ray and turn_of(ring, at) > 0.0)
+  expect all[ray].kind == :primary and rightward.size == leftward.size
+  for i, ring in rightward {
+    expect ring.parent == ray and (ring.from - leftward[i].from).length() < 1e-9
+    expect turn_of(ring, at).is_near(-turn_of(leftward[i], at), 1e-6)
+    expect ((ring.stops - ring.starts) * 50.0).is_near((ring.to - ring.from).length(), 1e-9)
+  }
+}
+
+test "an impact that's on a crack, or just off the outline, sends ring cracks only to the left" {
+  at = each(point(200, 150), Point { x: 100.0, y: 1e-9 })
+  all = grown(pane(), [plain(point(50, 150)), plain(at, rays: 7, rings: 3, time: 9.0)]).cracks
+  turns = all.filter(crack => crack.kind == :ring).map(ring => turn_of(ring, at))
+  expect turns.size >= 3 and turns.all(turn => turn > 0.0)
 }
