@@ -4,6 +4,7 @@
 - The spec says "any polygon". That's taken to mean convex or not, wound either way, with or without holes. One that crosses or touches itself has no agreed inside, and is refused.
 - The spec says that the user supplies "random numbers". They're taken as a `random.Rng`.
 - The spec doesn't say which tip stops when two arrive together. The crack that started first goes on.
+- The ticket on edges says that the missing ring cracks "leave the nearest ray", so that ray's forks still send theirs only to the left. A fork can then shield the outline on the right: with the default settings, about 15% fewer cracks reach it there than on the left, and none at all for 1 seed in 200.
 - The spec gives no sizes. Outlines are taken to have up to some thousands of holes, and their corners not to crowd into one spot. Beyond that they're slow (README.md, Speed), and would need a tree in place of the even grid.
 - The ticket on a smallest area doesn't say whether a later blow may change the pieces before its time. Rule 9 only speaks of cracks. Crumbs are attached so that those pieces stay the same too, with one exception: where two that are too small have the same area, as in a regular pattern, rounding decides which goes first, and a later blow can change that.
 
@@ -29,6 +30,7 @@
 - A scatter's spacing is never less than a tenth of the outline's diagonal divided by `starts`. That only matters in a hair-thin outline.
 - A `branching.rate` is refused if forks would be closer than about 2e-14 of the outline's largest coordinate. On a speck that's very far from the origin, even the default is.
 - Forks grow at 0.9 of `speed`, and ring cracks at 0.5.
+- On the outline, the ray that sends ring cracks both ways is the nearest of those that grew. Each pair leaves it at one point, tilts alike, and is left out together.
 - A crack that only reaches a hole may have the same shard on both sides. It's in `cracks`, but it isn't an edge of that shard, and doesn't delay its `freed_at`.
 - A split takes the longest stretch of its line that's in the piece. If the middle of that is nearer to an edge than a tenth of its length, the cut goes through the piece's center in a random direction instead, even with no `jitter`. After ten tries, any cut will do.
 - Shards that touch at only a point aren't neighbors.

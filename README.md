@@ -43,6 +43,8 @@ The demo draws mud, glaze, glass, and glass that's shot twice, as an animated SV
 
 `jitter` runs from 0, for a regular pattern, to 1. `branching` is a `Branching { rate, angle, generations }`, or `cracks.no_branching`. Angles are in radians, and no setting depends on the outline's size. The files in styles/ give each setting's meaning and range, and `grow` fails with a `GrowError` that names one that's outside it.
 
+An impact may be on an edge or a corner, a hole's included. Only the rays that head inward grow. Ring cracks leave each ray and fork to its left, and the ray that has the outline on its right sends their mirror images that way too, so both wedges beside the outline get rings.
+
 ## Several blows
 `grow_blows` grows one pattern from a list of blows. A `Blow` is any style, and the `time` when it begins.
 

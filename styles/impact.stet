@@ -29,8 +29,18 @@ pub data Impact {
 // An impact on one outline, in lattice steps.
 pub type Web { impact: Impact, pub readonly spot: Spot, reach: F64, forks: Forking }
 
-// An impact's place on the lattice, and any edge that it counts as on but just misses.
-pub data Spot { center: Lattice, beside: Size? = none }
+// An impact's place on the lattice.
+pub data Spot {
+  center: Lattice,
+  // It's none unless the impact counts as on an edge or a corner.
+  opening: Opening? = none,
+  // Any edge that it counts as on but just misses.
+  beside: Size? = none,
+}
+
+// The two ways that the outline leaves a point on it. The material lies counterclockwise from
+// `right` to `left`.
+pub data Opening { right: Lattice, left: Lattice }
 
 // The first blow may bend an edge of the outline, by a rounding error. If a later one did, the
 // blows before it would choose other starts and cuts, and break ties the other way.
@@ -72,7 +82,21 @@ pub fn Web.strike(
     growth.strike(center, time, inward, blow)
   }
 
-  for ray in rays { @on_start(edit growth, ray, edit rng) }
+  rightmost = if @spot.opening is some(opening) {
+    rays.min_by(ray => opening.angle_to(growth.heading(ray)))
+  } else {
+    none
+  }
+
+  for ray in rays {
+    @on_start(edit growth, ray, edit rng, is_rightmost: ray == rightmost)
+  }
+}
+
+// How far counterclockwise a heading is from the right side.
+fn Opening.angle_to(self, heading: Point) -> F64 {
+  right = @right.point()
+  right.cross(heading).atan2(right.dot(heading)).floor_mod(tau)
 }
 
 // A point that was worked out to be on an edge can miss it by this many lattice steps.
@@ -84,26 +108,44 @@ fn place(at: Point, given: Outline, edit outline: Outline, may_bend: Bool) -> Sp
   if not outline.bounds.holds(at, rounding) { return none }
   if outline.rims.min_by(rim => (rim.side.from - at).length()) is some(corner)
       and (corner.side.from - at).length() <= rounding {
-    return Spot { center: corner.line.anchor }
+    return on_outline(corner.line.anchor, given)
   }
 
   center = Lattice.nearest(at)
   spans = outline.spans()
-  if spans.any(span => span.holds(center)) { return Spot { center } }
+  if spans.any(span => span.holds(center)) { return on_outline(center, given) }
 
   // A slanted edge passes through few of the lattice's points, so it's the edge that moves, if it
   // may.
+  var spot = Spot { center }
   if given.rims.any(rim => rim.side.distance_to(at) <= rounding)
       and outline.rims.find_min_by(rim => rim.side.distance_to(at)) is some(edge) {
-    if not may_bend { return Spot { center, beside: edge } }
+    spot = on_outline(center, given)
+    if not may_bend { return Spot { ..spot, beside: edge } }
     if outline.bent(edge, through: at) is some(bent) {
       outline = bent
-      return Spot { center }
+      return spot
     }
   }
 
   probe = Line { anchor: center, direction: Lattice { x: 1, y: 0 } }
-  if exact.surround(spans, probe, Position.zero()) { Spot { center } } else { none }
+  if exact.surround(spans, probe, Position.zero()) { spot } else { none }
+}
+
+fn on_outline(center: Lattice, given: Outline) -> Spot {
+  at = center.point()
+  arriving = given.rims.min_by(rim => (rim.side.to - at).length()) else panic("there are edges")
+  (before, after) = if (arriving.side.to - at).length() <= rounding {
+    (arriving, given.rims[arriving.next])
+  } else {
+    edge = given.rims.min_by(rim => rim.side.distance_to(at)) else panic("there are edges")
+    (edge, edge)
+  }
+
+  Spot {
+    center,
+    opening: Opening { right: after.line.direction, left: before.line.direction.reversed() },
+  }
 }
 
 // Each ray strays by less than half the gap, so no two coincide.
@@ -124,8 +166,15 @@ const max_missing = 0.3
 const max_stray = 0.4
 const max_tilt = 0.2
 
-// Every ray and fork sends its ring cracks to its left, so each wedge gets them from one side.
-pub fn Web.on_start(self, edit growth: Growth, track: Size, edit rng: Rng) {
+// Every ray and fork sends its ring cracks to its left, so each wedge gets them from one side. No
+// ray lies beyond the outline, so the one that has the outline on its right sends them both ways.
+pub fn Web.on_start(
+  self,
+  edit growth: Growth,
+  track: Size,
+  edit rng: Rng,
+  is_rightmost: Bool = false,
+) {
   if growth.trail(track).kind == :ring { return }
   @forks.on_start(edit growth, track, edit rng)
 
@@ -142,7 +191,13 @@ pub fn Web.on_start(self, edit growth: Growth, track: Size, edit rng: Rng) {
     distance = half_chord - start.dot(heading)
     outward = (start + heading * distance).normalize() else continue
     turn = pi / 2.0 + pi / F64(@impact.rays) + within(edit rng, jitter * max_tilt)
-    branch = Branch { kind: :ring, heading: outward.rotate(plane.heading(turn)), speed: ring_speed }
-    growth.plan_branch(track, distance, branch)
+    growth.plan_branch(track, distance, ring_crack(outward, turn))
+    if is_rightmost {
+      growth.plan_branch(track, distance, ring_crack(outward, -turn))
+    }
   }
+}
+
+fn ring_crack(outward: Point, turn: F64) -> Branch {
+  Branch { kind: :ring, heading: outward.rotate(plane.heading(turn)), speed: ring_speed }
 }
