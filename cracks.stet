@@ -67,9 +67,11 @@ pub fn grow(
   }
 
   claim if succeeds {
-    every shard in result.shards {
-      patterns.is_closed(shard) and patterns.names_its_neighbors(shard)
-    }
+    every shard in result.shards { patterns.is_closed(shard) }
+  }
+
+  claim if succeeds {
+    patterns.list_their_neighbors(result.shards, 1e-8 * (outline.bounds.diagonal() * outline.step))
   }
 
   claim if succeeds { patterns.are_big_enough(result.shards, smallest_area) }
@@ -101,9 +103,11 @@ pub fn grow_blows(
   }
 
   claim if succeeds {
-    every shard in result.shards {
-      patterns.is_closed(shard) and patterns.names_its_neighbors(shard)
-    }
+    every shard in result.shards { patterns.is_closed(shard) }
+  }
+
+  claim if succeeds {
+    patterns.list_their_neighbors(result.shards, 1e-8 * (outline.bounds.diagonal() * outline.step))
   }
 
   claim if succeeds { patterns.are_big_enough(result.shards, smallest_area) }

@@ -1,6 +1,6 @@
 import random
 
-import ./cracks { Impact, Outline, Pattern, Point, Split, Style }
+import ./cracks { Blow, Impact, Outline, Pattern, Point, Split, Style }
 import ./rules { Plate, broken_rule }
 import ./shapes { point, rectangle }
 
@@ -38,4 +38,44 @@ test "a checkerboard's neighbors don't depend on how its corners round" {
 
 test "the shards of a thin strip are neighbors" {
   expect pairs(grown(sized(400.0, 0.001), even_split(4))) == 3
+}
+
+type Few = Int where 0 <= it <= 12
+type Percent = Int where 30 <= it <= 70
+
+test "no shard of a regular web has more neighbors than sides" (
+  rays: Few,
+  rings: Few,
+  at: (Percent, Percent),
+  digits: Few,
+) {
+  scale = F64(10).powi(digits - 6)
+  pattern =
+    grown(sized(100.0 * scale, 100.0 * scale), web(point(at.0, at.1) * scale, 3 + rays, rings))
+  for shard in pattern.shards {
+    sides = shard.outline.filter(edge => (edge.to - edge.from).length() > 1e-6 * scale)
+    expect shard.neighbors.size <= sides.count(edge => edge.crack is not none)
+  }
+}
+
+test "the limit is a hundred-millionth of the diagonal, in any units" {
+  scale = each(1.0, 0.7, 1e-100, 3e100)
+  (thickness, count) = each((1.01e-8, 3), (0.99e-8, 0))
+  pattern = grown(sized(scale, thickness * scale), even_split(4))
+  expect pairs(pattern) == count and pattern.seams.size == 3
+}
+
+test "edges that are each under the limit count together" {
+  // The upright crack is 1.6e-8 long, and two rays end on it, from a spot that's just beside it.
+  strip = Outline(sized(1.0, 1.6e-8))
+  blows = [
+    Blow { style: even_split(2) },
+    Blow { style: web(Point { x: 0.5 + 1e-9, y: 0.8e-8 }, 3, 0), time: 9.0 },
+  ]
+  var rng = random.new(1)
+  pattern = cracks.grow_blows(strip, blows, edit rng, smallest_area: 0.6e-8)
+  expect pattern.seams.size > 1 and pattern.shards.map(shard => shard.neighbors) == [[1], [0]]
+  expect pattern.shards[0].outline.all(
+    edge => edge.crack is none or (edge.to - edge.from).length() < 1e-8
+  )
 }

@@ -294,6 +294,34 @@ spec fn mirrors(other: Edge, index: Int, edge: Edge) -> Bool {
     and named == index
 }
 
+// Whether each shard lists just those that it shares more than `limit` with, each once, from the
+// lowest up. Both go by the lower one's edges, so each lists the other.
+pub spec fn list_their_neighbors(shards: [Shard], limit: F64) -> Bool {
+  every index, shard in shards {
+    rises(shard.neighbors, shards.size) and every other in 0..shards.size {
+      shard.neighbors.has(other)
+        == share_more_than(shards, min(index, other), max(index, other), limit)
+    }
+  }
+}
+
+spec fn share_more_than(shards: [Shard], lower: Int, higher: Int, limit: F64) -> Bool {
+  0 <= lower < higher < shards.size
+    and length_beside(shards[lower].outline + shards[lower].holes.flatten(), higher) is some(length)
+    and length > limit
+}
+
+// The total length of the edges that have a shard across them, or none if none has.
+spec fn length_beside(edges: [Edge], shard: Int) -> F64? {
+  last = edges.last() else return none
+  before = length_beside(edges[..edges.size - 1], shard)
+  if last.neighbor is some(across) and across == shard {
+    (before else 0.0) + (last.to - last.from).length()
+  } else {
+    before
+  }
+}
+
 // Whether `neighbors` has just the shards that the edges name, each once, from the lowest up.
 pub spec fn names_its_neighbors(shard: Shard) -> Bool {
   (every i in 1..shard.neighbors.size { shard.neighbors[i - 1] < shard.neighbors[i] })

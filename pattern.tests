@@ -156,6 +156,12 @@ test "the check of the rules notices a wrong center, order or duration" {
   expect broken_rule(square(), drawn_out) == "the duration is wrong"
 }
 
+test "the check of the rules notices a neighbor that's missing" {
+  var lonely = tee()
+  lonely.shards[0].neighbors = [2]
+  expect broken_rule(square(), lonely) == "a neighbor is listed wrongly"
+}
+
 test "the check of the rules notices a seam that's missing, or a moment late" {
   var torn = tee(), late = tee()
   _ = torn.seams.pop()

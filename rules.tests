@@ -79,6 +79,7 @@ pub fn broken_rule(plate: Plate, pattern: Pattern) -> Str? {
   if not centers_are_among_corners(pattern) { return "a center is beyond its shard's corners" }
   if not centers_balance(plate, pattern) { return "a shard doesn't balance on its center" }
   if not edges_are_shared(plate, pattern) { return "an edge is listed wrongly" }
+  if not neighbors_share_enough(plate, pattern) { return "a neighbor is listed wrongly" }
   if not shards_come_free_in_order(plate, pattern) { return "a shard came free at the wrong time" }
   if not seams_match_edges(plate, pattern) { return "a seam is listed wrongly" }
   if not pieces_hold_together(plate, pattern) { return "a piece is wrong" }
@@ -216,9 +217,6 @@ fn edges_are_shared(plate: Plate, pattern: Pattern) -> Bool {
   for index, shard in pattern.shards {
     edges = edges_of(shard)
     if not is_closed(shard.outline) or not shard.holes.all(hole => is_closed(hole)) { return false }
-    if shard.neighbors != Set.of(edges.filter_map(edge => edge.neighbor)).keys().sorted() {
-      return false
-    }
 
     for edge in edges {
       lies_on = if edge.crack is some(crack) {
@@ -239,6 +237,24 @@ fn edges_are_shared(plate: Plate, pattern: Pattern) -> Bool {
   }
 
   true
+}
+
+fn Plate.diagonal(self) -> F64 {
+  var low = @corners[0], high = @corners[0]
+  for corner in @corners { (low, high) = (low.min(corner), high.max(corner)) }
+  (high - low).length()
+}
+
+fn neighbors_share_enough(plate: Plate, pattern: Pattern) -> Bool {
+  limit = 1e-8 * plate.diagonal()
+  pattern.shards.all(shard => {
+    edges = edges_of(shard)
+    across = Set.of(edges.filter_map(edge => edge.neighbor)).keys().sorted()
+    shard.neighbors == across.filter(other => {
+      edges.filter(edge => edge.neighbor == other).sum(edge => (edge.to - edge.from).length())
+        > limit
+    })
+  })
 }
 
 fn shards_come_free_in_order(plate: Plate, pattern: Pattern) -> Bool {
