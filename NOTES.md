@@ -23,6 +23,7 @@
 12. No shard is under the smallest area, within rounding, unless it's the only one.
 13. Two shards that are each big enough by themselves never end up as one.
 14. A smallest area changes neither the cracks nor the duration, and one of 0 changes nothing.
+15. Two shards are neighbors just when what they share is over 1e-8 of the outline's diagonal, and then each lists the other.
 
 ## Other rules
 - A crack never ends in the open, so every one reaches another crack or the outline.
@@ -33,7 +34,7 @@
 - On the outline, the ray that sends ring cracks both ways is the nearest of those that grew. Each pair leaves it at one point, tilts alike, and is left out together.
 - A crack that only reaches a hole may have the same shard on both sides. It's in `cracks`, but it isn't an edge of that shard, and doesn't delay its `freed_at`.
 - A split takes the longest stretch of its line that's in the piece. If the middle of that is nearer to an edge than a tenth of its length, the cut goes through the piece's center in a random direction instead, even with no `jitter`. After ten tries, any cut will do.
-- Shards that touch at only a point aren't neighbors.
+- An edge that's too short to make two shards neighbors still holds them in one piece until it has cracked, and still counts toward `freed_at`.
 - An area that's short of the smallest by no more than 1e-11 of it is big enough, so that rounding doesn't make a crumb of one that's exactly the smallest.
 - A shard keeps a corner wherever a crack meets its edge, even a crack that has that shard on both sides.
 - Where a shard touches itself at a point, its outline or its hole passes through that point twice.

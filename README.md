@@ -88,7 +88,7 @@ pattern = cracks.grow(pane, :impact(Impact { at: vec2(150.0, 120.0) }), edit rng
 
 A shard that would be smaller stays attached to a neighbor, and they're returned as one ordinary shard. Two that are each big enough never end up as one. If the whole outline is smaller, it's the only shard. An area that's exactly the smallest is big enough, and to allow for rounding, so is one that's short by up to 1e-11 of it.
 
-- **A crumb stays with the neighbor that it would have parted from last,** which is the one across the last of its edges to crack. If two edges finish together, it's the one on the crack that's listed later. The smallest crumb goes first. If it and its neighbor are still too small, they count as one crumb from then on, so several may be big enough together.
+- **A crumb stays with the neighbor that it would have parted from last,** which is the one across the last of its edges to crack, however tiny that edge is. If two edges finish together, it's the one on the crack that's listed later. The smallest crumb goes first. If it and its neighbor are still too small, they count as one crumb from then on, so several may be big enough together.
 - **So a crumb never holds together two pieces that have come apart and are each big enough.** Nor does a later blow change the pieces before its time, unless two that are too small have the same area, as in a regular pattern. Either may then go first.
 - **The cracks and the duration don't change,** so every crack can still be drawn. A stretch with the same shard on both sides isn't an edge or a seam, and doesn't delay `freed_at`. A split counts crumbs among its `pieces`, so it may return fewer shards.
 - **Such a shard can have any shape.** It may be concave, have a narrow neck, touch itself at a point, or have other shards in a hole.
@@ -105,7 +105,9 @@ The default is 0, which changes nothing. One that's negative or not finite fails
 | `Seam` | An edge that two shards share: their indexes `lower` and `higher`, and `cracked_at`, when it finished cracking |
 | `Piece` | `shards` from the lowest up, `area` and `center` |
 
-`pieces_at` lists any pattern's pieces at a time, by their lowest shards. Two shards are in the same piece if an edge that they share hasn't finished cracking by then, and so on through their neighbors. A shard that has neighbors is a piece by itself from its `freed_at` on.
+`pieces_at` lists any pattern's pieces at a time, by their lowest shards. Two shards are in the same piece if an edge that they share hasn't finished cracking by then, and so on across the other seams. A shard that has neighbors is a piece by itself from its `freed_at` on.
+
+**Two shards are neighbors when the edges that they share add up to more than 1e-8 of the outline's diagonal,** which is that of the upright box around it. Shards that meet corner to corner may share a tiny edge that rounding made. Both still list that edge, with the other as its `neighbor`, and it's still a seam.
 
 Cracks and shards refer to each other by their indexes in the pattern. A tip takes its distance divided by `speed`, which is 1 unless you give it. A shard's outline runs counterclockwise with y up, and its holes run clockwise.
 
@@ -125,7 +127,7 @@ So **the tip that arrives later is the one that stops,** provided that each crac
 - Cracks are in order of `starts`, and shards are in order of `freed_at`.
 - A shard's outline and holes are closed: each edge begins exactly where the one before it ends.
 - **Every edge between two shards is listed by both.** They run it in opposite directions, name the same crack, and name each other as the neighbor.
-- `neighbors` has just the shards that the edges name, each once, from the lowest up.
+- **Two shards are neighbors just when their shared edges add up to more than one limit, and then each lists the other,** once, from the lowest up. That the limit is 1e-8 of the diagonal is only tested.
 - **No shard's `area` is under the smallest,** by more than 1e-11 of it, unless it's the only shard. That the `area` matches the shard's edges is only tested.
 - `tip_at` is none just when the crack hasn't started, and is exactly `to` once it has stopped.
 - `grow` and `grow_blows` read no clock, file or other outside thing, so only their arguments decide the pattern.
@@ -144,7 +146,7 @@ These hold of whatever `pieces_at` returns, and go by the pattern's `seams`. Tha
 ### Checked on every call
 Growing panics if one of these fails, which would be a bug in this package. The proofs about edges rely on the last three.
 - **The shards' areas add up to the outline's.** It allows about 1e-10 of a square's area with the default settings, and more for long cracks or many of them. It says little of an outline that's a billionth as thick as its largest coordinate, whether that's a hair or a distant speck.
-- A crumb has a neighbor, unless it's the whole outline.
+- A crumb shares an edge with another shard, unless it's the whole outline.
 - An edge along a crack has a different shard on each side, and one on the outline has no neighbor.
 - No side of an edge goes to two shards.
 - The cracks that have one shard on both sides can be cut out of its outline in pairs, without tangling.

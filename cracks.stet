@@ -116,7 +116,8 @@ pub fn grow_blows(
   scale = patterns.Scale { length: outline.step, time: outline.step / speed }
   settings.check("speed", scale.time >= F64.smallest_normal() and scale.time.is_finite())
   settings.check("smallest_area", smallest_area >= 0.0 and smallest_area.is_finite())
-  pattern = patterns.read(schedule.grow(blows, outline, speed, edit rng), scale, smallest_area)
+  growth = schedule.grow(blows, outline, speed, edit rng)
+  pattern = patterns.read(growth, scale, patterns.corner_length(outline), smallest_area)
   settings.check("speed", pattern.duration.is_finite())
   if not patterns.areas_add_up(pattern, outline) { panic("the shards' areas add up") }
   pattern

@@ -1,6 +1,6 @@
 import random
 
-import ./cracks { Blow, Impact, Outline, Pattern, Point, Split, Style }
+import ./cracks { Impact, Outline, Pattern, Point, Split, Style }
 import ./rules { Plate, broken_rule }
 import ./shapes { point, rectangle }
 
@@ -59,23 +59,9 @@ test "no shard of a regular web has more neighbors than sides" (
 }
 
 test "the limit is a hundred-millionth of the diagonal, in any units" {
+  // Each cut is two cracks, whose edges only pass the limit together.
   scale = each(1.0, 0.7, 1e-100, 3e100)
   (thickness, count) = each((1.01e-8, 3), (0.99e-8, 0))
   pattern = grown(sized(scale, thickness * scale), even_split(4))
-  expect pairs(pattern) == count and pattern.seams.size == 3
-}
-
-test "edges that are each under the limit count together" {
-  // The upright crack is 1.6e-8 long, and two rays end on it, from a spot that's just beside it.
-  strip = Outline(sized(1.0, 1.6e-8))
-  blows = [
-    Blow { style: even_split(2) },
-    Blow { style: web(Point { x: 0.5 + 1e-9, y: 0.8e-8 }, 3, 0), time: 9.0 },
-  ]
-  var rng = random.new(1)
-  pattern = cracks.grow_blows(strip, blows, edit rng, smallest_area: 0.6e-8)
-  expect pattern.seams.size > 1 and pattern.shards.map(shard => shard.neighbors) == [[1], [0]]
-  expect pattern.shards[0].outline.all(
-    edge => edge.crack is none or (edge.to - edge.from).length() < 1e-8
-  )
+  expect pairs(pattern) == count and pattern.seams.size == 6
 }

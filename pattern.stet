@@ -47,7 +47,7 @@ pub data Edge {
   from: Point,
   to: Point,
   // The indexes of the crack that made it and of the shard on its other side. Both are none if it's
-  // part of the outline.
+  // part of the outline. If it's tiny, that shard may not be among the `neighbors`.
   crack: Size?,
   neighbor: Size?,
 }
@@ -56,7 +56,8 @@ pub data Shard {
   // Each edge begins where the one before it ends.
   outline: List<Edge>,
   holes: List<List<Edge>>,
-  // The indexes of the shards that it shares an edge with, each once, from the lowest up.
+  // The indexes of the shards whose edges with it add up to more than 1e-8 of the outline's
+  // diagonal, each once, from the lowest up.
   neighbors: List<Size>,
   area: F64,
   // Its center of mass.
@@ -93,12 +94,17 @@ pub data Scale { length: F64, time: F64 }
 
 type Region { face: Face, mass: Mass, freed_at: F64 }
 
+// Shards that share no more than this only meet at a corner, as far as rounding lets anyone tell.
+// Directions are rounded by under 1e-9, and cracks that aim for one point miss by a few times that.
+pub fn corner_length(outline: Outline) -> F64 { 1e-8 * (outline.bounds.diagonal() * outline.step) }
+
 // Reads the pattern from a growth that has run to its end.
-pub fn read(growth: Growth, scale: Scale, smallest_area: F64) -> Pattern {
+pub fn read(growth: Growth, scale: Scale, corner: F64, smallest_area: F64) -> Pattern {
   claim if scale.time > 0.0 { start_in_order(result.cracks) }
   claim are_mutual(result.shards) and are_in_order(result.shards)
-  claim every shard in result.shards { is_closed(shard) and names_its_neighbors(shard) }
+  claim every shard in result.shards { is_closed(shard) }
   claim every shard in result.shards { follows(shard, growth.mesh, scale.length) }
+  claim list_their_neighbors(result.shards, corner)
   claim are_big_enough(result.shards, smallest_area)
 
   cracks = List.filled_by(
@@ -115,7 +121,8 @@ pub fn read(growth: Growth, scale: Scale, smallest_area: F64) -> Pattern {
   var duration = 0.0
   for crack in cracks { duration = max(duration, crack.stops) }
   regions = regions_of(growth, scale, smallest_area)
-  shards = link(growth.mesh, regions, scale.length)
+  var shards = link(growth.mesh, regions, scale.length)
+  for index, neighbors in take neighbors_of(shards, corner) { shards[index].neighbors = neighbors }
   Pattern { cracks, shards, seams: seams_of(growth, regions, scale), duration }
 }
 
@@ -322,14 +329,6 @@ spec fn length_beside(edges: [Edge], shard: Int) -> F64? {
   }
 }
 
-// Whether `neighbors` has just the shards that the edges name, each once, from the lowest up.
-pub spec fn names_its_neighbors(shard: Shard) -> Bool {
-  (every i in 1..shard.neighbors.size { shard.neighbors[i - 1] < shard.neighbors[i] })
-    and every other: Size {
-      shard.neighbors.has(other) == any edge: Edge { lists(shard, edge) and edge.neighbor == other }
-    }
-}
-
 // Whether each edge is one of the mesh's, and names the crack that it's on there, if any.
 spec fn follows(shard: Shard, mesh: Mesh, length: F64) -> Bool {
   every edge: Edge {
@@ -346,12 +345,12 @@ spec fn is_half(edge: Edge, mesh: Mesh, half: Size, length: F64) -> Bool {
     and identical(edge.to, mesh.place_of(twin) * length)
 }
 
-// Makes a shard of each region, with the neighbor across each edge.
+// Makes a shard of each region, with the neighbor across each edge but no list of `neighbors` yet.
 fn link(mesh: Mesh, regions: [Region], length: F64) -> List<Shard> {
   proved require every region in regions { region.face.is_closed(mesh) }
 
   claim are_mutual(result)
-  claim every shard in result { is_closed(shard) and names_its_neighbors(shard) }
+  claim every shard in result { is_closed(shard) }
   claim every shard in result { follows(shard, mesh, length) }
   claim result.size == regions.size
   claim every index, region in regions { identical(result[index].freed_at, region.freed_at) }
@@ -387,7 +386,6 @@ fn owners_of(regions: [Region], half_count: Size) -> List<Size?> {
 
 fn shard_of(mesh: Mesh, region: Region, owners: [Size?], length: F64) -> Shard {
   claim identical(result.freed_at, region.freed_at) and identical(result.area, region.mass.area)
-  claim names_its_neighbors(result)
   claim if region.face.is_closed(mesh) { is_closed(result) }
   claim every half: Size {
     if region.face.has(half) {
@@ -407,25 +405,8 @@ fn shard_of(mesh: Mesh, region: Region, owners: [Size?], length: F64) -> Shard {
 
   outline = ring_of(mesh, region.face.outer, owners, length)
   holes = region.face.holes.map(hole => ring_of(mesh, hole, owners, length))
-  edges = outline + holes.flatten()
   Mass { area, center } = region.mass
-  shard = Shard {
-    outline,
-    holes,
-    neighbors: neighbors_of(edges),
-    area,
-    center,
-    freed_at: region.freed_at,
-  }
-
-  prove every edge in edges { lists(shard, edge) }
-  prove every edge: Edge {
-    if lists(shard, edge) {
-      any listed in edges { identical(listed, edge) }
-    }
-  }
-
-  shard
+  Shard { outline, holes, neighbors: [], area, center, freed_at: region.freed_at }
 }
 
 fn ring_of(mesh: Mesh, halves: [Size], owners: [Size?], length: F64) -> List<Edge> {
@@ -436,15 +417,84 @@ fn ring_of(mesh: Mesh, halves: [Size], owners: [Size?], length: F64) -> List<Edg
   halves.map(half => edge_of(mesh, half, owners, length))
 }
 
-fn neighbors_of(edges: [Edge]) -> List<Size> {
-  claim every i in 1..result.size { result[i - 1] < result[i] }
-  claim every other: Size {
-    result.has(other) == any edge in edges { edge.neighbor == other }
+// Each pair is measured once, so rounding can't make its two shards disagree.
+fn neighbors_of(shards: [Shard], limit: F64) -> List<List<Size>> {
+  claim result.size == shards.size
+  claim every index, list in result {
+    rises(list, shards.size) and every other in 0..shards.size {
+      list.has(other) == share_more_than(shards, min(index, other), max(index, other), limit)
+    }
   }
 
-  var neighbors = edges.filter_map(edge => edge.neighbor).sorted()
-  neighbors.dedup()
-  neighbors
+  var lists = List.filled(shards.size, List<Size>())
+  for lower, shard in shards {
+    invariant lists.size == shards.size
+    invariant every index, list in lists {
+      rises(list, if index < lower { shards.size } else { lower })
+        and every other in 0..shards.size {
+          list.has(other)
+            == (min(index, other) < lower
+              and share_more_than(shards, min(index, other), max(index, other), limit))
+        }
+    }
+
+    highers = neighbors_above(shard, lower, limit)
+    spec before = lists
+    for done, higher in highers {
+      invariant lists.size == before.size
+      invariant every other in highers[..done] { other < shards.size }
+      invariant every index, list in lists {
+        list == if highers[..done].has(index) { before[index] + [lower] } else { before[index] }
+      }
+
+      lists[higher].push(lower)
+    }
+
+    prove every higher in highers { lower < higher < shards.size and lists[higher].size > 0 }
+    prove every index, list in lists {
+      rises(
+        list,
+        if index < lower { shards.size } else if index == lower { lower } else { lower + 1 },
+      )
+    }
+
+    lists[lower].extend(highers)
+    prove rises(lists[lower], shards.size)
+  }
+
+  lists
+}
+
+// A shard's neighbors that come after it, from the lowest up.
+fn neighbors_above(shard: Shard, index: Size, limit: F64) -> List<Size> {
+  claim every i in 1..result.size { result[i - 1] < result[i] }
+  claim every other: Size {
+    result.has(other)
+      == (index < other
+        and length_beside(shard.outline + shard.holes.flatten(), other) is some(length)
+        and length > limit)
+  }
+
+  var lengths = lengths_by_neighbor(shard.outline + shard.holes.flatten())
+  lengths.retain((other, length) => index < other and length > limit)
+  lengths.keys().sorted()
+}
+
+fn lengths_by_neighbor(edges: [Edge]) -> Map<Size, F64> {
+  claim every other: Size { identical(result.get(other), length_beside(edges, other)) }
+
+  var lengths = Map<Size, F64>()
+  for done, edge in edges {
+    invariant every other: Size {
+      identical(lengths.get(other), length_beside(edges[..done], other))
+    }
+
+    if edge.neighbor is some(other) {
+      lengths.get_or_insert(other, 0.0) += (edge.to - edge.from).length()
+    }
+  }
+
+  lengths
 }
 
 fn region_of(growth: Growth, take face: Face, scale: Scale) -> Region {

@@ -52,7 +52,7 @@ fn grown(plate: Plate, starts: [Start]) -> Pattern {
   }
 
   growth.run(F64.infinity())
-  read(growth, Scale { length: outline.step, time: outline.step }, 0.0)
+  read(growth, Scale { length: outline.step, time: outline.step }, corner_length(outline), 0.0)
 }
 
 fn square() -> Plate { Plate { corners: rectangle(0, 0, 12, 12) } }
