@@ -1,5 +1,6 @@
 // Impacts on edges, corners and cracks.
 
+import math { tau }
 import random
 
 import ./cracks { Blow, Crack, Impact, Outline, Pattern, Point, Split }
@@ -137,4 +138,42 @@ test "an impact that's on a crack, or just off the outline, sends ring cracks on
   all = grown(pane(), [plain(point(50, 150)), plain(at, rays: 7, rings: 3, time: 9.0)]).cracks
   turns = all.filter(crack => crack.kind == :ring).map(ring => turn_of(ring, at))
   expect turns.size >= 3 and turns.all(turn => turn > 0.0)
+}
+
+fn regular(sides: Size) -> Plate {
+  Plate {
+    corners: List.filled_by(sides, i => {
+      angle = tau * F64(i) / F64(sides)
+      Point { x: angle.cos(), y: angle.sin() } * 200.0
+    }),
+  }
+}
+
+test "an equilateral triangle stays whole when its only rays would run along the edges" {
+  plate = Plate { corners: [point(0, 0), point(400, 0), Point { x: 200.0, y: 346.41016151377545 }] }
+  pattern = grown(plate, [plain(each(plate.corners), rays: 6, rings: each(0, 7))])
+  expect pattern.cracks.is_empty() and pattern.duration == 0.0
+  expect pattern.shards is [whole] and whole.freed_at == 0.0
+}
+
+test "an impact on a corner of a regular hexagon only cracks it across" {
+  at = each(regular(6).corners)
+  pattern = grown(regular(6), [plain(at, rays: 6)])
+  expect pattern.cracks is [crack] and (crack.to + at).length() < 1e-6
+  expect areas(pattern) == [51_961.52, 51_961.52] and are_free_at(pattern, 4.0)
+}
+
+test "a first impact on a diagonal edge sends no ray along it" {
+  plate = Plate { corners: polygon([(0, 0), (400, 0), (0, 400)]) }
+  pattern = grown(plate, [plain(Point { x: 100.1, y: 299.9 }, rays: 8)])
+  expect ends(pattern.cracks) == [(0.0, 299.9), (0.0, 199.8), (100.1, 0.0)]
+  expect pattern.shards.map(shard => (shard.area.round_to(3), shard.freed_at.round_to(3)))
+    == [(5_010.005, 1.001), (5_010.005, 1.416), (25_009.985, 2.999), (44_970.005, 2.999)]
+  expect pattern.duration.round_to(3) == 2.999
+}
+
+test "a first impact that's a rounding below a level edge sends no ray along it" {
+  plate = Plate { corners: rectangle(0, 0, 4, 3).map(corner => corner / 10.0) }
+  pattern = grown(plate, [plain(Point { x: 0.2, y: 0.29999999999999993 })])
+  expect pattern.cracks.size == 1 and areas(pattern, places: 12) == [0.06, 0.06]
 }
