@@ -4,6 +4,7 @@ import math { tau }
 import random
 
 import ./cracks { Blow, Crack, Impact, Outline, Pattern, Point, Split }
+import ./geometry/plane
 import ./rules { Plate, broken_rule }
 import ./shapes { point, polygon, rectangle }
 
@@ -176,4 +177,43 @@ test "a first impact that's a rounding below a level edge sends no ray along it"
   plate = Plate { corners: rectangle(0, 0, 4, 3).map(corner => corner / 10.0) }
   pattern = grown(plate, [plain(Point { x: 0.2, y: 0.29999999999999993 })])
   expect pattern.cracks.size == 1 and areas(pattern, places: 12) == [0.06, 0.06]
+}
+
+// The rays of a plain impact, by how many gaps each is from the x axis.
+fn gaps_of(all: [Crack], rays: Int) -> List<Int> {
+  all.map(crack => {
+    run = crack.to - crack.from
+    (run.y.atan2(run.x) / tau * F64(rays)).round().to_int_clamped(-rays, rays).floor_mod(rays)
+  })
+}
+
+type Nudge = Int where -1 <= it <= 1
+
+fn nudged(at: Point, by: (Nudge, Nudge)) -> Point {
+  Point { x: at.x.nextafter(at.x + F64(by.0)), y: at.y.nextafter(at.y + F64(by.1)) }
+}
+
+// With these counts of rays, most edges of a regular polygon have one that's parallel to them.
+test "an impact on the outline sends just the rays that head inward" (
+  shape: Few,
+  place: Place,
+  nudge: (Nudge, Nudge),
+  is_later: Bool,
+) {
+  plate = if shape < 3 { ragged() } else { regular(shape) }
+  (at, rays) = (nudged(place.on(plate), nudge), 4 * max(shape, 2))
+  inward = List.filled_by(rays, ray => Int(ray)).filter(ray => {
+    plate.depth_of(at + plane.heading(tau * F64(ray) / F64(rays))) > 1e-6
+  })
+
+  expect gaps_of(grown(plate, first_or_later(plain(at, rays), is_later)).cracks, rays) == inward
+}
+
+test "a ray runs along an edge if it's within a millionth of a radian of it" {
+  (tilt, scale) = (each(0.99e-6, 1.01e-6), each(1.0, 1e-100, 3e100))
+  corners = [point(0, 0), Point { x: 400.0, y: -400.0 * tilt }, point(200, 300)]
+  (share, is_later) = (each(0.0, 0.3), each(false, true))
+  plate = Plate { corners: corners.map(corner => corner * scale) }
+  blows = first_or_later(plain(plate.corners[0].mix(plate.corners[1], share)), is_later)
+  expect gaps_of(grown(plate, blows).cracks, 4).has(0) == (tilt > 1e-6)
 }

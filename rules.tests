@@ -56,6 +56,12 @@ fn contains(strokes: [Stroke], point: Point) -> Bool {
   }) % 2 == 1
 }
 
+// How far a point is from the outline. It's negative outside the material.
+pub fn Plate.depth_of(self, point: Point) -> F64 {
+  distance = @strokes().map(stroke => stroke.distance_to(point)).min() else 0.0
+  if contains(@strokes(), point) { distance } else { -distance }
+}
+
 fn stroke_of(crack: Crack) -> Stroke { Stroke { from: crack.from, to: crack.to } }
 
 fn edges_of(shard: Shard) -> List<Edge> { shard.outline + shard.holes.flatten() }
