@@ -43,7 +43,7 @@ The demo draws mud, glaze, glass, and glass that's shot twice, as an animated SV
 
 `jitter` runs from 0, for a regular pattern, to 1. `branching` is a `Branching { rate, angle, generations }`, or `cracks.no_branching`. Angles are in radians, and no setting depends on the outline's size. The files in styles/ give each setting's meaning and range, and `grow` fails with a `GrowError` that names one that's outside it.
 
-An impact may be on an edge or a corner, a hole's included. Only the rays that head inward grow. Ring cracks leave each ray and fork to its left, and the ray that has the outline on its right sends their mirror images that way too, so both wedges beside the outline get rings.
+An impact may be on an edge or a corner, a hole's included. Only the rays that head inward grow. **One that's within a millionth of a radian of an edge that the impact is on runs along it,** and is left out. Ring cracks leave each ray and fork to its left, and the ray that has the outline on its right sends their mirror images that way too, so both wedges beside the outline get rings.
 
 ## Several blows
 `grow_blows` grows one pattern from a list of blows. A `Blow` is any style, and the `time` when it begins.
@@ -121,7 +121,7 @@ Tips move one at a time, in steps. These hold of the exact cracks after every st
 - **Tips that have started move in time order,** going by rounded times. In a dead heat, the one that started first goes.
 - The crossing of two lines, and the order of two crossings along a line, are exact and can't overflow.
 
-So **the tip that arrives later is the one that stops,** provided that each crack is started on time, and that its times follow from its distances and speed. Those two things are only tested. So are turning the exact cracks into the floats in a `Pattern`, and that no crack runs along another or along the outline. REVIEWS.md has cases where one does.
+So **the tip that arrives later is the one that stops,** provided that each crack is started on time, and that its times follow from its distances and speed. Those two things are only tested. So are turning the exact cracks into the floats in a `Pattern`, and that no crack runs along another or along the outline. REVIEWS.md has a case where one runs along another.
 
 ### Proved of every pattern that's returned
 - Cracks are in order of `starts`, and shards are in order of `freed_at`.

@@ -136,12 +136,13 @@ test "an impact anywhere along an edge keeps the rules, and no ray heads outward
 }
 
 test "a sliver beside the outline has its center on it" {
-  // One ray runs along the edge to (0.6, 0.4), a rounding error away.
+  // The impact just misses the edge to (0.6, 0.4), and one ray runs all the way beside it.
   corners = polygon([(1, 9), (6, 4), (7, 9)]).map(corner => corner / 10.0)
-  impact = Impact { at: corners[0], rays: 8, jitter: 0.0, branching: no_branching }
+  at = Point { x: 0.1 + 1.6e-15, y: 0.9 }
+  impact = Impact { at, rays: 8, jitter: 0.0, branching: no_branching }
   var rng = random.new(1)
   shards = grow(Outline(corners), :impact(impact), edit rng).shards
-  expect shards.any(shard => shard.area < 1e-15)
+  expect shards.any(shard => shard.area < 1e-15 and shard.corners().any(corner => corner.y < 0.41))
   for shard in shards {
     expect 0.1 <= shard.center.x <= 0.7 and 0.4 <= shard.center.y <= 0.9
   }

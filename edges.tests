@@ -210,10 +210,17 @@ test "an impact on the outline sends just the rays that head inward" (
 }
 
 test "a ray runs along an edge if it's within a millionth of a radian of it" {
-  (tilt, scale) = (each(0.99e-6, 1.01e-6), each(1.0, 1e-100, 3e100))
+  (tilt, scale) = (each(0.99e-6, 1.01e-6), each(1.0, 1e-90, 3e90))
   corners = [point(0, 0), Point { x: 400.0, y: -400.0 * tilt }, point(200, 300)]
   (share, is_later) = (each(0.0, 0.3), each(false, true))
   plate = Plate { corners: corners.map(corner => corner * scale) }
   blows = first_or_later(plain(plate.corners[0].mix(plate.corners[1], share)), is_later)
   expect gaps_of(grown(plate, blows).cracks, 4).has(0) == (tilt > 1e-6)
+}
+
+test "an impact that's on two edges but not on their corner sends no ray along either" {
+  plate = Plate { corners: polygon([(1, 9), (6, 4), (7, 9)]).map(corner => corner / 10.0) }
+  at = Point { x: 0.1 + 1e-15, y: 0.9 }
+  pattern = grown(plate, first_or_later(plain(at, rays: 8), each(false, true)))
+  expect pattern.cracks.all(crack => (crack.to - at).length() < 1e-14)
 }

@@ -44,6 +44,11 @@ pub fn Lattice.dot(self, other: Lattice) -> i128 { i128(@x) * other.x + i128(@y)
 
 pub fn Lattice.is_along(self, other: Lattice) -> Bool { @cross(other) == 0 and @dot(other) > 0 }
 
+// Whether two directions are within a millionth of a radian, which is far more than their rounding.
+pub fn Lattice.is_nearly_along(self, other: Lattice) -> Bool {
+  F64(@cross(other)).abs() <= 1e-6 * F64(@dot(other))
+}
+
 // The points anchor + t * direction.
 pub data Line { anchor: Lattice, direction: Lattice }
 

@@ -1,6 +1,6 @@
 // Measurements in floats.
 
-import ./exact { Point }
+import ./exact { Lattice, Point }
 
 // A distance on the lattice that's far more than a float's rounding there, which is a few hundred
 // at most. Bounds that are used to rule something out are widened by this much.
@@ -36,6 +36,14 @@ pub fn Side.distance_to(self, point: Point) -> F64 {
   if offset.dot(along) <= 0.0 { return offset.length() }
   if offset.dot(along) >= along.length_squared() { return (point - @to).length() }
   along.cross(offset).abs() / along.length()
+}
+
+// The ways that a side leaves a point on it: both, unless the point is within `margin` of an end.
+// The caller gives its direction, since a short side's ends are too coarse to tell.
+pub fn Side.ways_from(self, point: Point, direction: Lattice, margin: F64) -> List<Lattice> {
+  [(@to, direction), (@from, direction.reversed())]
+    .filter(((end, _)) => (end - point).length() > margin)
+    .map(((_, way)) => way)
 }
 
 pub data Mass { area: F64, center: Point }

@@ -38,9 +38,8 @@ pub data Spot {
   beside: Size? = none,
 }
 
-// The two ways that the outline leaves a point on it. The material lies counterclockwise from
-// `right` to `left`.
-pub data Opening { right: Lattice, left: Lattice }
+// The ways that the outline leaves a point on it. The material lies counterclockwise from `right`.
+pub data Opening { right: Lattice, ways: List<Lattice> }
 
 // The first blow may bend an edge of the outline, by a rounding error. If a later one did, the
 // blows before it would choose other starts and cuts, and break ties the other way.
@@ -70,7 +69,10 @@ pub fn Web.strike(
   blow: Size,
   edit rng: Rng,
 ) {
-  (center, directions) = (@spot.center, @impact.directions(edit rng))
+  center = @spot.center
+  var directions = @impact.directions(edit rng)
+  ways = @spot.opening?.ways else []
+  directions.retain(ray => not ways.any(way => ray.is_nearly_along(way)))
   rays = if @spot.beside is some(edge) {
     growth.strike_edge(edge, center, time, directions, blow)
   } else {
@@ -135,17 +137,17 @@ fn place(at: Point, given: Outline, edit outline: Outline, may_bend: Bool) -> Sp
 fn on_outline(center: Lattice, given: Outline) -> Spot {
   at = center.point()
   arriving = given.rims.min_by(rim => (rim.side.to - at).length()) else panic("there are edges")
-  (before, after) = if (arriving.side.to - at).length() <= rounding {
-    (arriving, given.rims[arriving.next])
+  leaving = if (arriving.side.to - at).length() <= rounding {
+    given.rims[arriving.next]
   } else {
-    edge = given.rims.min_by(rim => rim.side.distance_to(at)) else panic("there are edges")
-    (edge, edge)
+    given.rims.min_by(rim => rim.side.distance_to(at)) else panic("there are edges")
   }
 
-  Spot {
-    center,
-    opening: Opening { right: after.line.direction, left: before.line.direction.reversed() },
-  }
+  // Close to a sharp corner, it can be on both edges without being on the corner.
+  ways = given.rims
+    .filter(rim => rim == leaving or rim.side.distance_to(at) <= rounding)
+    .flat_map(rim => rim.side.ways_from(at, rim.line.direction, rounding))
+  Spot { center, opening: Opening { right: leaving.line.direction, ways } }
 }
 
 // Each ray strays by less than half the gap, so no two coincide.
