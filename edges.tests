@@ -224,3 +224,19 @@ test "an impact that's on two edges but not on their corner sends no ray along e
   pattern = grown(plate, first_or_later(plain(at, rays: 8), each(false, true)))
   expect pattern.cracks.all(crack => (crack.to - at).length() < 1e-14)
 }
+
+fn wedge() -> Plate { Plate { corners: polygon([(0, 0), (400, 0), (0, 300)]) } }
+
+test "an impact on a level ray from a slanted edge breaks both sides" {
+  pattern = grown(wedge(), [
+    plain(point(390, 2)),
+    plain(Point { x: 132.4, y: 200.7 }, time: 10.0),
+    plain(Point { x: 50.0, y: 200.7 }, time: 20.0),
+  ])
+
+  expect (pattern.cracks[4].from.y, pattern.cracks[4].to.y) == (200.7, 200.7)
+  expect ends(pattern.cracks[6..]) == [(50.0, 262.5), (50.0, 2.0)] and pattern.shards.size == 8
+  above = pattern.shards.filter(shard => shard.center.y > 200.7)
+  expect above.map(shard => (shard.area.round_to(2), shard.freed_at.round_to(3)))
+    == [(2_546.16, 20.618), (4_027.5, 20.618)]
+}
