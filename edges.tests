@@ -3,7 +3,7 @@
 import math { tau }
 import random
 
-import ./cracks { Blow, Crack, Impact, Outline, Pattern, Point, Split }
+import ./cracks { Blow, Crack, Impact, Outline, Pattern, Point, Scatter, Split }
 import ./geometry/plane
 import ./rules { Plate, broken_rule }
 import ./shapes { point, polygon, rectangle }
@@ -193,6 +193,15 @@ fn nudged(at: Point, by: (Nudge, Nudge)) -> Point {
   Point { x: at.x.nextafter(at.x + F64(by.0)), y: at.y.nextafter(at.y + F64(by.1)) }
 }
 
+// The rays that head into the material from a spot, and not along a crack that the spot is on.
+fn free_rays(plate: Plate, earlier: [Crack], at: Point, rays: Size) -> List<Int> {
+  under = earlier.filter(crack => rules.distance_from(crack, at) < 1e-12)
+  List.filled_by(rays, ray => Int(ray)).filter(ray => {
+    ahead = at + plane.heading(tau * F64(ray) / F64(rays)) * 1e-3
+    plate.depth_of(ahead) > 1e-9 and under.all(crack => rules.distance_from(crack, ahead) > 1e-9)
+  })
+}
+
 // With these counts of rays, most edges of a regular polygon have one that's parallel to them.
 test "an impact on the outline sends just the rays that head inward" (
   shape: Few,
@@ -202,11 +211,8 @@ test "an impact on the outline sends just the rays that head inward" (
 ) {
   plate = if shape < 3 { ragged() } else { regular(shape) }
   (at, rays) = (nudged(place.on(plate), nudge), 4 * max(shape, 2))
-  inward = List.filled_by(rays, ray => Int(ray)).filter(ray => {
-    plate.depth_of(at + plane.heading(tau * F64(ray) / F64(rays))) > 1e-6
-  })
-
-  expect gaps_of(grown(plate, first_or_later(plain(at, rays), is_later)).cracks, rays) == inward
+  pattern = grown(plate, first_or_later(plain(at, rays), is_later))
+  expect gaps_of(pattern.cracks, rays) == free_rays(plate, [], at, rays)
 }
 
 test "a ray runs along an edge if it's within a millionth of a radian of it" {
@@ -239,4 +245,66 @@ test "an impact on a level ray from a slanted edge breaks both sides" {
   above = pattern.shards.filter(shard => shard.center.y > 200.7)
   expect above.map(shard => (shard.area.round_to(2), shard.freed_at.round_to(3)))
     == [(2_546.16, 20.618), (4_027.5, 20.618)]
+}
+
+// A crack's ends are on it, and so is any point between them if it's level or upright.
+fn spots_on(crack: Crack) -> List<Point> {
+  run = crack.to - crack.from
+  [crack.from, crack.to] + if run.x == 0.0 or run.y == 0.0 { [crack.from + run * 0.3] } else { [] }
+}
+
+test "an impact on a returned crack sends every ray that's free, and each gets somewhere" (
+  place: Place,
+  is_later: Bool,
+  is_regular: Bool,
+  pick: Size,
+  quarters: Few,
+) {
+  origin = place.on(ragged())
+  first = if is_regular {
+    plain(origin, 12, 1)
+  } else {
+    Blow { style: :impact(Impact { at: origin, rings: 1 }) }
+  }
+
+  blows = first_or_later(first, is_later)
+  earlier = grown(ragged(), blows).cracks
+  spots = earlier.flat_map(crack => spots_on(crack))
+  if spots.is_empty() { return }
+
+  (at, rays) = (spots[pick % spots.size], 4 * (1 + quarters))
+  added = grown(ragged(), blows + [plain(at, rays, time: 99.0)]).cracks[earlier.size..]
+  expect gaps_of(added, rays) == free_rays(ragged(), earlier, at, rays)
+  expect added.all(ray => (ray.from - at).length() < 1e-9 and (ray.to - at).length() > 1e-9)
+}
+
+fn flipped(at: Point, does_flip: Bool) -> Point {
+  if does_flip { Point { x: at.y, y: at.x } } else { at }
+}
+
+test "an impact on a ray from a slanted edge is the same wherever the ray's tip has got to" {
+  // The ray is 200 to 400 long. Its tip is far from the impact, near it, past it or at rest.
+  (x, is_upright) = (F64(each(0..30)) * 6.7 + 200.1, each(false, true))
+  (gap, wait) = (each(10.0, 190.0), each(0.0, 0.99, 1.01, 30.0))
+  plate = Plate { corners: wedge().corners.map(corner => flipped(corner, is_upright)) }
+  origin = Point { x, y: 300.0 - 0.75 * x }
+  blows = first_or_later(plain(flipped(origin, is_upright)), is_later: true)
+  at = flipped(Point { ..origin, x: x - gap }, is_upright)
+  earlier = grown(plate, blows).cracks
+  if not earlier.any(ray => [ray.from, ray.to].all(end => flipped(end, is_upright).y == origin.y)) {
+    return
+  }
+
+  added = grown(plate, blows + [plain(at, time: wait * gap / 100.0)]).cracks[earlier.size..]
+  expect gaps_of(added, 4) == if is_upright { [0, 2] } else { [1, 3] }
+  expect added.all(ray => (ray.to - at).length() > 0.1)
+}
+
+test "a ray runs along a crack if it's within a millionth of a radian of it" {
+  (tilt, time) = (each(0.99e-6, 1.01e-6), each(0.0, 0.1, 99.0))
+  scatter = Scatter { starts: 1, grain: tilt, jitter: 0.0, branching: cracks.no_branching }
+  first = Blow { style: :scatter(scatter) }
+  at = grown(pane(), [first]).cracks[0].from
+  expect grown(pane(), [first, plain(at, time: time)]).cracks.size
+    == if tilt > 1e-6 { 6 } else { 4 }
 }

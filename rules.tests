@@ -64,6 +64,8 @@ pub fn Plate.depth_of(self, point: Point) -> F64 {
 
 fn stroke_of(crack: Crack) -> Stroke { Stroke { from: crack.from, to: crack.to } }
 
+pub fn distance_from(crack: Crack, point: Point) -> F64 { stroke_of(crack).distance_to(point) }
+
 fn edges_of(shard: Shard) -> List<Edge> { shard.outline + shard.holes.flatten() }
 
 fn passes_at(crack: Crack, point: Point) -> F64 {
