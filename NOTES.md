@@ -24,7 +24,7 @@
 13. Two shards that are each big enough by themselves never end up as one.
 14. A smallest area changes neither the cracks nor the duration, and one of 0 changes nothing.
 15. Two shards are neighbors just when what they share is over 1e-8 of the outline's diagonal, and then each lists the other.
-16. No ray runs along an edge that its impact is on, whichever blow it is. "Along" is within a millionth of a radian.
+16. No ray runs along an edge or a crack that its impact is on, whichever blow it is. "Along" is within a millionth of a radian.
 
 ## Other rules
 - A crack never ends in the open, so every one reaches another crack or the outline.
@@ -43,6 +43,7 @@
 - Repeated corners are dropped, including a last one that repeats the first. The others come back exactly as they were given.
 - An outline's largest coordinate has to be between 1e-140 and 1e140, so that areas fit in floats.
 - An impact counts as on an edge or a corner if it's within rounding of it, which is about 1e-15 of the outline's largest coordinate. Only the rays that head inward grow, so at a sharp corner there may be none. After the first blow, rays from a slanted edge may start a rounding error apart.
+- An impact that's on a crack only as that's returned counts as on every crack and edge within about 1e-14 of the outline's largest coordinate. Its rays start where they've crossed those, which may be a rounding error apart, or more for one that's at a shallow angle to them.
 - A scatter's start that lands exactly on a crack is left out, but an impact there sends out its rays. A start, a ray or a branch that would run along an edge or a crack, or along the line of a crack that's still growing, is left out. Random ones all but never do.
 - If all but one of an impact's rays are left out, away from any crack or edge, that one starts in the open. No later crack starts along its line, since nothing there would keep the two from overlapping.
 - A tip that gets to an impact's spot just as it strikes goes on. One that gets there later stops.

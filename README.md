@@ -74,7 +74,7 @@ fn main() {
 - **All cracks race on one clock,** which isn't shifted to the first blow. So `speed` decides how far earlier cracks have got. The tip that arrives later stops, whichever blow it's from, and starts that are due together go in list order.
 - **A blow never changes the past.** When the player shoots again, add a blow to the end and grow the list again from the same seed. Up to its time, the same cracks, at the same indexes, have got just as far. The shards are numbered afresh.
 - **A scatter** makes its first start at its time. Its spacing, and an impact's reach, are measured on the whole outline.
-- **An impact** sends out its rays even if it's exactly on a crack, in a growing crack's path, or on the spot of an earlier impact. A ray is left out if it would run along an edge or a crack, or along the line of a crack that's still growing. **An impact that misses a crack, however narrowly, breaks only its own side.** A point that you work out on a slanted crack will nearly always miss it.
+- **An impact** sends out its rays even if it's exactly on a crack, in a growing crack's path, or on the spot of an earlier impact. That goes by the crack as it's returned, so its `from` and `to` are on it, and on whatever it meets there. A ray is left out if it's within a millionth of a radian of an edge or a crack that the impact is on, or would run along the line of a crack that's still growing. **An impact that misses a crack, however narrowly, breaks only its own side.** A point that you work out on a slanted crack will nearly always miss it, and so will the place where one that's still growing is going to end.
 - **A split** makes each cut at the first moment, from its time on, when no tip is moving. It cuts the largest piece, whichever blows made it, and ends once the whole outline is in at least `pieces`. So it may add nothing.
 
 An empty list leaves one uncracked shard. A time is refused if it's negative, not finite, or earlier than the one before it. For that, or anything else that a blow causes, `grow_blows` fails with a `BlowError`, which has the `blow`'s index and the `problem` as a `GrowError`. For a bad `speed` or `smallest_area` it fails with a plain `GrowError`.
@@ -121,7 +121,7 @@ Tips move one at a time, in steps. These hold of the exact cracks after every st
 - **Tips that have started move in time order,** going by rounded times. In a dead heat, the one that started first goes.
 - The crossing of two lines, and the order of two crossings along a line, are exact and can't overflow.
 
-So **the tip that arrives later is the one that stops,** provided that each crack is started on time, and that its times follow from its distances and speed. Those two things are only tested. So are turning the exact cracks into the floats in a `Pattern`, and that no crack runs along another or along the outline. REVIEWS.md has a case where one runs along another.
+So **the tip that arrives later is the one that stops,** provided that each crack is started on time, and that its times follow from its distances and speed. Those two things are only tested. So are turning the exact cracks into the floats in a `Pattern`, and that no crack runs along another or along the outline.
 
 ### Proved of every pattern that's returned
 - Cracks are in order of `starts`, and shards are in order of `freed_at`.
@@ -165,6 +165,7 @@ Other tests cover:
 - Which neighbor a crumb stays with, against a slow version of the rule (smallest.tests), and that it doesn't join pieces that have come apart.
 - That with no smallest area, a seed gives the pattern that it always has.
 - When each blow starts, which rays an impact on a crack sends out, and when and what a split cuts.
+- **That no ray runs along an edge or a crack that its impact is on,** and that the others all grow, on generated spots on outlines and on returned cracks (edges.tests). So is that both wedges beside the outline get rings.
 - That a scatter starts nothing on a crack, and that no crack runs along another or along the outline.
 - The speeds of forks and rings, and what each setting does to a pattern (looks.tests).
 - That splitting leaves no shard too small to see, on concave and holed outlines that aren't hair-thin.

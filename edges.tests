@@ -300,6 +300,13 @@ test "an impact on a ray from a slanted edge is the same wherever the ray's tip 
   expect added.all(ray => (ray.to - at).length() > 0.1)
 }
 
+test "a ray from a slanted edge takes no rays from an impact that it can't get to" {
+  // The first impact's upright ray is in the way.
+  blows = [plain(point(90, 2)), plain(Point { x: 132.4, y: 200.7 }, time: 10.0)]
+  pattern = grown(wedge(), blows + [plain(Point { x: 50.0, y: 200.7 }, time: 10.0)])
+  expect pattern.cracks.count(crack => crack.blow == 2) == 4
+}
+
 test "a ray runs along a crack if it's within a millionth of a radian of it" {
   (tilt, time) = (each(0.99e-6, 1.01e-6), each(0.0, 0.1, 99.0))
   scatter = Scatter { starts: 1, grain: tilt, jitter: 0.0, branching: cracks.no_branching }
@@ -307,4 +314,14 @@ test "a ray runs along a crack if it's within a millionth of a radian of it" {
   at = grown(pane(), [first]).cracks[0].from
   expect grown(pane(), [first, plain(at, time: time)]).cracks.size
     == if tilt > 1e-6 { 6 } else { 4 }
+}
+
+test "an impact on a crack's end sends no ray along it, even if that counts as on a corner" {
+  (plate, at) = (regular(each(6, 8)), each(0..6))
+  first = plain(plate.corners[at], rays: 8)
+  earlier = grown(plate, [first]).cracks
+  for crack in earlier {
+    added = grown(plate, [first, plain(crack.to, rays: 24, time: 9.0)]).cracks[earlier.size..]
+    expect gaps_of(added, 24) == free_rays(plate, earlier, crack.to, 24)
+  }
 }

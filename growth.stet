@@ -5,8 +5,10 @@
 //
 // Distances are in lattice steps, and a tip of speed 1 takes one unit of time for each.
 
+part contact
+
 import ./geometry/exact { Lattice, Line, Point, Position, Span }
-import ./geometry/plane { slack }
+import ./geometry/plane { Side, slack }
 import ./mesh { Mesh }
 import ./outline { Outline }
 import ./paths { Paths }
@@ -38,6 +40,8 @@ pub type Growth {
   pub readonly trails: List<Trail> = [],
   // How many tips are growing along each line, and how many cracks on it have a loose start.
   lanes: Map<Lane, Int> = Map(),
+  // The rays that started apart, by the lanes that their returned starts are in.
+  seeming_lanes: Map<Lane, List<Size>> = Map(),
   turns: Turns = Turns(),
   last_stop: F64 = 0.0,
   // No crack can be longer than this.
@@ -167,18 +171,18 @@ pub fn Growth.strike(
   lines.map(line => @launch(vertex, line, Position.zero(), Trail { began: time, blow }))
 }
 
-// Like `strike`, for a point that's within rounding of an edge of the outline but not on it. The
+// Like `strike`, for an impact that's within rounding of an edge of the outline but not on it. The
 // cracks' lines fan out from just outside, and each crack starts where its line comes in.
 pub fn Growth.strike_edge(
   edit self,
   edge: Size,
-  point: Lattice,
+  contact: Contact,
   time: F64,
   directions: [Lattice],
   blow: Size,
 ) -> List<Size> {
   rim = @paths.spans[edge]
-  source = @just_outside(rim.line, point)
+  source = @just_outside(rim.line, contact.center)
   var entries = List<(Size, Line, Position)>()
   for direction in directions {
     line = Line { anchor: source, direction }
@@ -190,15 +194,28 @@ pub fn Growth.strike_edge(
       and distance_along(line, Position.zero(), from) <= slack
     if comes_in and rim.from.is_before(at) and at.is_before(rim.to) {
       vertex = @mesh.vertex_on(edge, at)
-      if @can_leave(vertex, line) { entries.push((vertex, line, from)) }
+      if @can_leave(vertex, line) and not @runs_along(contact, direction) {
+        entries.push((vertex, line, from))
+      }
     }
   }
 
-  entries.map(((vertex, line, from)) => @launch(vertex, line, from, Trail { began: time, blow }))
+  @launch_apart(entries, Trail { began: time, blow })
 }
 
-// The nearest place outside an edge, to within a step. A point that's on a crack's line stays on
-// it, which is all but impossible unless that's level, upright or diagonal.
+// Starts rays that each have their own vertex, at a position on their line.
+fn Growth.launch_apart(edit self, starts: [(Size, Line, Position)], trail: Trail) -> List<Size> {
+  starts.map(((vertex, line, from)) => {
+    ray = @launch(vertex, line, from, trail)
+    seeming = Line { ..line, anchor: Lattice.nearest(@mesh.point(vertex)) }
+    @seeming_lanes.get_or_insert(Lane.of(seeming), []).push(ray)
+    ray
+  })
+}
+
+// The nearest place on the right of a line, which is outside an edge, to within a step. A point
+// that's on a crack's line stays on it, which is all but impossible unless that's level, upright
+// or diagonal.
 fn Growth.just_outside(self, rim: Line, point: Lattice) -> Lattice {
   near = @paths.near(point).map(track => Lane.of(@paths.spans[track].line))
   places = [(1, 0), (0, 1), (1, 1), (1, -1)].filter_map(((x, y)) => {
@@ -208,7 +225,7 @@ fn Growth.just_outside(self, rim: Line, point: Lattice) -> Lattice {
   })
 
   best = places.max_by(((place, is_cracked)) => (is_cracked, rim.side_of(place)))
-  (best else panic("the point is within rounding of the edge")).0
+  (best else panic("the point is within rounding of the line")).0
 }
 
 // The vertex at a point that's on an edge or a crack. Tracks that share a point share a vertex

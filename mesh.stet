@@ -202,8 +202,13 @@ pub fn Mesh.borders_material(self, half: Size) -> Bool {
 
 pub fn Mesh.first_half(self, track: Size) -> Size { @tracks[track].forward[0] }
 
+// A track that has no edges yet ends where it begins.
 pub fn Mesh.ends_of(self, track: Size) -> Side {
-  Side { from: @start_of(@first_half(track)), to: @point(@tracks[track].last.vertex) }
+  to = @point(@tracks[track].last.vertex)
+  Side {
+    from: if @tracks[track].forward.is_empty() { to } else { @start_of(@first_half(track)) },
+    to,
+  }
 }
 
 pub fn Mesh.point(self, vertex: Size) -> Point { @vertices[vertex].point }

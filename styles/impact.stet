@@ -70,14 +70,19 @@ pub fn Web.strike(
   edit rng: Rng,
 ) {
   center = @spot.center
-  var directions = @impact.directions(edit rng)
-  ways = @spot.opening?.ways else []
-  directions.retain(ray => not ways.any(way => ray.is_nearly_along(way)))
-  rays = if @spot.beside is some(edge) {
-    growth.strike_edge(edge, center, time, directions, blow)
+  contact = growth.contact_at(center, aim: Lattice.nearest(@impact.at / outline.step))
+  edges = @spot.opening?.ways else []
+  directions = @impact.directions(edit rng)
+    .filter(direction => { not edges.any(way => direction.is_nearly_along(way)) })
+
+  free = directions.filter(direction => not growth.runs_along(contact, direction))
+  rays = if growth.strike_across(contact, time, free, blow) is some(across) {
+    across
+  } else if @spot.beside is some(edge) {
+    growth.strike_edge(edge, contact, time, directions, blow)
   } else {
     rim = outline.spans()
-    inward = directions.filter(direction => {
+    inward = free.filter(direction => {
       exact.surround(rim, Line { anchor: center, direction }, Position.zero())
     })
 
