@@ -73,7 +73,7 @@ pub fn Web.strike(
   contact = growth.contact_at(center, aim: Lattice.nearest(@impact.at / outline.step))
   edges = @spot.opening?.ways else []
   directions = @impact.directions(edit rng)
-    .filter(direction => { not edges.any(way => direction.is_nearly_along(way)) })
+    .filter(direction => not edges.any(way => direction.is_nearly_along(way)))
 
   free = directions.filter(direction => not growth.runs_along(contact, direction))
   rays = if growth.strike_across(contact, time, free, blow) is some(across) {
