@@ -165,6 +165,13 @@ test "a later blow's crumbs don't change the pieces that came before it" {
   expect piece_areas(before, 0.99 * second.time) == piece_areas(after, 0.99 * second.time)
 }
 
+test "nor do they when it's so late that each crack's edges all finish together" {
+  first = Blow { style: :scatter(Scatter { starts: 3 }), time: 1e18 }
+  second = Blow { style: :scatter(Scatter { starts: 4 }), time: 3e18 }
+  (before, after) = (grown_from([first], 15_000.0), grown_from([first, second], 15_000.0))
+  expect piece_areas(before, 2e18) == piece_areas(after, 2e18)
+}
+
 fn piece_areas(pattern: Pattern, time: F64) -> List<F64> {
   pattern.pieces_at(time).map(piece => piece.area.round_to(6)).sorted()
 }
