@@ -172,6 +172,39 @@ test "nor do they when it's so late that each crack's edges all finish together"
   expect piece_areas(before, 2e18) == piece_areas(after, 2e18)
 }
 
+type Share = Int where 1 <= it <= 30
+
+// With jitter, no two areas are the same, and none is the smallest but for rounding.
+fn rough(pick: Size, count: Share) -> Style {
+  at = point(13 * count, 290 - 9 * count)
+  match pick % 3 {
+    0 => :scatter(Scatter { starts: 1 + count / 6 })
+    1 => :impact(Impact { at, rays: 3 + count % 5, rings: 2 })
+    _ => :split(Split { pieces: count })
+  }
+}
+
+test "with a smallest area, a blow never changes the pieces before its time" (
+  first: (Size, Share),
+  second: (Size, Share),
+  size: Share,
+  seed: Int,
+) {
+  // The second blow comes while the first is growing, or after. Late times round to many ties.
+  (began, wait) = each((0.0, 1.5), (0.0, 99.0), (1e15, 2.0), (1e18, 1e18))
+  blows = [
+    Blow { style: rough(first.0, first.1), time: began },
+    Blow { style: rough(second.0, second.1), time: began + wait },
+  ]
+
+  smallest_area = 30.0 * F64(size * size)
+  (before, after) =
+    (grown_from(blows[..1], smallest_area, seed), grown_from(blows, smallest_area, seed))
+  time = began + 0.75 * wait
+  (was, now) = (piece_areas(before, time), piece_areas(after, time))
+  expect was.size == now.size and every i, area in was { now[i].is_near(area, 1e-5) }
+}
+
 fn piece_areas(pattern: Pattern, time: F64) -> List<F64> {
   pattern.pieces_at(time).map(piece => piece.area.round_to(6)).sorted()
 }
