@@ -6,7 +6,6 @@
 - The spec doesn't say which tip stops when two arrive together. The crack that started first goes on.
 - The ticket on edges says that the missing ring cracks "leave the nearest ray", so that ray's forks still send theirs only to the left. A fork can then shield the outline on the right: with the default settings, about 15% fewer cracks reach it there than on the left, and none at all for 1 seed in 200.
 - The spec gives no sizes. Outlines are taken to have up to some thousands of holes, and their corners not to crowd into one spot. Beyond that they're slow (README.md, Speed), and would need a tree in place of the even grid.
-- The ticket on a smallest area doesn't say whether a later blow may change the pieces before its time. Rule 9 only speaks of cracks. Crumbs are attached so that those pieces stay the same too, with one exception: where two that are too small have the same area, as in a regular pattern, rounding decides which goes first, and a later blow can change that.
 
 ## Rules that always hold
 1. Cracks never pass through each other, or leave the outline.
@@ -25,6 +24,7 @@
 14. A smallest area changes neither the cracks nor the duration, and one of 0 changes nothing.
 15. Two shards are neighbors just when what they share is over 1e-8 of the outline's diagonal, and then each lists the other.
 16. No ray runs along an edge or a crack that its impact is on, whichever blow it is. "Along" is within a millionth of a radian.
+17. With a smallest area, a later blow doesn't change the pieces before its time. Rounding is the only exception: two crumbs of the same area, or an area within rounding of the smallest.
 
 ## Other rules
 - A crack never ends in the open, so every one reaches another crack or the outline.

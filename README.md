@@ -88,8 +88,9 @@ pattern = cracks.grow(pane, :impact(Impact { at: vec2(150.0, 120.0) }), edit rng
 
 A shard that would be smaller stays attached to a neighbor, and they're returned as one ordinary shard. Two that are each big enough never end up as one. If the whole outline is smaller, it's the only shard. An area that's exactly the smallest is big enough, and to allow for rounding, so is one that's short by up to 1e-11 of it.
 
-- **A crumb stays with the neighbor that it would have parted from last,** which is the one across the last of its edges to crack, however tiny that edge is. If two edges finish together, it's the one on the crack that's listed later. The smallest crumb goes first. If it and its neighbor are still too small, they count as one crumb from then on, so several may be big enough together.
-- **So a crumb never holds together two pieces that have come apart and are each big enough.** Nor does a later blow change the pieces before its time, unless two that are too small have the same area, as in a regular pattern. Either may then go first.
+- **A crumb stays with the neighbor that it would have parted from last,** which is the one across the last of its edges to crack, however tiny that edge is. If two edges finish together, it's the one on the crack that's listed later, or the one that's further along the same crack. The smallest crumb goes first. If it and its neighbor are still too small, they count as one crumb from then on, so several may be big enough together.
+- **So a crumb never holds together two pieces that have come apart and are each big enough.**
+- **A later blow never changes the pieces before its time,** but for rounding, in two cases. Two crumbs may have the same area, as in a regular pattern, and either may then go first. Or an area may be within rounding of the smallest, and count as big enough one time but not the other.
 - **The cracks and the duration don't change,** so every crack can still be drawn. A stretch with the same shard on both sides isn't an edge or a seam, and doesn't delay `freed_at`. A split counts crumbs among its `pieces`, so it may return fewer shards.
 - **Such a shard can have any shape.** It may be concave, have a narrow neck, touch itself at a point, or have other shards in a hole.
 
@@ -161,7 +162,7 @@ A separate checker (rules.tests) tries these on generated outlines, settings and
 - With a smallest area, all of those still hold, the cracks and the duration are unchanged, and no returned shard has two in it that were big enough.
 
 Other tests cover:
-- **That a blow never changes the past,** on generated mixes of blows (blows.tests).
+- **That a blow never changes the past,** on generated mixes of blows (blows.tests), nor with a smallest area the pieces before its time, on generated pairs of blows with jitter (smallest.tests).
 - Which neighbor a crumb stays with, against a slow version of the rule (smallest.tests), and that it doesn't join pieces that have come apart.
 - That with no smallest area, a seed gives the pattern that it always has.
 - When each blow starts, which rays an impact on a crack sends out, and when and what a split cuts.

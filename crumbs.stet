@@ -1,7 +1,8 @@
 // Decides which regions stay together, so that none is too small. One that's too small is a crumb.
 
-// An edge between a region and another one.
-pub data Border { neighbor: Size, cracked_at: F64, crack: Size }
+// An edge between a region and another one. `along` grows with its distance from its crack's start,
+// and so orders that crack's edges where their times have rounded to a tie.
+pub data Border { neighbor: Size, cracked_at: F64, crack: Size, along: F64 = 0.0 }
 
 // Regions that stay together, by their indexes.
 pub data Clump { members: List<Size>, area: F64 }
@@ -113,7 +114,7 @@ fn host_for(crumb: Clump, borders: [List<Border>], homes: [Size]) -> Size {
   outward = crumb.members.flat_map(
     member => borders[member].filter(border => homes[border.neighbor] != home)
   )
-  last = outward.max_by(border => (border.cracked_at, border.crack))
+  last = outward.max_by(border => (border.cracked_at, border.crack, border.along))
     else panic("the borders connect all of the regions")
   homes[last.neighbor]
 }

@@ -211,7 +211,8 @@ fn borders_of(growth: Growth, regions: [Region], scale: Scale) -> List<List<Bord
   regions.map(region => region.face.halves().filter_map(half => {
     crack = try crack_index(growth.mesh, growth.mesh.track_of(half))
     neighbor = owners[growth.mesh.twin(half)] else panic("an edge along a crack has two regions")
-    Border { neighbor, cracked_at: cracked_at(growth, half, unscaled), crack }
+    along = growth.mesh.edge_end(half).rounded()
+    Border { neighbor, cracked_at: cracked_at(growth, half, unscaled), crack, along }
   }))
 }
 
