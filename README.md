@@ -128,7 +128,7 @@ So **the tip that arrives later is the one that stops,** provided that each crac
 - Cracks are in order of `starts`, and shards are in order of `freed_at`.
 - A shard's outline and holes are closed: each edge begins exactly where the one before it ends.
 - **Every edge between two shards is listed by both.** They run it in opposite directions, name the same crack, and name each other as the neighbor.
-- **Two shards are neighbors just when their shared edges add up to more than one limit, and then each lists the other,** once, from the lowest up. That the limit is 1e-8 of the diagonal is only tested.
+- **Two shards are neighbors just when their shared edges add up to more than 1e-8 of the diagonal, and then each lists the other,** once, from the lowest up. Measuring the diagonal is only tested.
 - **No shard's `area` is under the smallest,** by more than 1e-11 of it, unless it's the only shard. That the `area` matches the shard's edges is only tested.
 - `tip_at` is none just when the crack hasn't started, and is exactly `to` once it has stopped.
 - `grow` and `grow_blows` read no clock, file or other outside thing, so only their arguments decide the pattern.
