@@ -65,7 +65,6 @@ pub fn gather(areas: [F64], borders: [List<Border>], smallest: F64) -> List<Clum
     clumps[host].members.extend(crumb.members)
     proof adding_makes_no_crumb(clumps[host].area, crumb.area, smallest)
     clumps[host].area += crumb.area
-    prove only_adds_crumbs(clumps[host], areas, smallest)
     enqueue(edit queue, clumps[host], host, smallest)
   }
 

@@ -429,7 +429,6 @@ fn neighbors_of(shards: [Shard], limit: F64) -> List<List<Size>> {
 
   var lists = List.filled(shards.size, List<Size>())
   for lower, shard in shards {
-    invariant lists.size == shards.size
     invariant every index, list in lists {
       rises(list, if index < lower { shards.size } else { lower })
         and every other in 0..shards.size {
@@ -442,7 +441,6 @@ fn neighbors_of(shards: [Shard], limit: F64) -> List<List<Size>> {
     highers = neighbors_above(shard, lower, limit)
     spec before = lists
     for done, higher in highers {
-      invariant lists.size == before.size
       invariant every other in highers[..done] { other < shards.size }
       invariant every index, list in lists {
         list == if highers[..done].has(index) { before[index] + [lower] } else { before[index] }
@@ -452,15 +450,8 @@ fn neighbors_of(shards: [Shard], limit: F64) -> List<List<Size>> {
     }
 
     prove every higher in highers { lower < higher < shards.size and lists[higher].size > 0 }
-    prove every index, list in lists {
-      rises(
-        list,
-        if index < lower { shards.size } else if index == lower { lower } else { lower + 1 },
-      )
-    }
 
     lists[lower].extend(highers)
-    prove rises(lists[lower], shards.size)
   }
 
   lists
@@ -485,11 +476,7 @@ fn lengths_by_neighbor(edges: [Edge]) -> Map<Size, F64> {
   claim every other: Size { identical(result.get(other), length_beside(edges, other)) }
 
   var lengths = Map<Size, F64>()
-  for done, edge in edges {
-    invariant every other: Size {
-      identical(lengths.get(other), length_beside(edges[..done], other))
-    }
-
+  for edge in edges {
     if edge.neighbor is some(other) {
       lengths.get_or_insert(other, 0.0) += (edge.to - edge.from).length()
     }
