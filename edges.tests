@@ -87,22 +87,43 @@ fn first_or_later(blow: Blow, is_later: Bool) -> List<Blow> {
   if is_later { [Blow { style: :split(Split { pieces: 1 }) }, blow] } else { [blow] }
 }
 
+fn first_ring_closes(at: Point, rays: Int, is_later: Bool) -> Bool {
+  pattern = grown(ragged(), first_or_later(plain(at, rays, rings: 15), is_later))
+
+  // The first of 15 rings is at a 64th of the reach.
+  radius = (ragged().corners.map(corner => (corner - at).length()).max() else 0.0) / 64.0
+  pattern.cracks.is_empty() or pattern.shards.all(shard => {
+    distances = shard.corners().map(corner => (corner - at).length())
+    distances.all(distance => distance >= 1e-9)
+      or distances.all(distance => distance < radius + 1e-6)
+  })
+}
+
 test "the first ring closes every wedge around an impact on the outline" (
   place: Place,
   rays: Few,
   is_later: Bool,
 ) {
-  at = place.on(ragged())
-  pattern = grown(ragged(), first_or_later(plain(at, 3 + rays, rings: 15), is_later))
+  expect first_ring_closes(place.on(ragged()), 3 + rays, is_later)
+}
 
-  // The first of 15 rings is at a 64th of the reach.
-  radius = (ragged().corners.map(corner => (corner - at).length()).max() else 0.0) / 64.0
-  for shard in pattern.shards {
-    distances = shard.corners().map(corner => (corner - at).length())
-    if not pattern.cracks.is_empty() and distances.any(distance => distance < 1e-9) {
-      expect distances.all(distance => distance < radius + 1e-6)
-    }
+expect first_ring_closes(point(330, 80), 3, false)
+
+test "a hole that fits between two rays has rings on both sides, and just one beyond it" {
+  // The inner rings meet the hole, and the outer ones pass behind it. Some of them are level or
+  // upright.
+  (rays, quarters) = (each(3..=12), each(0..4))
+  (at, turn) = (point(200, 150), plane.heading(tau * F64(quarters) / 4.0))
+  hole = polygon([(0, 0), (33, 5), (33, 9)]).map(corner => at + corner.rotate(turn))
+  plate = Plate { ..pane(), holes: [hole] }
+  rings = grown(plate, [plain(at, rays, rings: 15)]).cracks.filter(crack => crack.kind == :ring)
+  for ring in rings {
+    expect rings.count(other => rules.distance_from(other, ring.from.mix(ring.to, 0.5)) < 1e-3) == 1
   }
+
+  // The first ring is at a 64th of the reach, which is 250.
+  first = rings.filter(ring => (ring.from - at).length() < 4.0)
+  expect first.count(ring => plate.depth_of(ring.to).abs() < 1e-9) == 2
 }
 
 // How far a ring crack turns from the way out from the impact. A turn to the right is negative.
