@@ -32,7 +32,7 @@
 - A scatter's spacing is never less than a tenth of the outline's diagonal divided by `starts`. That only matters in a hair-thin outline.
 - A `branching.rate` is refused if forks would be closer than about 2e-14 of the outline's largest coordinate. On a speck that's very far from the origin, even the default is.
 - Forks grow at 0.9 of `speed`, and ring cracks at 0.5.
-- On the outline, the ray that sends ring cracks both ways is the nearest of those that grew. Each pair leaves it at one point, tilts alike, and is left out together.
+- On the outline, the ray that sends ring cracks both ways is the nearest of those that grew. Each pair leaves it at one point, tilts alike, and is left out together. If a corner fits between two evenly spaced rays, a ring that passes behind it has no mirror, since the other ray's closes that wedge.
 - A crack that only reaches a hole may have the same shard on both sides. It's in `cracks`, but it isn't an edge of that shard, and doesn't delay its `freed_at`.
 - A split takes the longest stretch of its line that's in the piece. If the middle of that is nearer to an edge than a tenth of its length, the cut goes through the piece's center in a random direction instead, even with no `jitter`. After ten tries, any cut will do.
 - An edge that's too short to make two shards neighbors still holds them in one piece until it has cracked, and still counts toward `freed_at`.

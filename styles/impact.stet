@@ -96,7 +96,8 @@ pub fn Web.strike(
   }
 
   for ray in rays {
-    @on_start(edit growth, ray, edit rng, is_rightmost: ray == rightmost)
+    rings = @plan_branches(edit growth, ray, edit rng)
+    if ray == rightmost { @plan_mirrors(edit growth, outline, ray, rings, rays) }
   }
 }
 
@@ -173,20 +174,24 @@ const max_missing = 0.3
 const max_stray = 0.4
 const max_tilt = 0.2
 
-// Every ray and fork sends its ring cracks to its left, so each wedge gets them from one side. No
-// ray lies beyond the outline, so the one that has the outline on its right sends them both ways.
-pub fn Web.on_start(
-  self,
-  edit growth: Growth,
-  track: Size,
-  edit rng: Rng,
-  is_rightmost: Bool = false,
-) {
-  if growth.trail(track).kind == :ring { return }
+// A ring crack, by how far along its parent it leaves, and how far it turns from the way out.
+data Ring { distance: F64, outward: Point, turn: F64 }
+
+fn Ring.branch(self) -> Branch {
+  Branch { kind: :ring, heading: @outward.rotate(plane.heading(@turn)), speed: ring_speed }
+}
+
+pub fn Web.on_start(self, edit growth: Growth, track: Size, edit rng: Rng) {
+  if growth.trail(track).kind != :ring { _ = @plan_branches(edit growth, track, edit rng) }
+}
+
+// Every ray and fork sends its ring cracks to its left, so each wedge gets them from one side.
+fn Web.plan_branches(self, edit growth: Growth, track: Size, edit rng: Rng) -> List<Ring> {
   @forks.on_start(edit growth, track, edit rng)
 
   jitter = @impact.jitter
   (start, heading) = (growth.point_after(track, 0.0) - @spot.center.point(), growth.heading(track))
+  var rings = List<Ring>()
   for ring in 1..=@impact.rings {
     share = (F64(ring) + within(edit rng, jitter * max_stray)) / (F64(@impact.rings) + 1.0)
     radius = @reach * share * share.sqrt()
@@ -198,13 +203,44 @@ pub fn Web.on_start(
     distance = half_chord - start.dot(heading)
     outward = (start + heading * distance).normalize() else continue
     turn = pi / 2.0 + pi / F64(@impact.rays) + within(edit rng, jitter * max_tilt)
-    growth.plan_branch(track, distance, ring_crack(outward, turn))
-    if is_rightmost {
-      growth.plan_branch(track, distance, ring_crack(outward, -turn))
+    planned = Ring { distance, outward, turn }
+    growth.plan_branch(track, distance, planned.branch())
+    rings.push(planned)
+  }
+
+  rings
+}
+
+// Two ring cracks that are this many lattice steps apart can't be rounded onto one line.
+const clearance = 2048.0
+
+// No ray lies beyond the outline, so the one that has it on its right sends its rings both ways.
+fn Web.plan_mirrors(
+  self,
+  edit growth: Growth,
+  outline: Outline,
+  ray: Size,
+  rings: [Ring],
+  rays: [Size],
+) {
+  // If a corner fits between two even rays, the other one's rings come along the same lines. A
+  // mirror is then only missing where the outline is between them, and has to be in another lane.
+  gap = tau / F64(@impact.rays)
+  beyond = Lattice.toward(growth.heading(ray).rotate(plane.heading(-gap)))
+  is_in_line = rays.any(other => Lattice.toward(growth.heading(other)).is_nearly_along(beyond))
+  for ring in rings {
+    mirror = Ring { ..ring, turn: -ring.turn }.branch()
+    from = growth.point_after(ray, ring.distance)
+    if not is_in_line {
+      growth.plan_branch(ray, ring.distance, mirror)
+    } else if leaves(outline, from, mirror.heading, 2.0 * ring.distance * (gap / 2.0).sin()) {
+      growth.plan_branch(ray, ring.distance + clearance, mirror)
     }
   }
 }
 
-fn ring_crack(outward: Point, turn: F64) -> Branch {
-  Branch { kind: :ring, heading: outward.rotate(plane.heading(turn)), speed: ring_speed }
+// Whether a line from a point comes out of the material within a distance.
+fn leaves(outline: Outline, from: Point, heading: Point, distance: F64) -> Bool {
+  plane.chords(outline.rims.map(rim => rim.side), from, heading)
+    .any(chord => 0.0 < (chord.to - from).dot(heading) < distance)
 }
