@@ -296,7 +296,29 @@ test "an impact on a returned crack sends every ray that's free, and each gets s
   (at, rays) = (spots[pick % spots.size], 4 * (1 + quarters))
   added = grown(ragged(), blows + [plain(at, rays, time: 99.0)]).cracks[earlier.size..]
   expect gaps_of(added, rays) == free_rays(ragged(), earlier, at, rays)
-  expect added.all(ray => (ray.from - at).length() < 1e-9 and (ray.to - at).length() > 1e-9)
+  expect added.all(ray => starts_at(ray, at, earlier) and (ray.to - at).length() > 1e-9)
+}
+
+// A ray at a shallow angle to a crack takes longer to get clear of it, and starts where it does.
+fn starts_at(ray: Crack, at: Point, earlier: [Crack]) -> Bool {
+  (ray.from - at).length() < 1e-9 or earlier.any(crack => {
+    sine =
+      (ray.to - ray.from).normalize_or_zero().cross((crack.to - crack.from).normalize_or_zero())
+    [at, ray.from].all(spot => rules.distance_from(crack, spot) < 1e-12)
+      and (ray.from - at).length() * sine.abs() < 1e-12
+  })
+}
+
+test "a ray that's all but along a crack still grows, from where it's clear of that" {
+  first = Blow {
+    style: :impact(Impact { at: point(330, 80).mix(point(270, 150), 4.0 / 7.0), rings: 1 }),
+  }
+
+  (blows, at) = (first_or_later(first, true), Point { x: 390.4975680586708, y: 51.04333765924048 })
+  earlier = grown(ragged(), blows).cracks
+  added = grown(ragged(), blows + [plain(at, rays: 44, time: 99.0)]).cracks[earlier.size..]
+  expect earlier.any(crack => spots_on(crack).has(at)) and added.size == 44
+  expect added.all(ray => starts_at(ray, at, earlier) and (ray.to - at).length() > 1e-9)
 }
 
 fn flipped(at: Point, does_flip: Bool) -> Point {
