@@ -371,6 +371,13 @@ test "a bad speed is no blow's fault" {
   )
 }
 
+test "of several faults, a bad setting of the pattern is named first, and then the earliest blow" {
+  blows = [plain(100, 100, 0.0), plain(500, 100, 1.0), plain(50, 50, 2.0, rays: 2)]
+  expect grown(blows) fails BlowError { blow: 1, problem: :impact_outside }
+  expect grown_on(pane(), blows, speed: 0.0) fails cracks.GrowError.bad_setting("speed")
+  expect grown_on(pane(), blows, 1, 100.0, -1.0) fails cracks.GrowError.bad_setting("smallest_area")
+}
+
 type Few = Int where 0 <= it <= 6
 
 type Shot =

@@ -274,6 +274,17 @@ test "the same random numbers give the same pattern, and others don't" {
   expect grown(:comb, style, 5) != grown(:comb, style, 6)
 }
 
+test "without jitter, the seed only changes an impact through its forks" {
+  forking = Impact { at: point(150, 120), jitter: 0.0 }
+  (impact, are_same) = each((Impact { ..forking, branching: no_branching }, true), (forking, false))
+  patterns = [1, 2].map(seed => {
+    var rng = random.new(seed)
+    grow(Outline(rectangle(0, 0, 400, 300)), :impact(impact), edit rng, 100.0)
+  })
+
+  expect (patterns[0] == patterns[1]) == are_same
+}
+
 test "splitting keeps the rules, and gives just the pieces asked for" (
   shape: Shape,
   seed: Int,
@@ -470,5 +481,29 @@ test "the default styles give the patterns and the neighbors that they always ha
     }
   }
 
+  expect hash == expected
+}
+
+test "impacts on a slanted edge and on a crack's end give the same patterns, to the last digit" {
+  (smallest_area, shard_count, expected) =
+    each((0.0, 1_934, u64(3408894840574957586)), (10.0, 1_721, u64(7105508369170991343)))
+  triangle = Outline(polygon([(0, 0), (400, 0), (0, 300)]))
+  blows = [
+    Blow { style: :impact(Impact { at: Point { x: 132.4, y: 200.7 } }) },
+    Blow { style: :impact(Impact { at: Point { x: 300.4, y: 74.7 } }), time: 10.0 },
+  ].list()
+
+  var patterns = List<Pattern>(), hash: u64 = 0
+  for seed in 1..=20 {
+    var first = random.new(seed), again = random.new(seed)
+    earlier = grow_blows(triangle, blows, edit first, 100.0).cracks
+    third = Blow { style: :impact(Impact { at: earlier[earlier.size - 1].to }), time: 20.0 }
+    pattern = grow_blows(triangle, blows + [third], edit again, 100.0, smallest_area)
+    hash = hash *% 1_000_003 +% fingerprint(pattern)
+    patterns.push(pattern)
+  }
+
+  expect patterns.sum(pattern => pattern.cracks.size) == 1_914
+  expect patterns.sum(pattern => pattern.shards.size) == shard_count
   expect hash == expected
 }

@@ -36,6 +36,23 @@ fn are_free_at(pattern: Pattern, time: F64) -> Bool {
   pattern.shards.all(shard => shard.freed_at.round_to(3) == time)
 }
 
+test "an impact on a hole's edge cracks the pane to the outline, and frees nothing" {
+  plate = Plate { ..pane(), holes: [rectangle(100, 100, 200, 200)] }
+  pattern = grown(plate, [plain(point(200, 150))])
+  expect ends(pattern.cracks) == [(400.0, 150.0)] and pattern.duration == 2.0
+  expect pattern.shards is [whole]
+    and (whole.area, whole.holes.size, whole.freed_at) == (110_000.0, 1, 0.0)
+  expect pattern.seams.is_empty()
+}
+
+test "an impact on a hole's corner frees the shard between its two rays" {
+  plate = Plate { ..pane(), holes: [rectangle(100, 100, 200, 200)] }
+  pattern = grown(plate, [plain(point(200, 200))])
+  expect ends(pattern.cracks) == [(400.0, 200.0), (200.0, 300.0)]
+  expect areas(pattern) == [20_000.0, 90_000.0] and are_free_at(pattern, 2.0)
+  expect pattern.shards.map(shard => shard.neighbors) == [[1], [0]]
+}
+
 test "an impact on an edge has rings on both sides" {
   pattern = grown(pane(), [plain(point(200, 0), rings: 1)])
   expect ends(pattern.cracks) == [(200.0, 300.0), (72.525, 0.0), (327.475, 0.0)]
@@ -254,6 +271,15 @@ test "an impact that's on two edges but not on their corner sends no ray along e
 
 fn wedge() -> Plate { Plate { corners: polygon([(0, 0), (400, 0), (0, 300)]) } }
 
+test "an impact where a crack meets the outline sends rays along neither" {
+  pattern = grown(pane(), [plain(point(100, 100)), plain(point(100, 0), rays: 8, time: 10.0)])
+  expect ends(pattern.cracks[4..]) == [(200.0, 100.0), (0.0, 100.0)]
+  expect pattern.shards.map(shard => shard.area) == [2e4, 6e4, 5e3, 5e3, 5e3, 25e3]
+  expect pattern.shards.map(shard => shard.freed_at.round_to(3))
+    == [2.0, 3.0] + List.filled(4, 11.414)
+  expect pattern.pieces_at(9.0).map(piece => piece.area).sorted() == [1e4, 2e4, 3e4, 6e4]
+}
+
 test "an impact on a level ray from a slanted edge breaks both sides" {
   pattern = grown(wedge(), [
     plain(point(390, 2)),
@@ -348,6 +374,14 @@ test "a ray from a slanted edge takes no rays from an impact that it can't get t
   blows = [plain(point(90, 2)), plain(Point { x: 132.4, y: 200.7 }, time: 10.0)]
   pattern = grown(wedge(), blows + [plain(Point { x: 50.0, y: 200.7 }, time: 10.0)])
   expect pattern.cracks.count(crack => crack.blow == 2) == 4
+}
+
+test "a ray from beside an edge that's left out for a crack still puts a corner on that edge" {
+  // The first impact's level ray is headed for the second, until the third cuts it off.
+  blows = first_or_later(plain(Point { x: 132.4, y: 200.7 }), is_later: true)
+  pattern = grown(wedge(), blows + [plain(Point { x: 4e-14, y: 200.7 }), plain(point(20, 190))])
+  expect pattern.cracks.all(crack => crack.blow != 2 and rounded(crack.to) != (0.0, 200.7))
+  expect pattern.shards.any(shard => shard.corners().any(corner => rounded(corner) == (0.0, 200.7)))
 }
 
 test "a ray runs along a crack if it's within a millionth of a radian of it" {

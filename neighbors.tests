@@ -40,6 +40,13 @@ test "the shards of a thin strip are neighbors" {
   expect pairs(grown(sized(400.0, 0.001), even_split(4))) == 3
 }
 
+test "shards that share too little to be neighbors are still one piece until that has cracked" {
+  var rng = random.new(1)
+  pattern = cracks.grow(Outline(sized(400.0, 0.000001)), even_split(4), edit rng, 100.0)
+  expect pattern.shards.size == 4 and pairs(pattern) == 0
+  expect [0.0, 1.0].map(time => pattern.pieces_at(time).size) == [1, 4]
+}
+
 type Few = Int where 0 <= it <= 12
 type Percent = Int where 30 <= it <= 70
 
