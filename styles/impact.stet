@@ -1,13 +1,14 @@
 // Rays from an impact, as in a broken window.
 
-import math { pi, tau }
+import math { tau }
 import random { Rng }
 
 import ../geometry/exact { Lattice, Line, Point, Position }
 import ../geometry/plane
-import ../growth { Branch, Growth }
+import ../growth { Growth }
 import ../outline { Outline }
 import ./forking { Branching, Forking }
+import ./rings { Rings }
 import ./settings { GrowError, check, within }
 
 // Its reach is the distance from the impact to the outline's farthest corner.
@@ -27,7 +28,7 @@ pub data Impact {
 }
 
 // An impact on one outline, in lattice steps.
-pub type Web { impact: Impact, pub readonly spot: Spot, reach: F64, forks: Forking }
+pub type Web { impact: Impact, pub readonly spot: Spot, forks: Forking, rings: Rings }
 
 // An impact's place on the lattice.
 pub data Spot {
@@ -53,7 +54,15 @@ pub fn Web.new(impact: Impact, given: Outline, edit outline: Outline, is_first: 
   spot = place(impact.at / outline.step, given, edit outline, is_first) else fail :impact_outside
   farthest = outline.rims.map(edge => (edge.side.from - spot.center.point()).length()).max()
   reach = farthest else panic("an outline has corners")
-  Web { impact, spot, reach, forks: Forking(impact.branching, reach, impact.jitter) }
+  rings = Rings {
+    center: spot.center.point(),
+    reach,
+    count: impact.rings,
+    ray_count: impact.rays,
+    jitter: impact.jitter,
+  }
+
+  Web { impact, spot, forks: Forking(impact.branching, reach, impact.jitter), rings }
 }
 
 pub fn Web.expected_cracks(self) -> F64 {
@@ -96,9 +105,19 @@ pub fn Web.strike(
   }
 
   for ray in rays {
-    rings = @plan_branches(edit growth, ray, edit rng)
-    if ray == rightmost { @plan_mirrors(edit growth, outline, ray, rings, rays) }
+    @forks.on_start(edit growth, ray, edit rng)
+    leftward = @rings.plan(edit growth, ray, edit rng)
+    if ray == rightmost {
+      @rings.plan_mirrors(edit growth, outline, ray, leftward, rays)
+    }
   }
+}
+
+// Call this as each branch begins. A fork branches as a ray does, and a ring crack doesn't.
+pub fn Web.on_start(self, edit growth: Growth, track: Size, edit rng: Rng) {
+  if growth.trail(track).kind == :ring { return }
+  @forks.on_start(edit growth, track, edit rng)
+  _ = @rings.plan(edit growth, track, edit rng)
 }
 
 // How far counterclockwise a heading is from the right side.
@@ -163,84 +182,4 @@ fn Impact.directions(self, edit rng: Rng) -> List<Lattice> {
     gaps = first + F64(ray) + within(edit rng, 0.45 * @jitter)
     Lattice.toward(plane.heading(gaps * tau / F64(@rays)))
   })
-}
-
-// Rings are slow, so that the rays they run into have already passed.
-const ring_speed = 0.5
-
-// At full jitter, the share of ring cracks that are left out, how far one may stray as a share of
-// the gap between rings, and how far it may tilt in radians.
-const max_missing = 0.3
-const max_stray = 0.4
-const max_tilt = 0.2
-
-// A ring crack, by how far along its parent it leaves, and how far it turns from the way out.
-data Ring { distance: F64, outward: Point, turn: F64 }
-
-fn Ring.branch(self) -> Branch {
-  Branch { kind: :ring, heading: @outward.rotate(plane.heading(@turn)), speed: ring_speed }
-}
-
-pub fn Web.on_start(self, edit growth: Growth, track: Size, edit rng: Rng) {
-  if growth.trail(track).kind != :ring { _ = @plan_branches(edit growth, track, edit rng) }
-}
-
-// Every ray and fork sends its ring cracks to its left, so each wedge gets them from one side.
-fn Web.plan_branches(self, edit growth: Growth, track: Size, edit rng: Rng) -> List<Ring> {
-  @forks.on_start(edit growth, track, edit rng)
-
-  jitter = @impact.jitter
-  (start, heading) = (growth.point_after(track, 0.0) - @spot.center.point(), growth.heading(track))
-  var rings = List<Ring>()
-  for ring in 1..=@impact.rings {
-    share = (F64(ring) + within(edit rng, jitter * max_stray)) / (F64(@impact.rings) + 1.0)
-    radius = @reach * share * share.sqrt()
-    if radius <= start.length() or rng.chance(jitter * max_missing) { continue }
-
-    // It leaves where the crack reaches this radius, and aims for the same radius on the next ray.
-    half_chord =
-      (start.dot(heading).powi(2) + (radius - start.length()) * (radius + start.length())).sqrt()
-    distance = half_chord - start.dot(heading)
-    outward = (start + heading * distance).normalize() else continue
-    turn = pi / 2.0 + pi / F64(@impact.rays) + within(edit rng, jitter * max_tilt)
-    planned = Ring { distance, outward, turn }
-    growth.plan_branch(track, distance, planned.branch())
-    rings.push(planned)
-  }
-
-  rings
-}
-
-// Two ring cracks that are this many lattice steps apart can't be rounded onto one line.
-const clearance = 2048.0
-
-// No ray lies beyond the outline, so the one that has it on its right sends its rings both ways.
-fn Web.plan_mirrors(
-  self,
-  edit growth: Growth,
-  outline: Outline,
-  ray: Size,
-  rings: [Ring],
-  rays: [Size],
-) {
-  // If a corner fits between two even rays, the other one's rings come along the same lines. A
-  // mirror is then only missing where the outline is between them, and has to be in another lane.
-  gap = tau / F64(@impact.rays)
-  beyond = Lattice.toward(growth.heading(ray).rotate(plane.heading(-gap)))
-  is_in_line = rays.any(other => Lattice.toward(growth.heading(other)).is_nearly_along(beyond))
-  for ring in rings {
-    mirror = Ring { ..ring, turn: -ring.turn }.branch()
-    from = growth.point_after(ray, ring.distance)
-    if not is_in_line {
-      growth.plan_branch(ray, ring.distance, mirror)
-    } else if leaves(outline, from, mirror.heading, 2.0 * ring.distance * (gap / 2.0).sin()) {
-      growth.plan_branch(ray, ring.distance + clearance, mirror)
-    }
-  }
-}
-
-// Whether a line from a point comes out of the material within a distance.
-fn leaves(outline: Outline, from: Point, heading: Point, distance: F64) -> Bool {
-  plane.chords(outline.rims.map(rim => rim.side), from, heading)
-    .any(chord => 0.0 < (chord.to - from).dot(heading) < distance)
 }
