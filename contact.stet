@@ -1,43 +1,91 @@
-// Impacts on cracks as the caller sees them.
+// What an impact is on as it strikes: edges of the outline, cracks, both or neither.
 //
-// A crack is returned with rounded ends, so a point can be exactly on it and yet miss its exact
-// line. Rays that left that point would all be on one side of the crack.
+// The caller only has floats, so an impact can count as on a track whose exact line it misses. It
+// may have been worked out to be on a slanted edge. Or it may be exactly on a crack as that's
+// returned, with rounded ends.
 
 part of growth
 
-// The tracks that an impact is on, from the oldest up.
-pub data Contact {
+pub type Contact {
   center: Lattice,
-  tracks: List<Size>,
-  // The ways that they leave it.
+  // It's none unless the impact counts as on an edge or a corner.
+  pub readonly opening: Opening?,
+  // The ways that the tracks which it counts as on leave it.
   ways: List<Lattice>,
-  // False if it's on a crack as that's returned, and some of the tracks miss it by a rounding.
-  is_exact: Bool,
+  // The nearest edge, if it counts as on the outline but isn't exactly on it.
+  pub readonly missed_edge: Size?,
+  // If it counts as on a crack and isn't exactly on all that's there, these are the tracks within
+  // rounding of it, from the oldest up. Otherwise there are none.
+  tangle: List<Size>,
 }
+
+// The ways that the outline, as it was given, leaves a point on it. The material lies
+// counterclockwise from `right`.
+pub data Opening { right: Lattice, ways: List<Lattice> }
 
 // A returned end is much nearer than this many lattice steps to the tracks that meet there.
 const rounding = 2048.0
 
-// `aim` is where the caller struck. It's only different if the center has been moved to a corner.
-pub fn Growth.contact_at(self, center: Lattice, aim: Lattice) -> Contact {
-  close = @around(center).filter(track => {
-    @course(track).distance_to(center.point()) <= rounding
-      and not (@way_to(track, center) is some(way) and @is_blocked(way))
-  })
+// `aim` is where the caller struck, and `center` is where the target placed that.
+pub fn Contact.new(growth: Growth, target: Target, center: Lattice, aim: Point) -> Contact {
+  close = growth.close_to(center)
+  hit = close.filter(track => growth.will_hold(track, center))
+  is_tangled = hit != close and growth.counts_misses(close, center, Lattice.nearest(aim))
 
-  held = close.filter(track => @will_hold(track, center))
+  hits_outline = hit.any(track => track < growth.paths.rim_count)
+  missed_edge = if hits_outline { none } else { target.edge_near(aim) }
+  is_on_outline = hits_outline or missed_edge is not none
 
-  // A crack's end is on whatever the crack meets there.
-  is_exact = held == close or not close.any(track => {
-    @seems_to_hold(track, aim) and (not @will_hold(track, center) or @seems_to_end_at(track, aim))
-  })
+  Contact {
+    center,
+    opening: if is_on_outline { Opening.at(center.point(), target.given) } else { none },
+    ways: growth.ways_from(center, if is_tangled { close } else { hit }),
+    missed_edge,
+    tangle: if is_tangled { close } else { [] },
+  }
+}
 
-  tracks = if is_exact { held } else { close }
-  ways = tracks.flat_map(
-    track => @course(track).ways_from(center.point(), @paths.spans[track].line.direction, rounding)
+// Whether an impact counts as on the close tracks that it misses. A near miss is usually just a
+// miss, but not if the caller aimed exactly at a crack as that's returned. Either that crack is one
+// of those that it misses, or they aimed at its end, which is on whatever the crack meets there.
+fn Growth.counts_misses(self, close: [Size], center: Lattice, aim: Lattice) -> Bool {
+  aimed_at = close.filter(track => @seems_to_hold(track, aim))
+  aimed_at.any(crack => not @will_hold(crack, center) or @seems_to_end_at(crack, aim))
+}
+
+fn Opening.at(point: Point, given: Outline) -> Opening {
+  arriving = given.rims.min_by(rim => (rim.side.to - point).length()) else panic("there are edges")
+  leaving = if (arriving.side.to - point).length() <= edge_margin {
+    given.rims[arriving.next]
+  } else {
+    given.rims.min_by(rim => rim.side.distance_to(point)) else panic("there are edges")
+  }
+
+  // Close to a sharp corner, it can be on both edges without being on the corner.
+  ways = given.rims
+    .filter(rim => rim == leaving or rim.side.distance_to(point) <= edge_margin)
+    .flat_map(rim => rim.side.ways_from(point, rim.line.direction, edge_margin))
+  Opening { right: leaving.line.direction, ways }
+}
+
+// How far counterclockwise a heading is from the right side.
+pub fn Opening.angle_to(self, heading: Point) -> F64 {
+  right = @right.point()
+  right.cross(heading).atan2(right.dot(heading)).floor_mod(tau)
+}
+
+fn Growth.ways_from(self, point: Lattice, tracks: [Size]) -> List<Lattice> {
+  tracks.flat_map(
+    track => @course(track).ways_from(point.point(), @paths.spans[track].line.direction, rounding)
   )
+}
 
-  Contact { center, tracks, ways, is_exact }
+// The tracks that are within rounding of a point, or are headed there with nothing in the way.
+fn Growth.close_to(self, point: Lattice) -> List<Size> {
+  @around(point).filter(track => {
+    @course(track).distance_to(point.point()) <= rounding
+      and not (@way_to(track, point) is some(way) and @is_blocked(way))
+  })
 }
 
 // The tracks that may be within rounding of a point, from the oldest up.
@@ -119,8 +167,8 @@ pub fn Growth.strike_across(
   directions: [Lattice],
   blow: Size,
 ) -> List<Size>? {
-  Contact { center, tracks, is_exact, .. } = contact
-  if is_exact or directions.all(direction => {
+  (center, tracks) = (contact.center, contact.tangle)
+  if tracks.is_empty() or directions.all(direction => {
     @last_entry(Line { anchor: center, direction }, tracks, time) is some(entry)
       and entry.from.is_same(Position.zero())
   }) {

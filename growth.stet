@@ -7,12 +7,15 @@
 
 part contact
 
+import math { tau }
+
 import ./geometry/exact { Lattice, Line, Point, Position, Span }
 import ./geometry/plane { Side, slack }
 import ./mesh { Mesh }
 import ./outline { Outline }
 import ./paths { Paths }
 import ./route { CrackKind, Sprout }
+import ./target { Target, edge_margin }
 import ./turns { Time, Turns }
 
 // What's known of a crack, apart from where it runs.

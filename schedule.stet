@@ -9,6 +9,7 @@ import ./styles/ranking { Ranking }
 import ./styles/scatter { Crazing, Scatter }
 import ./styles/settings { GrowError, check }
 import ./styles/split { Split }
+import ./target { Target }
 
 pub type Style = scatter(Scatter) | impact(Impact) | split(Split)
 
@@ -34,8 +35,7 @@ data Due { time: F64, blow: Size }
 fn goes_first(a: Due, b: Due) -> Bool { a.time < b.time or (a.time == b.time and a.blow < b.blow) }
 
 type Schedule {
-  // The first blow may have bent it.
-  outline: Outline,
+  target: Target,
   plans: List<Plan> = [],
   queue: Heap<Due> = Heap(),
   // The splits that have begun and not ended. They wait for the tips, and not for a time.
@@ -49,19 +49,19 @@ type Schedule {
 // Returns a growth that has run to its end. Before its time, a blow draws no random numbers and
 // has no say in the size of the grid, since either could change the past.
 pub fn grow(blows: [Blow], outline: Outline, speed: F64, edit rng: Rng) -> Growth fails BlowError {
-  var schedule = Schedule { outline }, earliest = 0.0, began = 0.0
+  var schedule = Schedule { target: Target(outline) }, earliest = 0.0, began = 0.0
   for index, blow in blows {
     {
       check("time", blow.time >= earliest)
       earliest = blow.time
       began = max(began, growth_time(blow.time, speed, outline.step))
-      schedule.add(blow.style, began, outline)
+      schedule.add(blow.style, began)
     } catch problem {
       fail BlowError { blow: index, problem }
     }
   }
 
-  var growth = Growth(schedule.outline, schedule.plans.first()?.cracks_after(0.0) else 0.0)
+  var growth = Growth(schedule.target.outline, schedule.plans.first()?.cracks_after(0.0) else 0.0)
   loop {
     schedule.run(edit growth, schedule.queue.peek()?.time else F64.infinity(), edit rng)
     due = schedule.take_next(growth) else return growth
@@ -85,11 +85,11 @@ fn growth_time(time: F64, speed: F64, step: F64) -> F64 fails GrowError {
   converted
 }
 
-fn Schedule.add(edit self, style: Style, time: F64, given: Outline) fails GrowError {
+fn Schedule.add(edit self, style: Style, time: F64) fails GrowError {
   @queue.push(Due { time, blow: @plans.size }, goes_first)
   @plans.push(match style {
-    :scatter(chosen) => :scatter(Crazing(chosen, @outline, time))
-    :impact(chosen) => :impact(Web(chosen, given, edit @outline, is_first: @plans.is_empty()))
+    :scatter(chosen) => :scatter(Crazing(chosen, @target.outline, time))
+    :impact(chosen) => :impact(Web(chosen, edit @target, blow: @plans.size))
     :split(chosen) => {
       split.check_settings(chosen)
       :split(chosen)
@@ -130,20 +130,20 @@ fn Schedule.start(edit self, edit growth: Growth, due: Due, edit rng: Rng) fails
   if due.blow == @begun {
     @begun += 1
     @expected_cracks = @plans[due.blow].cracks_after(@expected_cracks)
-    growth.make_room(@outline, @expected_cracks)
+    growth.make_room(@target.outline, @expected_cracks)
   }
 
   if @plans[due.blow] is :impact(web) {
-    growth.watch(web.spot.center)
+    growth.watch(web.center)
     @run(edit growth, due.time, edit rng)
   }
 
   match edit @plans[due.blow] {
     :scatter(crazing) => {
-      crazing.start(edit growth, @outline, due.blow, edit rng)
+      crazing.start(edit growth, @target.outline, due.blow, edit rng)
       if crazing.next_due() is some(time) { @queue.push(Due { ..due, time }, goes_first) }
     }
-    :impact(web) => web.strike(edit growth, @outline, due.time, due.blow, edit rng)
+    :impact(web) => web.strike(edit growth, @target, due.time, due.blow, edit rng)
     :split(chosen) => if @splits.first()?.blow != due.blow {
       @splits.push_back(due)
     } else if not split.cut_largest(
