@@ -13,7 +13,7 @@ pub type Contact {
   // The ways that the tracks which it counts as on leave it.
   ways: List<Lattice>,
   // The nearest edge, if it counts as on the outline but isn't exactly on it.
-  pub readonly missed_edge: Size?,
+  missed_edge: Size?,
   // If it counts as on a crack and isn't exactly on all that's there, these are the tracks within
   // rounding of it, from the oldest up. Otherwise there are none.
   tangle: List<Size>,
@@ -129,9 +129,13 @@ fn Growth.seems_to_end_at(self, track: Size, point: Lattice) -> Bool {
   Lattice.nearest(from) == point or Lattice.nearest(to) == point
 }
 
+fn Contact.runs_along_outline(self, direction: Lattice) -> Bool {
+  @opening is some(opening) and opening.ways.any(way => direction.is_nearly_along(way))
+}
+
 // Whether a ray would run along one of the contact's tracks, or along an earlier ray that seems to
 // be headed there. That one's tip may be too far off for it to be in the contact.
-pub fn Growth.runs_along(self, contact: Contact, direction: Lattice) -> Bool {
+fn Growth.runs_along_track(self, contact: Contact, direction: Lattice) -> Bool {
   contact.ways.any(way => direction.is_nearly_along(way))
     or (@seeming_lanes.get(Lane.of(Line { anchor: contact.center, direction })) is some(rays)
       and rays.any(ray => @way_to(ray, contact.center) is some(way) and not @is_blocked(way)))
@@ -153,83 +157,4 @@ fn Growth.is_blocked(self, way: Span) -> Bool {
     at = way.line.crossing(other.line) else return false
     way.meets(other) and way.from.is_before(at) and distance_along(way.line, at, way.to) > rounding
   })
-}
-
-// Like `strike`, for directions that don't run along the contact's tracks. Each ray's line comes
-// from just behind one of those, and the ray starts once it's past all of them.
-//
-// It's none if the rays may as well start at the center, or if no track is across all of their
-// lines, as when a tip has yet to get there.
-pub fn Growth.strike_across(
-  edit self,
-  contact: Contact,
-  time: F64,
-  directions: [Lattice],
-  blow: Size,
-) -> List<Size>? {
-  (center, tracks) = (contact.center, contact.tangle)
-  if tracks.is_empty() or directions.all(direction => {
-    @last_entry(Line { anchor: center, direction }, tracks, time) is some(entry)
-      and entry.from.is_same(Position.zero())
-  }) {
-    return none
-  }
-
-  for base in tracks {
-    lines = directions.map(direction => @line_across(base, center, direction))
-    if lines.any(line => @entry(line, base, time) is none) { continue }
-
-    var starts = List<(Size, Line, Position)>()
-    for line in lines {
-      Entry { from, track, at } = @last_entry(line, tracks, time) else panic("it crosses the base")
-      if not exact.surround(@paths.spans[..@paths.rim_count], line, from) { continue }
-
-      // This brings a growing crack's span up to the start. Nothing else is due by then.
-      @paths.watch(track, at)
-      reschedule(edit @turns, @paths, @trails, [track])
-      @run(time)
-      vertex = @mesh.vertex_on(track, at)
-      if @can_leave(vertex, line) { starts.push((vertex, line, from)) }
-    }
-
-    return @launch_apart(starts, Trail { began: time, blow })
-  }
-
-  none
-}
-
-// A line that passes a point within rounding, from an anchor that's just behind a track's line.
-fn Growth.line_across(self, track: Size, point: Lattice, direction: Lattice) -> Line {
-  var across = @paths.spans[track].line
-  if across.direction.cross(direction) < 0 { across.direction = across.direction.reversed() }
-  Line { anchor: @just_outside(across, point), direction }
-}
-
-// Where a ray's line crosses a track, as a position on each.
-data Entry { from: Position, track: Size, at: Position }
-
-fn Growth.last_entry(self, line: Line, tracks: [Size], time: F64) -> Entry? {
-  var last: Entry? = none
-  for track in tracks {
-    entry = @entry(line, track, time) else continue
-    if last is some(other) and not other.from.is_before(entry.from) { continue }
-    last = entry
-  }
-
-  last
-}
-
-// It's none if the track hasn't got to the line by this time, or is behind the line's anchor.
-fn Growth.entry(self, line: Line, track: Size, time: F64) -> Entry? {
-  span = @paths.spans[track]
-  (from, at) = (try line.crossing(span.line), try span.line.crossing(line))
-  has_got_there = span.covers(at)
-    or (@paths.next_stop(track) is some(next)
-      and Span { ..span, to: next }.covers(at)
-      and @time_at(track, at) <= time)
-  if has_got_there and not from.is_before(Position.zero()) {
-    Entry { from, track, at }
-  } else {
-    none
-  }
 }

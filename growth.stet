@@ -5,7 +5,7 @@
 //
 // Distances are in lattice steps, and a tip of speed 1 takes one unit of time for each.
 
-part contact
+part contact, rays
 
 import math { tau }
 
@@ -15,7 +15,7 @@ import ./mesh { Mesh }
 import ./outline { Outline }
 import ./paths { Paths }
 import ./route { CrackKind, Sprout }
-import ./target { Target, edge_margin }
+import ./target { Target, edge_margin, may_bend }
 import ./turns { Time, Turns }
 
 // What's known of a crack, apart from where it runs.
@@ -124,8 +124,8 @@ pub fn Growth.at_rest_since(self) -> F64? {
   if @turns.due.is_empty() { @last_stop } else { none }
 }
 
-// Like `strike`, but nothing starts on a crack or in a growing one's path, so there's no need to
-// `watch` the point.
+// Starts cracks from one point, as `launch_together` does. But nothing starts on a crack or in a
+// growing one's path, so there's no need to `watch` the point.
 pub fn Growth.start(
   edit self,
   point: Lattice,
@@ -139,7 +139,11 @@ pub fn Growth.start(
     track >= @paths.rim_count and (@paths.is_growing(track) or @paths.spans[track].covers(at))
   })
 
-  if is_on_crack { [] } else { @strike(point, time, directions, blow) }
+  if is_on_crack {
+    []
+  } else {
+    @launch_together(point, directions, Trail { began: time, blow })
+  }
 }
 
 // A crack's span only reaches its tip's last waypoint. This gives one to each tip that's headed
@@ -154,13 +158,12 @@ pub fn Growth.watch(edit self, point: Lattice) {
 
 // Starts a crack in each direction that `can_leave` allows from one point, and returns their
 // tracks. The directions have to differ, and to lead into the material or along its edge. The point
-// has to have been watched, and growth then run until `time`.
-pub fn Growth.strike(
+// has to have been watched, and growth then run until the trail begins.
+fn Growth.launch_together(
   edit self,
   point: Lattice,
-  time: F64,
   directions: [Lattice],
-  blow: Size,
+  trail: Trail,
 ) -> List<Size> {
   junction = @junction_at(point)
   vertex = junction else @mesh.add_vertex(point.point())
@@ -171,64 +174,7 @@ pub fn Growth.strike(
   // Nothing lies across the start of a crack that sets out alone, so nothing would stop another
   // from running into it end on. Its lane stays closed for good.
   if junction is none and lines is [lone] { @lanes.increment(Lane.of(lone)) }
-  lines.map(line => @launch(vertex, line, Position.zero(), Trail { began: time, blow }))
-}
-
-// Like `strike`, for an impact that's within rounding of an edge of the outline but not on it. The
-// cracks' lines fan out from just outside, and each crack starts where its line comes in.
-pub fn Growth.strike_edge(
-  edit self,
-  edge: Size,
-  contact: Contact,
-  time: F64,
-  directions: [Lattice],
-  blow: Size,
-) -> List<Size> {
-  rim = @paths.spans[edge]
-  source = @just_outside(rim.line, contact.center)
-  var entries = List<(Size, Line, Position)>()
-  for direction in directions {
-    line = Line { anchor: source, direction }
-    from = line.crossing(rim.line) else continue
-    at = rim.line.crossing(line) else panic("crossing is mutual")
-
-    // One that takes far longer than that to come in is running along the edge.
-    comes_in = rim.line.direction.cross(direction) > 0
-      and distance_along(line, Position.zero(), from) <= slack
-    if comes_in and rim.from.is_before(at) and at.is_before(rim.to) {
-      vertex = @mesh.vertex_on(edge, at)
-      if @can_leave(vertex, line) and not @runs_along(contact, direction) {
-        entries.push((vertex, line, from))
-      }
-    }
-  }
-
-  @launch_apart(entries, Trail { began: time, blow })
-}
-
-// Starts rays that each have their own vertex, at a position on their line.
-fn Growth.launch_apart(edit self, starts: [(Size, Line, Position)], trail: Trail) -> List<Size> {
-  starts.map(((vertex, line, from)) => {
-    ray = @launch(vertex, line, from, trail)
-    seeming = Line { ..line, anchor: Lattice.nearest(@mesh.point(vertex)) }
-    @seeming_lanes.get_or_insert(Lane.of(seeming), []).push(ray)
-    ray
-  })
-}
-
-// The nearest place on the right of a line, which is outside an edge, to within a step. A point
-// that's on a crack's line stays on it, which is all but impossible unless that's level, upright
-// or diagonal.
-fn Growth.just_outside(self, rim: Line, point: Lattice) -> Lattice {
-  near = @paths.near(point).map(track => Lane.of(@paths.spans[track].line))
-  places = [(1, 0), (0, 1), (1, 1), (1, -1)].filter_map(((x, y)) => {
-    line = Line { anchor: point, direction: Lattice { x, y } }
-    is_cracked = near.has(Lane.of(line)) or not @is_open(line)
-    (try rim.first_not_left(point, line.direction, 4096), is_cracked)
-  })
-
-  best = places.max_by(((place, is_cracked)) => (is_cracked, rim.side_of(place)))
-  (best else panic("the point is within rounding of the line")).0
+  lines.map(line => @launch(vertex, line, Position.zero(), trail))
 }
 
 // The vertex at a point that's on an edge or a crack. Tracks that share a point share a vertex

@@ -3,10 +3,10 @@
 import math { tau }
 import random { Rng }
 
-import ../geometry/exact { Lattice, Line, Point, Position }
+import ../geometry/exact { Lattice, Point }
 import ../geometry/plane
 import ../growth { Contact, Growth }
-import ../target { Target, may_bend }
+import ../target { Target }
 import ./forking { Branching, Forking }
 import ./rings { Rings }
 import ./settings { GrowError, check, within }
@@ -57,26 +57,8 @@ pub fn Web.expected_cracks(self) -> F64 {
 
 // Sends out the rays. The center has to have been watched, and growth then run until `time`.
 pub fn Web.strike(self, edit growth: Growth, target: Target, time: F64, blow: Size, edit rng: Rng) {
-  (center, outline) = (@center, target.outline)
   contact = Contact(growth, target, @center, aim: @impact.at / target.outline.step)
-  edges = contact.opening?.ways else []
-  directions = @impact.directions(edit rng)
-    .filter(direction => not edges.any(way => direction.is_nearly_along(way)))
-
-  free = directions.filter(direction => not growth.runs_along(contact, direction))
-  rays = if growth.strike_across(contact, time, free, blow) is some(across) {
-    across
-  } else if contact.missed_edge is some(edge) and not may_bend(blow) {
-    growth.strike_edge(edge, contact, time, directions, blow)
-  } else {
-    rim = outline.spans()
-    inward = free.filter(direction => {
-      exact.surround(rim, Line { anchor: center, direction }, Position.zero())
-    })
-
-    growth.strike(center, time, inward, blow)
-  }
-
+  rays = growth.strike(contact, time, @impact.directions(edit rng), blow)
   rightmost = if contact.opening is some(opening) {
     rays.min_by(ray => opening.angle_to(growth.heading(ray)))
   } else {
@@ -87,7 +69,7 @@ pub fn Web.strike(self, edit growth: Growth, target: Target, time: F64, blow: Si
     @forks.on_start(edit growth, ray, edit rng)
     leftward = @rings.plan(edit growth, ray, edit rng)
     if ray == rightmost {
-      @rings.plan_mirrors(edit growth, outline, ray, leftward, rays)
+      @rings.plan_mirrors(edit growth, target.outline, ray, leftward, rays)
     }
   }
 }
