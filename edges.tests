@@ -369,6 +369,20 @@ test "an impact on a ray from a slanted edge is the same wherever the ray's tip 
   expect added.all(ray => (ray.to - at).length() > 0.1)
 }
 
+test "an impact on a tip that has just branched keeps the rules, however their times round" {
+  plate = Plate { corners: polygon([(200, 0), (400, 170), (200, 400), (0, 230)]) }
+  first = Impact {
+    at: Point { x: 136.58561555310143, y: 346.0977732201362 },
+    rays: 8,
+    rings: 2,
+    jitter: 0.0,
+  }
+
+  tip = Point { x: 306.5308027014067, y: 176.15258607183097 }
+  blows = [Blow { style: :impact(first), time: 1.0 }, plain(tip, time: 3.403387885251671)]
+  expect grown(plate, blows, seed: 29_059).cracks.count(crack => crack.blow == 1) == 4
+}
+
 test "a ray from a slanted edge takes no rays from an impact that it can't get to" {
   // The first impact's upright ray is in the way.
   blows = [plain(point(90, 2)), plain(Point { x: 132.4, y: 200.7 }, time: 10.0)]

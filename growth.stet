@@ -301,7 +301,10 @@ fn Growth.branch_off(edit self, parent: Size, sprout: Sprout) -> Size? {
 fn Growth.stop(edit self, track: Size, obstacle: Size) {
   Span { line, to, .. } = @paths.spans[track]
   there = @paths.spans[obstacle].line.crossing(line) else panic("tracks that meet aren't parallel")
-  @mesh.extend(track, to, @mesh.vertex_on(obstacle, there))
+  vertex = @mesh.vertex_on(obstacle, there)
+
+  // The track already ends there if a ray started on it, in a dead heat that the tip then lost.
+  if @mesh.last_vertex(track) != vertex { @mesh.extend(track, to, vertex) }
   @last_stop = max(@last_stop, @time_at(track, to))
 
   lane = Lane.of(line)

@@ -202,9 +202,11 @@ pub fn Mesh.borders_material(self, half: Size) -> Bool {
 
 pub fn Mesh.first_half(self, track: Size) -> Size { @tracks[track].forward[0] }
 
+pub fn Mesh.last_vertex(self, track: Size) -> Size { @tracks[track].last.vertex }
+
 // A track that has no edges yet ends where it begins.
 pub fn Mesh.ends_of(self, track: Size) -> Side {
-  to = @point(@tracks[track].last.vertex)
+  to = @point(@last_vertex(track))
   Side {
     from: if @tracks[track].forward.is_empty() { to } else { @start_of(@first_half(track)) },
     to,
