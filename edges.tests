@@ -1,44 +1,20 @@
 // Impacts on edges, corners and cracks.
 
 import math { tau }
-import random
 
-import ./cracks { Blow, Crack, Impact, Outline, Pattern, Point, Scatter, Split }
+import ./cracks { Blow, Crack, Impact, Point, Scatter }
 import ./geometry/plane
-import ./rules { Plate, broken_rule }
-import ./shapes { point, polygon, rectangle }
-
-fn pane() -> Plate { Plate { corners: rectangle(0, 0, 400, 300) } }
-
-fn grown(plate: Plate, blows: [Blow], seed: Int = 1) -> Pattern {
-  var rng = random.new(seed)
-  pattern = cracks.grow_blows(Outline(plate.corners, plate.holes), blows, edit rng, 100.0)
-  if broken_rule(plate, pattern) is some(rule) { panic("{rule}") }
-  pattern
-}
-
-fn plain(at: Point, rays: Int = 4, rings: Int = 0, time: F64 = 0.0) -> Blow {
-  Blow {
-    style: :impact(Impact { at, rays, rings, jitter: 0.0, branching: cracks.no_branching }),
-    time,
-  }
-}
+import ./growing { are_free_at, checked, even_split, plain, sorted_areas, sorted_piece_areas }
+import ./rules { Plate }
+import ./shapes { pane, point, polygon, rectangle }
 
 fn rounded(at: Point) -> (F64, F64) { (at.x.round_to(3), at.y.round_to(3)) }
 
 fn ends(all: [Crack]) -> List<(F64, F64)> { all.map(crack => rounded(crack.to)) }
 
-fn areas(pattern: Pattern, places: Size = 2) -> List<F64> {
-  pattern.shards.map(shard => shard.area.round_to(places)).sorted()
-}
-
-fn are_free_at(pattern: Pattern, time: F64) -> Bool {
-  pattern.shards.all(shard => shard.freed_at.round_to(3) == time)
-}
-
 test "an impact on a hole's edge cracks the pane to the outline, and frees nothing" {
   plate = Plate { ..pane(), holes: [rectangle(100, 100, 200, 200)] }
-  pattern = grown(plate, [plain(point(200, 150))])
+  pattern = checked(plate, [plain(point(200, 150))])
   expect ends(pattern.cracks) == [(400.0, 150.0)] and pattern.duration == 2.0
   expect pattern.shards is [whole]
     and (whole.area, whole.holes.size, whole.freed_at) == (110_000.0, 1, 0.0)
@@ -47,22 +23,24 @@ test "an impact on a hole's edge cracks the pane to the outline, and frees nothi
 
 test "an impact on a hole's corner frees the shard between its two rays" {
   plate = Plate { ..pane(), holes: [rectangle(100, 100, 200, 200)] }
-  pattern = grown(plate, [plain(point(200, 200))])
+  pattern = checked(plate, [plain(point(200, 200))])
   expect ends(pattern.cracks) == [(400.0, 200.0), (200.0, 300.0)]
-  expect areas(pattern) == [20_000.0, 90_000.0] and are_free_at(pattern, 2.0)
+  expect sorted_areas(pattern, places: 2) == [20_000.0, 90_000.0]
+    and are_free_at(pattern, 2.0, tolerance: 5e-4)
   expect pattern.shards.map(shard => shard.neighbors) == [[1], [0]]
 }
 
 test "an impact on an edge has rings on both sides" {
-  pattern = grown(pane(), [plain(point(200, 0), rings: 1)])
+  pattern = checked(pane(), [plain(point(200, 0), rings: 1)])
   expect ends(pattern.cracks) == [(200.0, 300.0), (72.525, 0.0), (327.475, 0.0)]
   expect pattern.cracks[1..].all(ring => rounded(ring.from) == (200.0, 127.475))
-  expect areas(pattern) == [8_125.0, 8_125.0, 51_875.0, 51_875.0] and are_free_at(pattern, 4.88)
+  expect sorted_areas(pattern, places: 2) == [8_125.0, 8_125.0, 51_875.0, 51_875.0]
+    and are_free_at(pattern, 4.88, tolerance: 5e-4)
   expect pattern.shards.sum(shard => shard.neighbors.size) == 2 * 4
 }
 
 test "the halves beside an impact on an edge are mirror images" {
-  pattern = grown(pane(), [plain(point(200, 0), rings: 7)])
+  pattern = checked(pane(), [plain(point(200, 0), rings: 7)])
   expect pattern.cracks.size == 15 and pattern.shards.size == 16
   for shard in pattern.shards {
     expect pattern.shards.any(other => {
@@ -74,11 +52,11 @@ test "the halves beside an impact on an edge are mirror images" {
 }
 
 test "an impact on a corner has rings on both sides" {
-  pattern = grown(pane(), [plain(point(0, 0), rays: 8, rings: 1)])
+  pattern = checked(pane(), [plain(point(0, 0), rays: 8, rings: 1)])
   expect ends(pattern.cracks) == [(300.0, 300.0), (0.0, 176.777), (176.777, 0.0)]
   expect pattern.cracks[1..].all(ring => rounded(ring.from) == (125.0, 125.0))
-  expect areas(pattern) == [11_048.54, 11_048.54, 33_951.46, 63_951.46]
-  expect are_free_at(pattern, 4.474)
+  expect sorted_areas(pattern, places: 2) == [11_048.54, 11_048.54, 33_951.46, 63_951.46]
+  expect are_free_at(pattern, 4.474, tolerance: 5e-4)
 }
 
 type Few = Int where 0 <= it <= 12
@@ -101,11 +79,11 @@ fn ragged() -> Plate {
 
 // An impact is placed differently once there's been another blow, even this one that does nothing.
 fn first_or_later(blow: Blow, is_later: Bool) -> List<Blow> {
-  if is_later { [Blow { style: :split(Split { pieces: 1 }) }, blow] } else { [blow] }
+  if is_later { [even_split(1), blow] } else { [blow] }
 }
 
 fn first_ring_closes(at: Point, rays: Int, is_later: Bool) -> Bool {
-  pattern = grown(ragged(), first_or_later(plain(at, rays, rings: 15), is_later))
+  pattern = checked(ragged(), first_or_later(plain(at, rays, rings: 15), is_later))
 
   // The first of 15 rings is at a 64th of the reach.
   radius = (ragged().corners.map(corner => (corner - at).length()).max() else 0.0) / 64.0
@@ -133,7 +111,7 @@ test "a hole that fits between two rays has rings on both sides, and just one be
   (at, turn) = (point(200, 150), plane.heading(tau * F64(quarters) / 4.0))
   hole = polygon([(0, 0), (33, 5), (33, 9)]).map(corner => at + corner.rotate(turn))
   plate = Plate { ..pane(), holes: [hole] }
-  rings = grown(plate, [plain(at, rays, rings: 15)]).cracks.filter(crack => crack.kind == :ring)
+  rings = checked(plate, [plain(at, rays, rings: 15)]).cracks.filter(crack => crack.kind == :ring)
   for ring in rings {
     expect rings.count(other => rules.distance_from(other, ring.from.mix(ring.to, 0.5)) < 1e-3) == 1
   }
@@ -155,7 +133,7 @@ test "with jitter, the ring cracks to the right mirror those that their ray send
   seed: Int,
 ) {
   at = place.on(ragged())
-  all = grown(
+  all = checked(
     ragged(),
     first_or_later(Blow { style: :impact(Impact { at }) }, is_later),
     seed,
@@ -174,7 +152,7 @@ test "with jitter, the ring cracks to the right mirror those that their ray send
 
 test "an impact that's on a crack, or just off the outline, sends ring cracks only to the left" {
   at = each(point(200, 150), Point { x: 100.0, y: 1e-9 })
-  all = grown(pane(), [plain(point(50, 150)), plain(at, rays: 7, rings: 3, time: 9.0)]).cracks
+  all = checked(pane(), [plain(point(50, 150)), plain(at, rays: 7, rings: 3, time: 9.0)]).cracks
   turns = all.filter(crack => crack.kind == :ring).map(ring => turn_of(ring, at))
   expect turns.size >= 3 and turns.all(turn => turn > 0.0)
 }
@@ -190,21 +168,22 @@ fn regular(sides: Size) -> Plate {
 
 test "an equilateral triangle stays whole when its only rays would run along the edges" {
   plate = Plate { corners: [point(0, 0), point(400, 0), Point { x: 200.0, y: 346.41016151377545 }] }
-  pattern = grown(plate, [plain(each(plate.corners), rays: 6, rings: each(0, 7))])
+  pattern = checked(plate, [plain(each(plate.corners), rays: 6, rings: each(0, 7))])
   expect pattern.cracks.is_empty() and pattern.duration == 0.0
   expect pattern.shards is [whole] and whole.freed_at == 0.0
 }
 
 test "an impact on a corner of a regular hexagon only cracks it across" {
   at = each(regular(6).corners)
-  pattern = grown(regular(6), [plain(at, rays: 6)])
+  pattern = checked(regular(6), [plain(at, rays: 6)])
   expect pattern.cracks is [crack] and (crack.to + at).length() < 1e-6
-  expect areas(pattern) == [51_961.52, 51_961.52] and are_free_at(pattern, 4.0)
+  expect sorted_areas(pattern, places: 2) == [51_961.52, 51_961.52]
+    and are_free_at(pattern, 4.0, tolerance: 5e-4)
 }
 
 test "a first impact on a diagonal edge sends no ray along it" {
   plate = Plate { corners: polygon([(0, 0), (400, 0), (0, 400)]) }
-  pattern = grown(plate, [plain(Point { x: 100.1, y: 299.9 }, rays: 8)])
+  pattern = checked(plate, [plain(Point { x: 100.1, y: 299.9 }, rays: 8)])
   expect ends(pattern.cracks) == [(0.0, 299.9), (0.0, 199.8), (100.1, 0.0)]
   expect pattern.shards.map(shard => (shard.area.round_to(3), shard.freed_at.round_to(3)))
     == [(5_010.005, 1.001), (5_010.005, 1.416), (25_009.985, 2.999), (44_970.005, 2.999)]
@@ -213,8 +192,8 @@ test "a first impact on a diagonal edge sends no ray along it" {
 
 test "a first impact that's a rounding below a level edge sends no ray along it" {
   plate = Plate { corners: rectangle(0, 0, 4, 3).map(corner => corner / 10.0) }
-  pattern = grown(plate, [plain(Point { x: 0.2, y: 0.29999999999999993 })])
-  expect pattern.cracks.size == 1 and areas(pattern, places: 12) == [0.06, 0.06]
+  pattern = checked(plate, [plain(Point { x: 0.2, y: 0.29999999999999993 })])
+  expect pattern.cracks.size == 1 and sorted_areas(pattern, places: 12) == [0.06, 0.06]
 }
 
 // The rays of a plain impact, by how many gaps each is from the x axis.
@@ -249,7 +228,7 @@ test "an impact on the outline sends just the rays that head inward" (
 ) {
   plate = if shape < 3 { ragged() } else { regular(shape) }
   (at, rays) = (nudged(place.on(plate), nudge), 4 * max(shape, 2))
-  pattern = grown(plate, first_or_later(plain(at, rays), is_later))
+  pattern = checked(plate, first_or_later(plain(at, rays), is_later))
   expect gaps_of(pattern.cracks, rays) == free_rays(plate, [], at, rays)
 }
 
@@ -259,29 +238,29 @@ test "a ray runs along an edge if it's within a millionth of a radian of it" {
   (share, is_later) = (each(0.0, 0.3), each(false, true))
   plate = Plate { corners: corners.map(corner => corner * scale) }
   blows = first_or_later(plain(plate.corners[0].mix(plate.corners[1], share)), is_later)
-  expect gaps_of(grown(plate, blows).cracks, 4).has(0) == (tilt > 1e-6)
+  expect gaps_of(checked(plate, blows).cracks, 4).has(0) == (tilt > 1e-6)
 }
 
 test "an impact that's on two edges but not on their corner sends no ray along either" {
   plate = Plate { corners: polygon([(1, 9), (6, 4), (7, 9)]).map(corner => corner / 10.0) }
   at = Point { x: 0.1 + 1e-15, y: 0.9 }
-  pattern = grown(plate, first_or_later(plain(at, rays: 8), each(false, true)))
+  pattern = checked(plate, first_or_later(plain(at, rays: 8), each(false, true)))
   expect pattern.cracks.all(crack => (crack.to - at).length() < 1e-14)
 }
 
-fn wedge() -> Plate { Plate { corners: polygon([(0, 0), (400, 0), (0, 300)]) } }
+fn wide_triangle() -> Plate { Plate { corners: polygon([(0, 0), (400, 0), (0, 300)]) } }
 
 test "an impact where a crack meets the outline sends rays along neither" {
-  pattern = grown(pane(), [plain(point(100, 100)), plain(point(100, 0), rays: 8, time: 10.0)])
+  pattern = checked(pane(), [plain(point(100, 100)), plain(point(100, 0), rays: 8, time: 10.0)])
   expect ends(pattern.cracks[4..]) == [(200.0, 100.0), (0.0, 100.0)]
   expect pattern.shards.map(shard => shard.area) == [2e4, 6e4, 5e3, 5e3, 5e3, 25e3]
   expect pattern.shards.map(shard => shard.freed_at.round_to(3))
     == [2.0, 3.0] + List.filled(4, 11.414)
-  expect pattern.pieces_at(9.0).map(piece => piece.area).sorted() == [1e4, 2e4, 3e4, 6e4]
+  expect sorted_piece_areas(pattern, 9.0) == [1e4, 2e4, 3e4, 6e4]
 }
 
 test "an impact on a level ray from a slanted edge breaks both sides" {
-  pattern = grown(wedge(), [
+  pattern = checked(wide_triangle(), [
     plain(point(390, 2)),
     plain(Point { x: 132.4, y: 200.7 }, time: 10.0),
     plain(Point { x: 50.0, y: 200.7 }, time: 20.0),
@@ -315,12 +294,12 @@ test "an impact on a returned crack sends every ray that's free, and each gets s
   }
 
   blows = first_or_later(first, is_later)
-  earlier = grown(ragged(), blows).cracks
+  earlier = checked(ragged(), blows).cracks
   spots = earlier.flat_map(crack => spots_on(crack))
   if spots.is_empty() { return }
 
   (at, rays) = (spots[pick % spots.size], 4 * (1 + quarters))
-  added = grown(ragged(), blows + [plain(at, rays, time: 99.0)]).cracks[earlier.size..]
+  added = checked(ragged(), blows + [plain(at, rays, time: 99.0)]).cracks[earlier.size..]
   expect gaps_of(added, rays) == free_rays(ragged(), earlier, at, rays)
   expect added.all(ray => starts_at(ray, at, earlier) and (ray.to - at).length() > 1e-9)
 }
@@ -341,8 +320,8 @@ test "a ray that's all but along a crack still grows, from where it's clear of t
   }
 
   (blows, at) = (first_or_later(first, true), Point { x: 390.4975680586708, y: 51.04333765924048 })
-  earlier = grown(ragged(), blows).cracks
-  added = grown(ragged(), blows + [plain(at, rays: 44, time: 99.0)]).cracks[earlier.size..]
+  earlier = checked(ragged(), blows).cracks
+  added = checked(ragged(), blows + [plain(at, rays: 44, time: 99.0)]).cracks[earlier.size..]
   expect earlier.any(crack => spots_on(crack).has(at)) and added.size == 44
   expect added.all(ray => starts_at(ray, at, earlier) and (ray.to - at).length() > 1e-9)
 }
@@ -355,16 +334,16 @@ test "an impact on a ray from a slanted edge is the same wherever the ray's tip 
   // The ray is 200 to 400 long. Its tip is far from the impact, near it, past it or at rest.
   (x, is_upright) = (F64(each(0..30)) * 6.7 + 200.1, each(false, true))
   (gap, wait) = (each(10.0, 190.0), each(0.0, 0.99, 1.01, 30.0))
-  plate = Plate { corners: wedge().corners.map(corner => flipped(corner, is_upright)) }
+  plate = Plate { corners: wide_triangle().corners.map(corner => flipped(corner, is_upright)) }
   origin = Point { x, y: 300.0 - 0.75 * x }
   blows = first_or_later(plain(flipped(origin, is_upright)), is_later: true)
   at = flipped(Point { ..origin, x: x - gap }, is_upright)
-  earlier = grown(plate, blows).cracks
+  earlier = checked(plate, blows).cracks
   if not earlier.any(ray => [ray.from, ray.to].all(end => flipped(end, is_upright).y == origin.y)) {
     return
   }
 
-  added = grown(plate, blows + [plain(at, time: wait * gap / 100.0)]).cracks[earlier.size..]
+  added = checked(plate, blows + [plain(at, time: wait * gap / 100.0)]).cracks[earlier.size..]
   expect gaps_of(added, 4) == if is_upright { [0, 2] } else { [1, 3] }
   expect added.all(ray => (ray.to - at).length() > 0.1)
 }
@@ -380,20 +359,21 @@ test "an impact on a tip that has just branched keeps the rules, however their t
 
   tip = Point { x: 306.5308027014067, y: 176.15258607183097 }
   blows = [Blow { style: :impact(first), time: 1.0 }, plain(tip, time: 3.403387885251671)]
-  expect grown(plate, blows, seed: 29_059).cracks.count(crack => crack.blow == 1) == 4
+  expect checked(plate, blows, seed: 29_059).cracks.count(crack => crack.blow == 1) == 4
 }
 
 test "a ray from a slanted edge takes no rays from an impact that it can't get to" {
   // The first impact's upright ray is in the way.
   blows = [plain(point(90, 2)), plain(Point { x: 132.4, y: 200.7 }, time: 10.0)]
-  pattern = grown(wedge(), blows + [plain(Point { x: 50.0, y: 200.7 }, time: 10.0)])
+  pattern = checked(wide_triangle(), blows + [plain(Point { x: 50.0, y: 200.7 }, time: 10.0)])
   expect pattern.cracks.count(crack => crack.blow == 2) == 4
 }
 
 test "a ray from beside an edge that's left out for a crack still puts a corner on that edge" {
   // The first impact's level ray is headed for the second, until the third cuts it off.
   blows = first_or_later(plain(Point { x: 132.4, y: 200.7 }), is_later: true)
-  pattern = grown(wedge(), blows + [plain(Point { x: 4e-14, y: 200.7 }), plain(point(20, 190))])
+  pattern =
+    checked(wide_triangle(), blows + [plain(Point { x: 4e-14, y: 200.7 }), plain(point(20, 190))])
   expect pattern.cracks.all(crack => crack.blow != 2 and rounded(crack.to) != (0.0, 200.7))
   expect pattern.shards.any(shard => shard.corners().any(corner => rounded(corner) == (0.0, 200.7)))
 }
@@ -402,17 +382,17 @@ test "a ray runs along a crack if it's within a millionth of a radian of it" {
   (tilt, time) = (each(0.99e-6, 1.01e-6), each(0.0, 0.1, 99.0))
   scatter = Scatter { starts: 1, grain: tilt, jitter: 0.0, branching: cracks.no_branching }
   first = Blow { style: :scatter(scatter) }
-  at = grown(pane(), [first]).cracks[0].from
-  expect grown(pane(), [first, plain(at, time: time)]).cracks.size
+  at = checked(pane(), [first]).cracks[0].from
+  expect checked(pane(), [first, plain(at, time: time)]).cracks.size
     == if tilt > 1e-6 { 6 } else { 4 }
 }
 
 test "an impact on a crack's end sends no ray along it, even if that counts as on a corner" {
   (plate, at) = (regular(each(6, 8)), each(0..6))
   first = plain(plate.corners[at], rays: 8)
-  earlier = grown(plate, [first]).cracks
+  earlier = checked(plate, [first]).cracks
   for crack in earlier {
-    added = grown(plate, [first, plain(crack.to, rays: 24, time: 9.0)]).cracks[earlier.size..]
+    added = checked(plate, [first, plain(crack.to, rays: 24, time: 9.0)]).cracks[earlier.size..]
     expect gaps_of(added, 24) == free_rays(plate, earlier, crack.to, 24)
   }
 }
