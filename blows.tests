@@ -7,7 +7,7 @@ import ./growing {
   are_free_at, checked, even_split, grown, grown_in_style, have_same_pieces, plain, sorted_areas,
 }
 import ./rules { Plate, broken_rule }
-import ./shapes { pane, point, polygon, rectangle }
+import ./shapes { pane, point, polygon, rectangle, steep_triangle }
 
 fn end_of(pattern: Pattern, index: Size) -> (Point, F64) {
   (pattern.cracks[index].to, pattern.cracks[index].stops.round_to(9))
@@ -108,8 +108,6 @@ test "no crack runs along a ray that set out alone" {
   after = checked(pane(), first + [plain(point(190, 150), time: 50.0), even_split(30, time: 60.0)])
   expect behind.cracks.count(c => c.blow == 3) == 2 and after.cracks.count(c => c.blow == 3) == 2
 }
-
-fn steep_triangle() -> Plate { Plate { corners: polygon([(0, 0), (100, 0), (100, 200)]) } }
 
 test "a later impact on a slanted edge sends rays inward only, and frees the shards between them" {
   x = each(0.1, 0.7, 33.3, 77.7)

@@ -1,7 +1,8 @@
 import random
 
+import ./growing { grown, grown_in_style, plain }
 import ./rules { Plate, broken_rule }
-import ./shapes { point, polygon, rectangle }
+import ./shapes { pane, point, polygon, rectangle, steep_triangle, wide_triangle }
 
 type Shape = square | comb | sieve | splinter | speck | distant
 
@@ -32,15 +33,15 @@ fn Shape.plate(self) -> Plate {
   }
 }
 
-fn grown(
+// Like `grown_in_style`, but at a speed that suits these shapes' size.
+fn grown_on(
   shape: Shape,
   style: Style,
   seed: Int = 1,
   speed: F64 = 1.0,
   smallest_area: F64 = 0.0,
 ) -> Pattern {
-  var rng = random.new(seed)
-  grow(Outline(shape.plate().corners, shape.plate().holes), style, edit rng, speed, smallest_area)
+  grown_in_style(shape.plate(), style, seed, speed, smallest_area)
 }
 
 type Jitter = Int where 0 <= it <= 4
@@ -54,26 +55,18 @@ test "an impact keeps the rules" (shape: Shape, seed: Int, rays: Few, rings: Few
     jitter: F64(jitter) / 4.0,
   }
 
-  expect broken_rule(shape.plate(), grown(shape, :impact(style), seed)) is none
+  expect broken_rule(shape.plate(), grown_on(shape, :impact(style), seed)) is none
 }
 
 test "eight even rays from the middle of a square hit its corners exactly" {
-  pattern = grown(:square, :impact(Impact {
-    at: point(6, 6),
-    rays: 8,
-    rings: 0,
-    jitter: 0.0,
-    branching: no_branching,
-  }))
-
+  pattern = grown_on(:square, plain(point(6, 6), rays: 8).style)
   expect pattern.cracks[1].to == point(12, 12) and pattern.shards.size == 8
   expect pattern.shards.all(shard => shard.area == 18.0 and shard.neighbors.size == 2)
 }
 
 test "without jitter, a ring joins each ray to the next at the same radius" {
   center = point(6, 6)
-  style = Impact { at: center, rays: 6, rings: 3, jitter: 0.0, branching: no_branching }
-  pattern = grown(:square, :impact(style))
+  pattern = grown_on(:square, plain(center, rays: 6, rings: 3).style)
   expect broken_rule(Shape.square.plate(), pattern) is none
 
   // The third ring's radius is 5.5, so all three fit in the square.
@@ -90,8 +83,7 @@ test "without jitter, a ring joins each ray to the next at the same radius" {
 
 test "an impact on an edge or a corner sends rays inward only" {
   (at, rays) = each((point(6, 0), 3), (point(0, 0), 1), (point(12, 12), 1))
-  pattern =
-    grown(:square, :impact(Impact { at, rays: 8, rings: 0, jitter: 0.0, branching: no_branching }))
+  pattern = grown_on(:square, plain(at, rays: 8).style)
   expect pattern.cracks.size == rays and pattern.shards.size == rays + 1
   expect broken_rule(Shape.square.plate(), pattern) is none
 }
@@ -99,17 +91,14 @@ test "an impact on an edge or a corner sends rays inward only" {
 test "an impact that misses an edge or a corner by a rounding error is taken to be on it" {
   x = 12.0 + each(-2e-15, 2e-15)
   (y, rays) = each((6.0, 4), (12.0, 2))
-  impact = Impact { at: Point { x, y }, rays: 7, rings: 0, jitter: 0.0, branching: no_branching }
-  expect x != 12.0 and grown(:square, :impact(impact)).cracks.size == rays
+  expect x != 12.0 and grown_on(:square, plain(Point { x, y }, rays: 7).style).cracks.size == rays
 }
 
 test "an impact on a slanted edge is accepted, and sends rays inward only" {
   // Doubling is exact, so each of these is right on the edge from (100, 200) to (0, 0).
   x = each(0.1, 0.2, 0.3, 0.7)
   at = Point { x, y: 2.0 * x }
-  impact = Impact { at, rays: 8, rings: 0, jitter: 0.0, branching: no_branching }
-  var rng = random.new(1)
-  pattern = grow(Outline(polygon([(0, 0), (100, 0), (100, 200)])), :impact(impact), edit rng)
+  pattern = grown(steep_triangle(), [plain(at, rays: 8)], speed: 1.0)
   expect pattern.cracks.size == 4 and pattern.shards.size == 5
   expect pattern.cracks.all(crack => (crack.from - at).length() < 1e-13)
 }
@@ -125,7 +114,7 @@ test "an impact anywhere along an edge keeps the rules, and no ray heads outward
   plate = shape.plate()
   ring = if each(true, false) { plate.corners } else { plate.holes.last() else plate.corners }
   at = ring[edge % ring.size].mix(ring[(edge + 1) % ring.size], F64(percent) / 100.0)
-  pattern = grown(shape, :impact(Impact { at, rings: 2 }), seed)
+  pattern = grown_on(shape, :impact(Impact { at, rings: 2 }), seed)
   expect broken_rule(plate, pattern) is none
 
   // A ray that headed outward would stop within rounding of its start.
@@ -139,9 +128,7 @@ test "a sliver beside the outline has its center on it" {
   // The impact just misses the edge to (0.6, 0.4), and one ray runs all the way beside it.
   corners = polygon([(1, 9), (6, 4), (7, 9)]).map(corner => corner / 10.0)
   at = Point { x: 0.1 + 1.6e-15, y: 0.9 }
-  impact = Impact { at, rays: 8, jitter: 0.0, branching: no_branching }
-  var rng = random.new(1)
-  shards = grow(Outline(corners), :impact(impact), edit rng).shards
+  shards = grown(Plate { corners }, [plain(at, rays: 8, rings: 7)], speed: 1.0).shards
   expect shards.any(shard => shard.area < 1e-15 and shard.corners().any(corner => corner.y < 0.41))
   for shard in shards {
     expect 0.1 <= shard.center.x <= 0.7 and 0.4 <= shard.center.y <= 0.9
@@ -151,7 +138,7 @@ test "a sliver beside the outline has its center on it" {
 test "an impact that misses the material is refused" {
   barely = each(Point { x: 12.0 + 1e-13, y: 1.0 }, Point { x: 2.0 + 1e-13, y: 3.0 })
   at = each(point(3, 3), point(13, 1), Point { x: 1e300, y: 0.0 }, barely)
-  expect grown(:sieve, :impact(Impact { at })) fails :impact_outside
+  expect grown_on(:sieve, :impact(Impact { at })) fails :impact_outside
 }
 
 test "an impact's settings are checked" {
@@ -163,12 +150,12 @@ test "an impact's settings are checked" {
     (Impact { ..good, jitter: 1.5 }, "jitter"),
   )
 
-  expect grown(:square, :impact(style)) fails :bad_setting(wrong) and wrong == name
+  expect grown_on(:square, :impact(style)) fails :bad_setting(wrong) and wrong == name
 }
 
 test "speed scales the times, and nothing else" {
   style = Style.impact(Impact { at: point(1, 1) })
-  (slow, fast) = (grown(:comb, style), grown(:comb, style, speed: 4.0))
+  (slow, fast) = (grown_on(:comb, style), grown_on(:comb, style, speed: 4.0))
   expect fast.duration == slow.duration / 4.0
   expect fast.cracks
     == slow.cracks.map(c => Crack { ..c, starts: c.starts / 4.0, stops: c.stops / 4.0 })
@@ -177,7 +164,7 @@ test "speed scales the times, and nothing else" {
 
 test "a speed that gives no usable times is refused" {
   speed = each(0.0, -1.0, F64.nan(), F64.infinity(), 1e-320, 1e308)
-  expect grown(:square, :impact(Impact { at: point(1, 1) }), speed: speed) fails :bad_setting(
+  expect grown_on(:square, :impact(Impact { at: point(1, 1) }), speed: speed) fails :bad_setting(
     "speed"
   )
 }
@@ -197,13 +184,13 @@ test "scattered starts keep the rules" (
   jitter: Jitter,
 ) {
   style = Scatter { starts: 2 * starts, stagger: F64(stagger), jitter: F64(jitter) / 4.0 }
-  pattern = grown(shape, :scatter(style), seed)
+  pattern = grown_on(shape, :scatter(style), seed)
   expect broken_rule(shape.plate(), pattern) is none
   expect pattern.cracks.count(crack => crack.kind == :primary) == 4 * starts
 }
 
 test "without jitter, scattered cracks follow the grain, and each start adds a shard" {
-  pattern = grown(:square, :scatter(Scatter {
+  pattern = grown_on(:square, :scatter(Scatter {
     starts: 20,
     grain: F64(45).to_radians(),
     jitter: 0.0,
@@ -217,12 +204,13 @@ test "without jitter, scattered cracks follow the grain, and each start adds a s
 
 test "stagger spreads the starts over time" {
   // Four starts on an area of 144 have a spacing of 6.
-  pattern = grown(:square, :scatter(Scatter { starts: 4, stagger: 2.0, branching: no_branching }))
+  pattern =
+    grown_on(:square, :scatter(Scatter { starts: 4, stagger: 2.0, branching: no_branching }))
   expect pattern.cracks.map(crack => crack.starts) == [0.0, 0.0, 3.0, 3.0, 6.0, 6.0, 9.0, 9.0]
 }
 
 test "with no starts, the outline is one shard that's free from the beginning" {
-  pattern = grown(:sieve, :scatter(Scatter { starts: 0 }))
+  pattern = grown_on(:sieve, :scatter(Scatter { starts: 0 }))
   expect pattern.cracks.is_empty() and pattern.duration == 0.0
   expect pattern.shards is [whole] and whole.holes.size == 3 and whole.freed_at == 0.0
 }
@@ -265,23 +253,19 @@ test "a scatter's settings are checked" {
     (Scatter { jitter: F64.nan() }, "jitter"),
   )
 
-  expect grown(:square, :scatter(style)) fails :bad_setting(wrong) and wrong == name
+  expect grown_on(:square, :scatter(style)) fails :bad_setting(wrong) and wrong == name
 }
 
 test "the same random numbers give the same pattern, and others don't" {
   style = Style.scatter(Scatter { starts: 10 })
-  expect grown(:comb, style, 5) == grown(:comb, style, 5)
-  expect grown(:comb, style, 5) != grown(:comb, style, 6)
+  expect grown_on(:comb, style, 5) == grown_on(:comb, style, 5)
+  expect grown_on(:comb, style, 5) != grown_on(:comb, style, 6)
 }
 
 test "without jitter, the seed only changes an impact through its forks" {
   forking = Impact { at: point(150, 120), jitter: 0.0 }
   (impact, are_same) = each((Impact { ..forking, branching: no_branching }, true), (forking, false))
-  patterns = [1, 2].map(seed => {
-    var rng = random.new(seed)
-    grow(Outline(rectangle(0, 0, 400, 300)), :impact(impact), edit rng, 100.0)
-  })
-
+  patterns = [1, 2].map(seed => grown_in_style(pane(), :impact(impact), seed))
   expect (patterns[0] == patterns[1]) == are_same
 }
 
@@ -291,13 +275,15 @@ test "splitting keeps the rules, and gives just the pieces asked for" (
   pieces: Few,
   jitter: Jitter,
 ) {
-  pattern = grown(shape, :split(Split { pieces: 1 + 3 * pieces, jitter: F64(jitter) / 4.0 }), seed)
+  pattern =
+    grown_on(shape, :split(Split { pieces: 1 + 3 * pieces, jitter: F64(jitter) / 4.0 }), seed)
   expect broken_rule(shape.plate(), pattern) is none and pattern.shards.size == 1 + 3 * pieces
 }
 
 test "one more piece comes from splitting the largest" (shape: Shape, seed: Int, pieces: Few) {
-  areas = grown(shape, :split(Split { pieces: 1 + pieces }), seed).shards.map(s => s.area).sorted()
-  after = grown(shape, :split(Split { pieces: 2 + pieces }), seed).shards.map(s => s.area)
+  areas =
+    grown_on(shape, :split(Split { pieces: 1 + pieces }), seed).shards.map(s => s.area).sorted()
+  after = grown_on(shape, :split(Split { pieces: 2 + pieces }), seed).shards.map(s => s.area)
 
   // A piece gets new corners from its neighbor's crack, so its area is rounded differently.
   total = areas.sum()
@@ -306,13 +292,13 @@ test "one more piece comes from splitting the largest" (shape: Shape, seed: Int,
 }
 
 test "without jitter, a square splits into a checkerboard" {
-  shards = grown(:square, :split(Split { pieces: 16, jitter: 0.0 })).shards
+  shards = grown_on(:square, :split(Split { pieces: 16, jitter: 0.0 })).shards
   expect shards.all(shard => shard.area == 9.0)
   expect shards.sum(shard => shard.neighbors.size) == 2 * 24
 }
 
 test "each split starts when the one before it has stopped" {
-  cracks = grown(:comb, :split(Split { pieces: 9 })).cracks
+  cracks = grown_on(:comb, :split(Split { pieces: 9 })).cracks
   for i in 2..cracks.size by 2 {
     expect cracks[i].starts == max(cracks[i - 2].stops, cracks[i - 1].stops)
   }
@@ -326,8 +312,8 @@ test "a piece is split even if no cut through its center is clear of its holes" 
 }
 
 test "a split's settings are checked" {
-  expect grown(:square, :split(Split { pieces: 0 })) fails :bad_setting("pieces")
-  expect grown(:square, :split(Split { jitter: -0.1 })) fails :bad_setting("jitter")
+  expect grown_on(:square, :split(Split { pieces: 0 })) fails :bad_setting("pieces")
+  expect grown_on(:square, :split(Split { jitter: -0.1 })) fails :bad_setting("jitter")
 }
 
 test "splitting gives up on pieces that are too small for floats" {
@@ -353,14 +339,14 @@ test "forks keep the rules at any angle" (
     Style.impact(Impact { at: shape.place(point(1, 1)), rays: 5, rings: 2, branching }),
   )
 
-  pattern = grown(shape, style, seed)
+  pattern = grown_on(shape, style, seed)
   expect broken_rule(shape.plate(), pattern) is none
   expect pattern.cracks.all(crack => crack.kind != :fork or crack.generation <= generations)
 }
 
 test "forks come at the rate and the angle that were asked for, on both sides" {
   branching = Branching { rate: 40.0, angle: 0.5, generations: 1 }
-  cracks = grown(:square, :scatter(Scatter { starts: 1, jitter: 0.0, branching })).cracks
+  cracks = grown_on(:square, :scatter(Scatter { starts: 1, jitter: 0.0, branching })).cracks
 
   // The one start's two cracks cross the square, which is one spacing.
   turns = cracks.filter_map(fork => {
@@ -383,7 +369,8 @@ test "branching's settings are checked" {
     (Branching { ..good, generations: -1 }, "branching.generations"),
   )
 
-  expect grown(:square, :scatter(Scatter { branching })) fails :bad_setting(wrong) and wrong == name
+  expect grown_on(:square, :scatter(Scatter { branching })) fails :bad_setting(wrong)
+    and wrong == name
 }
 
 test "a smallest area keeps the rules at any scale" (
@@ -403,10 +390,10 @@ test "a smallest area keeps the rules at any scale" (
     Style.split(Split { pieces: 20, jitter: F64(jitter) / 4.0 }),
   )
 
-  without = grown(shape, style, seed)
+  without = grown_on(shape, style, seed)
   areas = without.shards.map(shard => shard.area).sorted()
   smallest_area = areas[rank * (areas.size - 1) / 100]
-  pattern = grown(shape, style, seed, 1.0, smallest_area)
+  pattern = grown_on(shape, style, seed, 1.0, smallest_area)
   expect rules.broken_with_smallest(shape.plate(), pattern, without, smallest_area) is none
 }
 
@@ -453,17 +440,6 @@ fn fingerprint(pattern: Pattern) -> u64 {
   hash
 }
 
-test "a seed gives the pattern that it always has, to the last digit" {
-  (style, expected) = each(
-    (Style.scatter(Scatter {}), u64(2487077930244434923)),
-    (Style.impact(Impact { at: point(150, 120) }), u64(9230257015003217982)),
-    (Style.split(Split {}), u64(16215221238372835077)),
-  )
-
-  var rng = random.new(7)
-  expect fingerprint(grow(Outline(rectangle(0, 0, 400, 300)), style, edit rng, 100.0)) == expected
-}
-
 test "the default styles give the patterns and the neighbors that they always have" {
   (style, expected) = each(
     (Style.scatter(Scatter {}), u64(2756057633007021962)),
@@ -473,8 +449,7 @@ test "the default styles give the patterns and the neighbors that they always ha
 
   var hash: u64 = 0
   for seed in 1..=100 {
-    var rng = random.new(seed)
-    pattern = grow(Outline(rectangle(0, 0, 400, 300)), style, edit rng, 100.0)
+    pattern = grown_in_style(pane(), style, seed)
     hash = hash *% 1_000_003 +% fingerprint(pattern)
     for shard in pattern.shards {
       for neighbor in shard.neighbors { hash = hash *% 1_000_003 +% u64(neighbor) }
@@ -487,7 +462,6 @@ test "the default styles give the patterns and the neighbors that they always ha
 test "impacts on a slanted edge and on a crack's end give the same patterns, to the last digit" {
   (smallest_area, shard_count, expected) =
     each((0.0, 1_934, u64(3408894840574957586)), (10.0, 1_721, u64(7105508369170991343)))
-  triangle = Outline(polygon([(0, 0), (400, 0), (0, 300)]))
   blows = [
     Blow { style: :impact(Impact { at: Point { x: 132.4, y: 200.7 } }) },
     Blow { style: :impact(Impact { at: Point { x: 300.4, y: 74.7 } }), time: 10.0 },
@@ -495,10 +469,9 @@ test "impacts on a slanted edge and on a crack's end give the same patterns, to 
 
   var patterns = List<Pattern>(), hash: u64 = 0
   for seed in 1..=20 {
-    var first = random.new(seed), again = random.new(seed)
-    earlier = grow_blows(triangle, blows, edit first, 100.0).cracks
+    earlier = grown(wide_triangle(), blows, seed).cracks
     third = Blow { style: :impact(Impact { at: earlier[earlier.size - 1].to }), time: 20.0 }
-    pattern = grow_blows(triangle, blows + [third], edit again, 100.0, smallest_area)
+    pattern = grown(wide_triangle(), blows + [third], seed, smallest_area: smallest_area)
     hash = hash *% 1_000_003 +% fingerprint(pattern)
     patterns.push(pattern)
   }

@@ -6,7 +6,7 @@ import ./cracks { Blow, Crack, Impact, Point, Scatter }
 import ./geometry/plane
 import ./growing { are_free_at, checked, even_split, plain, sorted_areas, sorted_piece_areas }
 import ./rules { Plate }
-import ./shapes { pane, point, polygon, rectangle }
+import ./shapes { pane, point, polygon, rectangle, wide_triangle }
 
 fn rounded(at: Point) -> (F64, F64) { (at.x.round_to(3), at.y.round_to(3)) }
 
@@ -247,8 +247,6 @@ test "an impact that's on two edges but not on their corner sends no ray along e
   pattern = checked(plate, first_or_later(plain(at, rays: 8), each(false, true)))
   expect pattern.cracks.all(crack => (crack.to - at).length() < 1e-14)
 }
-
-fn wide_triangle() -> Plate { Plate { corners: polygon([(0, 0), (400, 0), (0, 300)]) } }
 
 test "an impact where a crack meets the outline sends rays along neither" {
   pattern = checked(pane(), [plain(point(100, 100)), plain(point(100, 0), rays: 8, time: 10.0)])

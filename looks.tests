@@ -5,13 +5,14 @@ import math { pi, tau }
 import random
 
 import ./cracks { Branching, Crack, Impact, Outline, Pattern, Point, Scatter, Split, Style }
+import ./growing { grown_in_style }
+import ./rules { Plate }
 import ./shapes { point, polygon, rectangle }
 
 const center = Point { x: 6.0, y: 6.0 }
 
-fn grown(style: Style, seed: Int = 1, speed: F64 = 1.0) -> Pattern {
-  var rng = random.new(seed)
-  cracks.grow(Outline(rectangle(0, 0, 12, 12)), style, edit rng, speed)
+fn on_square(style: Style, seed: Int = 1, speed: F64 = 1.0) -> Pattern {
+  grown_in_style(Plate { corners: rectangle(0, 0, 12, 12) }, style, seed, speed)
 }
 
 fn run_of(crack: Crack) -> Point { crack.to - crack.from }
@@ -39,7 +40,7 @@ test "primary cracks grow at the given speed, forks at 0.9 of it, and rings at 0
   speed = each(1.0, 7.0)
   style =
     each(Style.scatter(Scatter { starts: 5 }), :impact(Impact { at: center }), :split(Split {}))
-  for crack in grown(style, seed, speed).cracks {
+  for crack in on_square(style, seed, speed).cracks {
     share = match crack.kind {
       :primary => 1.0
       :fork => 0.9
@@ -58,7 +59,7 @@ test "forks go on for just as many generations as were asked for" {
     Style.impact(Impact { at: center, rays: 3, rings: 0, branching }),
   )
 
-  expect grown(style).cracks.map(crack => crack.generation).max() == generations
+  expect on_square(style).cracks.map(crack => crack.generation).max() == generations
 }
 
 test "a fork forks as often as a primary crack, per spacing or per reach" {
@@ -75,7 +76,7 @@ test "a fork forks as often as a primary crack, per spacing or per reach" {
   )
 
   // It measures the gap before each crack's first fork, on cracks that are at least two gaps long.
-  all = grown(style).cracks
+  all = on_square(style).cracks
   generation = each(0, 1)
   var gaps = Map<Size, F64>()
   for fork in all {
@@ -94,7 +95,14 @@ test "a fork forks as often as a primary crack, per spacing or per reach" {
 test "a crack goes on forking, at uneven gaps, for as far as it runs" {
   // The one ray that heads inward runs along the diagonal, which is the reach.
   branching = Branching { rate: 40.0, angle: 1.0 }
-  all = grown(:impact(Impact { at: point(0, 0), rays: 8, rings: 0, jitter: 0.0, branching })).cracks
+  all = on_square(:impact(Impact {
+    at: point(0, 0),
+    rays: 8,
+    rings: 0,
+    jitter: 0.0,
+    branching,
+  })).cracks
+
   mean_gap = point(12, 12).length() / 40.0
   var gaps = List<F64>()
   for index, crack in all {
@@ -115,7 +123,7 @@ test "jitter varies a fork's angle, to either side" {
   jitter = each(0.5, 1.0)
   (angle, leeway) = each((1.0, 1.0), (pi - 0.5, 0.5))
   branching = Branching { rate: 20.0, angle, generations: 1 }
-  all = grown(
+  all = on_square(
     each(
       Style.scatter(Scatter { starts: 5, jitter, branching }),
       Style.impact(Impact { at: center, rings: 0, jitter, branching }),
@@ -130,7 +138,7 @@ test "jitter varies a fork's angle, to either side" {
 
 // The direction of one of each start's two cracks.
 fn scattered_directions(grain: F64, jitter: F64) -> List<F64> {
-  all = grown(:scatter(Scatter {
+  all = on_square(:scatter(Scatter {
     starts: 1200,
     grain,
     jitter,
@@ -157,12 +165,12 @@ test "at half jitter, a scatter's cracks stray half as far from the grain" {
 test "jitter turns an impact, and makes the gaps between its rays uneven" {
   jitter = each(0.5, 1.0)
   impact = Impact { at: center, rays: 400, rings: 0, jitter, branching: cracks.no_branching }
-  rays = grown(:impact(impact)).cracks
+  rays = on_square(:impact(impact)).cracks
   gaps = List.filled_by(399, i => turn(run_of(rays[i]), run_of(rays[i + 1])) / tau * 400.0)
   expect fill(gaps, 1.0 - 0.9 * jitter, 1.0 + 0.9 * jitter)
 
   firsts = List.filled_by(400, seed => {
-    direction_of(grown(:impact(Impact { ..impact, rays: 8 }), seed).cracks[0]) / tau * 8.0
+    direction_of(on_square(:impact(Impact { ..impact, rays: 8 }), seed).cracks[0]) / tau * 8.0
   })
 
   expect fill(firsts, -0.45 * jitter, 1.45 * jitter)
@@ -170,7 +178,7 @@ test "jitter turns an impact, and makes the gaps between its rays uneven" {
 
 test "rings are closer together near the impact" {
   impact = Impact { at: center, rays: 8, rings: 5, jitter: 0.0, branching: cracks.no_branching }
-  rings = grown(:impact(impact)).cracks.filter(crack => crack.parent == 1)
+  rings = on_square(:impact(impact)).cracks.filter(crack => crack.parent == 1)
   radii = [0.0] + rings.map(ring => (ring.from - center).length())
   gaps = List.filled_by(5, i => radii[i + 1] - radii[i])
   expect rings.size == 5 and every i in 1..5 { gaps[i] > 1.05 * gaps[i - 1] }
@@ -179,7 +187,7 @@ test "rings are closer together near the impact" {
 test "jitter leaves out some ring cracks, and moves and tilts the rest" {
   jitter = each(0.5, 1.0)
   impact = Impact { at: center, rays: 400, rings: 1, jitter, branching: cracks.no_branching }
-  rings = grown(:impact(impact)).cracks.filter(crack => crack.kind == :ring)
+  rings = on_square(:impact(impact)).cracks.filter(crack => crack.kind == :ring)
   expect (F64(400 - rings.size) - 120.0 * jitter).abs() < 36.0
 
   places = rings.map(ring => 2.0 * ((ring.from - center).length() / center.length()).pow(2.0 / 3.0))
@@ -189,14 +197,14 @@ test "jitter leaves out some ring cracks, and moves and tilts the rest" {
 }
 
 test "forks send out rings too, and nothing leaves a ring" {
-  all = grown(:impact(Impact { at: center })).cracks
+  all = on_square(:impact(Impact { at: center })).cracks
   links = Set.of(all.filter_map(crack => "{all[try crack.parent].kind} to {crack.kind}"))
   expect links.keys().sorted()
     == ["fork to fork", "fork to ring", "primary to fork", "primary to ring"]
 }
 
 test "without jitter, forks send out their ring cracks at the same radii as rays" {
-  all = grown(:impact(Impact { at: center, rings: 4, jitter: 0.0 })).cracks
+  all = on_square(:impact(Impact { at: center, rings: 4, jitter: 0.0 })).cracks
   rings = all.filter(crack => crack.kind == :ring)
   expect rings.any(ring => ring.generation > 1)
   expect Set.of(rings.map(ring => (ring.from - center).length().to_fixed(5))).size == 4
@@ -277,7 +285,7 @@ test "no setting depends on the outline's size" {
 
   var rng = random.new(1)
   outline = Outline(rectangle(0, 0, 12, 12).map(corner => corner * scale))
-  (plain, scaled) = (grown(style).cracks, cracks.grow(outline, scaled_style, edit rng).cracks)
+  (plain, scaled) = (on_square(style).cracks, cracks.grow(outline, scaled_style, edit rng).cracks)
   expect plain.size == scaled.size
   for i, crack in plain { expect (scaled[i].to / scale - crack.to).length() < 1e-6 }
 }

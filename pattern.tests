@@ -29,7 +29,7 @@ fn Fork.branch(self) -> Branch {
 }
 
 // Leaves out the starts that aren't well inside the plate.
-fn grown(plate: Plate, starts: [Start]) -> Pattern {
+fn from_starts(plate: Plate, starts: [Start]) -> Pattern {
   outline = Outline(plate.corners, plate.holes)
   rim = outline.spans()
   var growth = Growth(outline, F64(starts.size))
@@ -65,7 +65,7 @@ fn notched() -> Plate {
 }
 
 fn tee() -> Pattern {
-  grown(square(), [
+  from_starts(square(), [
     Start { x: 4, y: 2, slope: :upright, time: 0 },
     Start { x: 9, y: 3, slope: :level, time: 1 },
   ])
@@ -108,13 +108,13 @@ test "a tip moves steadily from its start to its stop" {
 // On so small a grid, cracks keep arriving together, hitting corners and lining up.
 test "the rules hold when everything coincides" (starts: List<Start>) {
   plate = each(square(), notched())
-  expect broken_rule(plate, grown(plate, starts)) is none
+  expect broken_rule(plate, from_starts(plate, starts)) is none
 }
 
 test "three cracks that all but meet leave a shard that's too small to measure" {
   down = Fork { distance: 1, slope: :upright, is_reversed: true, is_slow: false }
   forks = [down, Fork { ..down, slope: :rising }].list()
-  pattern = grown(notched(), [Start { x: 1, y: 10, slope: :falling, time: 0, forks }])
+  pattern = from_starts(notched(), [Start { x: 1, y: 10, slope: :falling, time: 0, forks }])
   expect pattern.shards.map(shard => shard.area) == [0.0, 119.5]
   expect broken_rule(notched(), pattern) is none
 }
@@ -184,7 +184,7 @@ test "the check of the rules notices a shard that has slid by a billionth" {
 test "forks that all but coincide are listed in order, though their times round the other way" {
   shallow = Fork { distance: 4, slope: :shallow, is_reversed: false, is_slow: false }
   forks = [shallow, Fork { ..shallow, slope: :rising }].list()
-  pattern = grown(square(), [Start { x: 1, y: 4, slope: :falling, time: 0, forks }])
+  pattern = from_starts(square(), [Start { x: 1, y: 4, slope: :falling, time: 0, forks }])
   expect pattern.cracks.map(crack => crack.starts) == pattern.cracks.map(c => c.starts).sorted()
   expect broken_rule(square(), pattern) is none
 }

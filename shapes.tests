@@ -12,3 +12,7 @@ pub fn rectangle(left: Int, bottom: Int, right: Int, top: Int) -> List<Point> {
 }
 
 pub fn pane() -> Plate { Plate { corners: rectangle(0, 0, 400, 300) } }
+
+pub fn steep_triangle() -> Plate { Plate { corners: polygon([(0, 0), (100, 0), (100, 200)]) } }
+
+pub fn wide_triangle() -> Plate { Plate { corners: polygon([(0, 0), (400, 0), (0, 300)]) } }
