@@ -10,8 +10,10 @@ pub module
 import random { Rng }
 
 import ./geometry/exact
+import ./neighbors { neighbor_limit }
 import ./outline as outlines
 import ./pattern as patterns
+import ./promises
 import ./route
 import ./schedule
 import ./styles/forking
@@ -59,22 +61,22 @@ pub fn grow(
   smallest_area: F64 = 0.0,
 ) -> Pattern fails GrowError uses nothing {
   claim if succeeds {
-    patterns.start_in_order(result.cracks) and patterns.areas_add_up(result, outline)
+    promises.start_in_order(result.cracks) and patterns.areas_add_up(result, outline)
   }
 
   claim if succeeds {
-    patterns.are_mutual(result.shards) and patterns.are_in_order(result.shards)
+    promises.are_mutual(result.shards) and promises.are_in_order(result.shards)
   }
 
   claim if succeeds {
-    every shard in result.shards { patterns.is_closed(shard) }
+    every shard in result.shards { promises.is_closed(shard) }
   }
 
   claim if succeeds {
-    patterns.list_their_neighbors(result.shards, 1e-8 * (outline.bounds.diagonal() * outline.step))
+    promises.list_their_neighbors(result.shards, 1e-8 * (outline.bounds.diagonal() * outline.step))
   }
 
-  claim if succeeds { patterns.are_big_enough(result.shards, smallest_area) }
+  claim if succeeds { promises.are_big_enough(result.shards, smallest_area) }
 
   grow_blows(outline, [Blow { style }], edit rng, speed, smallest_area) catch BlowError(refusal) {
     fail refusal.problem
@@ -95,29 +97,29 @@ pub fn grow_blows(
   smallest_area: F64 = 0.0,
 ) -> Pattern fails GrowError | BlowError uses nothing {
   claim if succeeds {
-    patterns.start_in_order(result.cracks) and patterns.areas_add_up(result, outline)
+    promises.start_in_order(result.cracks) and patterns.areas_add_up(result, outline)
   }
 
   claim if succeeds {
-    patterns.are_mutual(result.shards) and patterns.are_in_order(result.shards)
+    promises.are_mutual(result.shards) and promises.are_in_order(result.shards)
   }
 
   claim if succeeds {
-    every shard in result.shards { patterns.is_closed(shard) }
+    every shard in result.shards { promises.is_closed(shard) }
   }
 
   claim if succeeds {
-    patterns.list_their_neighbors(result.shards, 1e-8 * (outline.bounds.diagonal() * outline.step))
+    promises.list_their_neighbors(result.shards, 1e-8 * (outline.bounds.diagonal() * outline.step))
   }
 
-  claim if succeeds { patterns.are_big_enough(result.shards, smallest_area) }
+  claim if succeeds { promises.are_big_enough(result.shards, smallest_area) }
 
   // The times have to fit in floats, without overflowing or vanishing.
   scale = patterns.Scale { length: outline.step, time: outline.step / speed }
   settings.check("speed", scale.time >= F64.smallest_normal() and scale.time.is_finite())
   settings.check("smallest_area", smallest_area >= 0.0 and smallest_area.is_finite())
   growth = schedule.grow(blows, outline, speed, edit rng)
-  pattern = patterns.read(growth, scale, patterns.corner_length(outline), smallest_area)
+  pattern = patterns.read(growth, scale, neighbor_limit(outline), smallest_area)
   settings.check("speed", pattern.duration.is_finite())
   if not patterns.areas_add_up(pattern, outline) { panic("the shards' areas add up") }
   pattern

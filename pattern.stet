@@ -10,7 +10,12 @@ import ./geometry/exact { Point }
 import ./geometry/plane { Mass, slack }
 import ./growth { Growth }
 import ./mesh { Mesh }
+import ./neighbors { neighbors_of }
 import ./outline { Outline }
+import ./promises {
+  are_big_enough, are_in_order, are_mutual, is_closed, is_ring, list_their_neighbors, lists, rises,
+  start_in_order,
+}
 import ./route { CrackKind }
 
 // A straight crack. Its tip leaves `from` at the time `starts`, and stops at `to` at the time
@@ -94,17 +99,14 @@ pub data Scale { length: F64, time: F64 }
 
 type Region { face: Face, mass: Mass, freed_at: F64 }
 
-// Shards that share no more than this only meet at a corner, as far as rounding lets anyone tell.
-// Directions are rounded by under 1e-9, and cracks that aim for one point miss by a few times that.
-pub fn corner_length(outline: Outline) -> F64 { 1e-8 * (outline.bounds.diagonal() * outline.step) }
-
-// Reads the pattern from a growth that has run to its end.
-pub fn read(growth: Growth, scale: Scale, corner: F64, smallest_area: F64) -> Pattern {
+// Reads the pattern from a growth that has run to its end. Two shards are neighbors if the length
+// that they share is over `neighbor_limit`.
+pub fn read(growth: Growth, scale: Scale, neighbor_limit: F64, smallest_area: F64) -> Pattern {
   claim if scale.time > 0.0 { start_in_order(result.cracks) }
   claim are_mutual(result.shards) and are_in_order(result.shards)
   claim every shard in result.shards { is_closed(shard) }
   claim every shard in result.shards { follows(shard, growth.mesh, scale.length) }
-  claim list_their_neighbors(result.shards, corner)
+  claim list_their_neighbors(result.shards, neighbor_limit)
   claim are_big_enough(result.shards, smallest_area)
 
   cracks = List.filled_by(
@@ -122,7 +124,10 @@ pub fn read(growth: Growth, scale: Scale, corner: F64, smallest_area: F64) -> Pa
   for crack in cracks { duration = max(duration, crack.stops) }
   regions = regions_of(growth, scale, smallest_area)
   var shards = link(growth.mesh, regions, scale.length)
-  for index, neighbors in take neighbors_of(shards, corner) { shards[index].neighbors = neighbors }
+  for index, neighbors in take neighbors_of(shards, neighbor_limit) {
+    shards[index].neighbors = neighbors
+  }
+
   Pattern { cracks, shards, seams: seams_of(growth, regions, scale), duration }
 }
 
@@ -134,10 +139,6 @@ pub fn areas_add_up(pattern: Pattern, outline: Outline) -> Bool {
     outline.perimeter * outline.step + pattern.cracks.sum(crack => (crack.to - crack.from).length())
   area = outline.area * outline.step * outline.step
   (pattern.shards.sum(shard => shard.area) - area).abs() <= drift * length
-}
-
-pub spec fn start_in_order(cracks: [Crack]) -> Bool {
-  every i in 1..cracks.size { not cracks[i].starts < cracks[i - 1].starts }
 }
 
 proof fn scaling_keeps_order(a: F64, b: F64, scale: F64) {
@@ -250,86 +251,6 @@ fn cracked_at(growth: Growth, half: Size, scale: Scale) -> F64 {
   growth.time_at(growth.mesh.track_of(half), growth.mesh.edge_end(half)) * scale.time
 }
 
-pub spec fn are_in_order(shards: [Shard]) -> Bool {
-  every i in 1..shards.size { not shards[i].freed_at < shards[i - 1].freed_at }
-}
-
-// Whether no shard is under the smallest area, within rounding, unless it's the only one.
-pub spec fn are_big_enough(shards: [Shard], smallest_area: F64) -> Bool {
-  shards.size == 1 or every shard in shards { not shard.area < smallest_area * (1.0 - 1e-11) }
-}
-
-pub spec fn is_closed(shard: Shard) -> Bool {
-  is_ring(shard.outline) and every hole in shard.holes { is_ring(hole) }
-}
-
-// Whether each edge begins exactly where the one before it ends, and the first where the last does.
-spec fn is_ring(edges: [Edge]) -> Bool {
-  edges.size > 0
-    and identical(edges[edges.size - 1].to, edges[0].from)
-    and every i in 1..edges.size { identical(edges[i - 1].to, edges[i].from) }
-}
-
-// An edge names a neighbor just when it names a crack. That neighbor is another shard, which lists
-// the edge too.
-pub spec fn are_mutual(shards: [Shard]) -> Bool {
-  every index, shard in shards {
-    every edge: Edge {
-      if lists(shard, edge) { is_mirrored(shards, index, edge) }
-    }
-  }
-}
-
-spec fn lists(shard: Shard, edge: Edge) -> Bool {
-  (any listed in shard.outline { identical(listed, edge) }) or any hole in shard.holes {
-    any listed in hole { identical(listed, edge) }
-  }
-}
-
-spec fn is_mirrored(shards: [Shard], index: Int, edge: Edge) -> Bool {
-  neighbor = edge.neighbor else return edge.crack is none
-  edge.crack is not none and neighbor != index and neighbor < shards.size and any other: Edge {
-    lists(shards[neighbor], other) and mirrors(other, index, edge)
-  }
-}
-
-// Whether `other` runs back along the edge, and names the same crack and the edge's own shard.
-spec fn mirrors(other: Edge, index: Int, edge: Edge) -> Bool {
-  identical(other.from, edge.to)
-    and identical(other.to, edge.from)
-    and other.crack == edge.crack
-    and other.neighbor is some(named)
-    and named == index
-}
-
-// Whether each shard lists just those that it shares more than `limit` with, each once, from the
-// lowest up. Both go by the lower one's edges, so each lists the other.
-pub spec fn list_their_neighbors(shards: [Shard], limit: F64) -> Bool {
-  every index, shard in shards {
-    rises(shard.neighbors, shards.size) and every other in 0..shards.size {
-      shard.neighbors.has(other)
-        == share_more_than(shards, min(index, other), max(index, other), limit)
-    }
-  }
-}
-
-spec fn share_more_than(shards: [Shard], lower: Int, higher: Int, limit: F64) -> Bool {
-  0 <= lower < higher < shards.size
-    and length_beside(shards[lower].outline + shards[lower].holes.flatten(), higher) is some(length)
-    and length > limit
-}
-
-// The total length of the edges that have a shard across them, or none if none has.
-spec fn length_beside(edges: [Edge], shard: Int) -> F64? {
-  last = edges.last() else return none
-  before = length_beside(edges[..edges.size - 1], shard)
-  if last.neighbor is some(across) and across == shard {
-    (before else 0.0) + (last.to - last.from).length()
-  } else {
-    before
-  }
-}
-
 // Whether each edge is one of the mesh's, and names the crack that it's on there, if any.
 spec fn follows(shard: Shard, mesh: Mesh, length: F64) -> Bool {
   every edge: Edge {
@@ -416,73 +337,6 @@ fn ring_of(mesh: Mesh, halves: [Size], owners: [Size?], length: F64) -> List<Edg
   claim if faces.is_closed(mesh, halves) { is_ring(result) }
 
   halves.map(half => edge_of(mesh, half, owners, length))
-}
-
-// Each pair is measured once, so rounding can't make its two shards disagree.
-fn neighbors_of(shards: [Shard], limit: F64) -> List<List<Size>> {
-  claim result.size == shards.size
-  claim every index, list in result {
-    rises(list, shards.size) and every other in 0..shards.size {
-      list.has(other) == share_more_than(shards, min(index, other), max(index, other), limit)
-    }
-  }
-
-  var lists = List.filled(shards.size, List<Size>())
-  for lower, shard in shards {
-    invariant every index, list in lists {
-      rises(list, if index < lower { shards.size } else { lower })
-        and every other in 0..shards.size {
-          list.has(other)
-            == (min(index, other) < lower
-              and share_more_than(shards, min(index, other), max(index, other), limit))
-        }
-    }
-
-    highers = neighbors_above(shard, lower, limit)
-    spec before = lists
-    for done, higher in highers {
-      invariant every other in highers[..done] { other < shards.size }
-      invariant every index, list in lists {
-        list == if highers[..done].has(index) { before[index] + [lower] } else { before[index] }
-      }
-
-      lists[higher].push(lower)
-    }
-
-    prove every higher in highers { lower < higher < shards.size and lists[higher].size > 0 }
-
-    lists[lower].extend(highers)
-  }
-
-  lists
-}
-
-// A shard's neighbors that come after it, from the lowest up.
-fn neighbors_above(shard: Shard, index: Size, limit: F64) -> List<Size> {
-  claim every i in 1..result.size { result[i - 1] < result[i] }
-  claim every other: Size {
-    result.has(other)
-      == (index < other
-        and length_beside(shard.outline + shard.holes.flatten(), other) is some(length)
-        and length > limit)
-  }
-
-  var lengths = lengths_by_neighbor(shard.outline + shard.holes.flatten())
-  lengths.retain((other, length) => index < other and length > limit)
-  lengths.keys().sorted()
-}
-
-fn lengths_by_neighbor(edges: [Edge]) -> Map<Size, F64> {
-  claim every other: Size { identical(result.get(other), length_beside(edges, other)) }
-
-  var lengths = Map<Size, F64>()
-  for edge in edges {
-    if edge.neighbor is some(other) {
-      lengths.get_or_insert(other, 0.0) += (edge.to - edge.from).length()
-    }
-  }
-
-  lengths
 }
 
 fn region_of(growth: Growth, take face: Face, scale: Scale) -> Region {

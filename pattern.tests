@@ -1,5 +1,6 @@
 import ./geometry/exact { Lattice, Line, Position }
 import ./growth { Branch }
+import ./neighbors { neighbor_limit }
 import ./rules { Plate, broken_rule }
 import ./shapes { point, polygon, rectangle }
 
@@ -52,7 +53,7 @@ fn from_starts(plate: Plate, starts: [Start]) -> Pattern {
   }
 
   growth.run(F64.infinity())
-  read(growth, Scale { length: outline.step, time: outline.step }, corner_length(outline), 0.0)
+  read(growth, Scale { length: outline.step, time: outline.step }, neighbor_limit(outline), 0.0)
 }
 
 fn square() -> Plate { Plate { corners: rectangle(0, 0, 12, 12) } }

@@ -40,11 +40,6 @@ spec fn hold_each_once(pieces: [Piece], count: Int) -> Bool {
     }
 }
 
-spec fn rises(indexes: [Size], limit: Int) -> Bool {
-  (every index in indexes { index < limit })
-    and every i in 1..indexes.size { indexes[i - 1] < indexes[i] }
-}
-
 // Whether each seam that hasn't cracked has the same label on both sides.
 spec fn agree_across(labels: [Size], seams: [Seam], time: F64) -> Bool {
   every seam in seams {
