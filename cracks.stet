@@ -10,6 +10,7 @@ pub module
 import random { Rng }
 
 import ./geometry/exact
+import ./growth { Scale }
 import ./neighbors { neighbor_limit }
 import ./outline as outlines
 import ./pattern as patterns
@@ -115,7 +116,7 @@ pub fn grow_blows(
   claim if succeeds { promises.are_big_enough(result.shards, smallest_area) }
 
   // The times have to fit in floats, without overflowing or vanishing.
-  scale = patterns.Scale { length: outline.step, time: outline.step / speed }
+  scale = Scale { length: outline.step, time: outline.step / speed }
   settings.check("speed", scale.time >= F64.smallest_normal() and scale.time.is_finite())
   settings.check("smallest_area", smallest_area >= 0.0 and smallest_area.is_finite())
   growth = schedule.grow(blows, outline, speed, edit rng)

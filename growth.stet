@@ -33,6 +33,9 @@ pub data Trail {
 // A crack that's to leave another one. Its heading has length 1.
 pub data Branch { kind: CrackKind, heading: Point, speed: F64 }
 
+// What a lattice step and a unit of growth's time are in the caller's units.
+pub data Scale { length: F64, time: F64 }
+
 // A line in its lowest terms, which is the same whatever its anchor and whichever way it points.
 data Lane { direction: Lattice, offset: i128 }
 

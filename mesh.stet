@@ -189,6 +189,9 @@ pub spec fn Mesh.head_of(self, half: Size) -> Size? { @tail_of(try @twins.of.get
 
 pub fn Mesh.track_of(self, half: Size) -> Size { @halves[half].track }
 
+// A track's index among the cracks, or none if it's an edge of the outline.
+pub fn Mesh.crack_index(self, track: Size) -> Size? { Size.of(track - @rim_count) }
+
 // The index of the crack that a half is on, or none if it's on the outline.
 pub spec fn Mesh.crack_of(self, half: Size) -> Int? {
   track = (try @halves.get(half)).track

@@ -4,11 +4,10 @@ part pieces
 
 import graph { UnionFind }
 
-import ./crumbs { Border, Clump }
-import ./faces { Face }
+import ./faces
 import ./geometry/exact { Point }
 import ./geometry/plane { Mass, slack }
-import ./growth { Growth }
+import ./growth { Growth, Scale }
 import ./mesh { Mesh }
 import ./neighbors { neighbors_of }
 import ./outline { Outline }
@@ -16,6 +15,7 @@ import ./promises {
   are_big_enough, are_in_order, are_mutual, is_closed, is_ring, list_their_neighbors, lists, rises,
   start_in_order,
 }
+import ./regions { Region, in_order_freed, owners_of, seams_of }
 import ./route { CrackKind }
 
 // A straight crack. Its tip leaves `from` at the time `starts`, and stops at `to` at the time
@@ -94,11 +94,6 @@ pub data Pattern {
   duration: F64,
 }
 
-// What a lattice step and a unit of growth's time are in the caller's units.
-pub data Scale { length: F64, time: F64 }
-
-type Region { face: Face, mass: Mass, freed_at: F64 }
-
 // Reads the pattern from a growth that has run to its end. Two shards are neighbors if the length
 // that they share is over `neighbor_limit`.
 pub fn read(growth: Growth, scale: Scale, neighbor_limit: F64, smallest_area: F64) -> Pattern {
@@ -122,7 +117,7 @@ pub fn read(growth: Growth, scale: Scale, neighbor_limit: F64, smallest_area: F6
 
   var duration = 0.0
   for crack in cracks { duration = max(duration, crack.stops) }
-  regions = regions_of(growth, scale, smallest_area)
+  regions = in_order_freed(growth, scale, smallest_area)
   var shards = link(growth.mesh, regions, scale.length)
   for index, neighbors in take neighbors_of(shards, neighbor_limit) {
     shards[index].neighbors = neighbors
@@ -145,8 +140,6 @@ proof fn scaling_keeps_order(a: F64, b: F64, scale: F64) {
   claim if a <= b and scale > 0.0 { not b * scale < a * scale }
 }
 
-fn crack_index(mesh: Mesh, track: Size) -> Size? { Size.of(track - mesh.rim_count) }
-
 fn crack_on(growth: Growth, track: Size, scale: Scale) -> Crack {
   claim identical(result.starts, growth.trail(track).began * scale.time)
 
@@ -160,95 +153,10 @@ fn crack_on(growth: Growth, track: Size, scale: Scale) -> Crack {
     kind: trail.kind,
     parent: trail.parent.map(parent => parent - growth.mesh.rim_count),
     generation: trail.generation,
-    stopped_by: crack_index(
-      growth.mesh,
-      growth.paths.obstacles[track] else panic("every crack has stopped"),
+    stopped_by: growth.mesh.crack_index(
+      growth.paths.obstacles[track] else panic("every crack has stopped")
     ),
   }
-}
-
-fn regions_of(growth: Growth, scale: Scale, smallest_area: F64) -> List<Region> {
-  claim every region in result { region.face.is_closed(growth.mesh) }
-  claim every i in 1..result.size { not result[i].freed_at < result[i - 1].freed_at }
-  claim result.size == 1
-    or every region in result { not crumbs.is_crumb(region.mass.area, smallest_area) }
-
-  var regions = List<Region>()
-  for face in take faces.all(growth.mesh) {
-    regions.push(region_of(growth, face.without_slits(growth.mesh), scale))
-  }
-
-  if regions.any(region => crumbs.is_crumb(region.mass.area, smallest_area)) {
-    regions = without_crumbs(growth, regions, scale, smallest_area)
-  }
-
-  // Sorting is stable, so area breaks the ties.
-  regions.sort_by(region => region.mass.area)
-  regions.sort_by(region => region.freed_at)
-  regions
-}
-
-fn without_crumbs(
-  growth: Growth,
-  regions: [Region],
-  scale: Scale,
-  smallest_area: F64,
-) -> List<Region> {
-  proved require every region in regions { region.face.is_closed(growth.mesh) }
-
-  claim every region in result { region.face.is_closed(growth.mesh) }
-  claim result.size == 1
-    or every region in result { not crumbs.is_crumb(region.mass.area, smallest_area) }
-
-  areas = regions.map(region => region.mass.area)
-  clumps = crumbs.gather(areas, borders_of(growth, regions, scale), smallest_area)
-  clumps.map(clump => region_for(growth, clump, regions, scale))
-}
-
-fn borders_of(growth: Growth, regions: [Region], scale: Scale) -> List<List<Border>> {
-  // Scaling could round two times into a tie, and `speed` would then change the shards.
-  unscaled = Scale { ..scale, time: 1.0 }
-  owners = owners_of(regions, growth.mesh.half_count())
-  regions.map(region => region.face.halves().filter_map(half => {
-    crack = try crack_index(growth.mesh, growth.mesh.track_of(half))
-    neighbor = owners[growth.mesh.twin(half)] else panic("an edge along a crack has two regions")
-    along = growth.mesh.edge_end(half).rounded()
-    Border { neighbor, cracked_at: cracked_at(growth, half, unscaled), crack, along }
-  }))
-}
-
-fn region_for(growth: Growth, clump: Clump, regions: [Region], scale: Scale) -> Region {
-  proved require every region in regions { region.face.is_closed(growth.mesh) }
-
-  claim result.face.is_closed(growth.mesh) and identical(result.mass.area, clump.area)
-
-  var region = if clump.members is [only] {
-    regions[only]
-  } else {
-    halves = clump.members.flat_map(member => regions[member].face.halves())
-    region_of(growth, faces.joined(growth.mesh, halves), scale)
-  }
-
-  // This is the area that was found to be big enough. The face's own is rounded differently.
-  region.mass.area = clump.area
-  region
-}
-
-fn seams_of(growth: Growth, regions: [Region], scale: Scale) -> List<Seam> {
-  owners = owners_of(regions, growth.mesh.half_count())
-  var seams = List<Seam>()
-  for half, owner in owners {
-    if owner is some(lower) and owners[growth.mesh.twin(half)] is some(higher) and lower < higher {
-      seams.push(Seam { lower, higher, cracked_at: cracked_at(growth, half, scale) })
-    }
-  }
-
-  seams
-}
-
-// When the tip got to the far end of an edge of its crack.
-fn cracked_at(growth: Growth, half: Size, scale: Scale) -> F64 {
-  growth.time_at(growth.mesh.track_of(half), growth.mesh.edge_end(half)) * scale.time
 }
 
 // Whether each edge is one of the mesh's, and names the crack that it's on there, if any.
@@ -280,30 +188,6 @@ fn link(mesh: Mesh, regions: [Region], length: F64) -> List<Shard> {
 
   owners = owners_of(regions, mesh.half_count())
   regions.map(region => shard_of(mesh, region, owners, length))
-}
-
-// The index of the region that each half borders.
-fn owners_of(regions: [Region], half_count: Size) -> List<Size?> {
-  claim result.size == half_count
-  claim every index, region in regions {
-    every half: Size {
-      if region.face.has(half) { half < half_count and result[half] == index }
-    }
-  }
-
-  claim every half, owner in result {
-    if owner is some(index) { index < regions.size and regions[index].face.has(half) }
-  }
-
-  var owners = List<Size?>.filled(half_count, none)
-  for index, region in regions {
-    for half in region.face.halves() {
-      if owners[half] is not none { panic("a half borders one region") }
-      owners[half] = index
-    }
-  }
-
-  owners
 }
 
 fn shard_of(mesh: Mesh, region: Region, owners: [Size?], length: F64) -> Shard {
@@ -339,21 +223,6 @@ fn ring_of(mesh: Mesh, halves: [Size], owners: [Size?], length: F64) -> List<Edg
   halves.map(half => edge_of(mesh, half, owners, length))
 }
 
-fn region_of(growth: Growth, take face: Face, scale: Scale) -> Region {
-  claim result.face == face
-
-  var freed_at = 0.0
-  for half in face.halves() {
-    if crack_index(growth.mesh, growth.mesh.track_of(half)) is not none {
-      freed_at = max(freed_at, cracked_at(growth, half, scale))
-    }
-  }
-
-  Mass { area, center } = Mass.of(face.sides(growth.mesh))
-  mass = Mass { area: area * scale.length * scale.length, center: center * scale.length }
-  Region { face, mass, freed_at }
-}
-
 spec fn draws(edge: Edge, mesh: Mesh, half: Size, owners: [Size?], length: F64) -> Bool {
   twin = mesh.twins.of.get(half) else return false
   is_half(edge, mesh, half, length)
@@ -367,7 +236,7 @@ spec fn draws(edge: Edge, mesh: Mesh, half: Size, owners: [Size?], length: F64) 
 fn edge_of(mesh: Mesh, half: Size, owners: [Size?], length: F64) -> Edge {
   claim draws(result, mesh, half, owners, length)
 
-  (crack, neighbor) = (crack_index(mesh, mesh.track_of(half)), owners[mesh.twin(half)])
+  (crack, neighbor) = (mesh.crack_index(mesh.track_of(half)), owners[mesh.twin(half)])
   if neighbor == owners[half] or (crack is none) != (neighbor is none) {
     panic("an edge along a crack has two shards, and one on the outline has one")
   }
