@@ -15,6 +15,7 @@ import ./neighbors { neighbor_limit }
 import ./outline as outlines
 import ./pattern as patterns
 import ./promises
+import ./reading
 import ./route
 import ./schedule
 import ./styles/forking
@@ -62,7 +63,7 @@ pub fn grow(
   smallest_area: F64 = 0.0,
 ) -> Pattern fails GrowError uses nothing {
   claim if succeeds {
-    promises.start_in_order(result.cracks) and patterns.areas_add_up(result, outline)
+    promises.start_in_order(result.cracks) and reading.areas_add_up(result, outline)
   }
 
   claim if succeeds {
@@ -98,7 +99,7 @@ pub fn grow_blows(
   smallest_area: F64 = 0.0,
 ) -> Pattern fails GrowError | BlowError uses nothing {
   claim if succeeds {
-    promises.start_in_order(result.cracks) and patterns.areas_add_up(result, outline)
+    promises.start_in_order(result.cracks) and reading.areas_add_up(result, outline)
   }
 
   claim if succeeds {
@@ -120,8 +121,8 @@ pub fn grow_blows(
   settings.check("speed", scale.time >= F64.smallest_normal() and scale.time.is_finite())
   settings.check("smallest_area", smallest_area >= 0.0 and smallest_area.is_finite())
   growth = schedule.grow(blows, outline, speed, edit rng)
-  pattern = patterns.read(growth, scale, neighbor_limit(outline), smallest_area)
+  pattern = reading.read(growth, scale, neighbor_limit(outline), smallest_area)
   settings.check("speed", pattern.duration.is_finite())
-  if not patterns.areas_add_up(pattern, outline) { panic("the shards' areas add up") }
+  if not reading.areas_add_up(pattern, outline) { panic("the shards' areas add up") }
   pattern
 }

@@ -2,14 +2,6 @@
 
 part of pattern
 
-pub data Piece {
-  // Its shards' indexes, from the lowest up.
-  shards: List<Size>,
-  area: F64,
-  // Its center of mass.
-  center: Point,
-}
-
 // The pieces at a time, listed by their lowest shards. Two shards are in the same one if an edge
 // that they share hasn't finished cracking by then, and so on through their neighbors.
 pub fn Pattern.pieces_at(self, time: F64) -> List<Piece> {

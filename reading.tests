@@ -1,6 +1,7 @@
-import ./geometry/exact { Lattice, Line, Position }
+import ./geometry/exact { Lattice, Line, Point, Position }
 import ./growth { Branch }
 import ./neighbors { neighbor_limit }
+import ./pattern { Piece }
 import ./rules { Plate, broken_rule }
 import ./shapes { point, polygon, rectangle }
 
