@@ -23,9 +23,6 @@ pub type Contact {
 // counterclockwise from `right`.
 pub data Opening { right: Lattice, ways: List<Lattice> }
 
-// A returned end is much nearer than this many lattice steps to the tracks that meet there.
-const rounding = 2048.0
-
 // `aim` is where the caller struck, and `center` is where the target placed that.
 pub fn Contact.new(growth: Growth, target: Target, center: Lattice, aim: Point) -> Contact {
   close = growth.close_to(center)
@@ -76,14 +73,15 @@ pub fn Opening.angle_to(self, heading: Point) -> F64 {
 
 fn Growth.ways_from(self, point: Lattice, tracks: [Size]) -> List<Lattice> {
   tracks.flat_map(
-    track => @course(track).ways_from(point.point(), @paths.spans[track].line.direction, rounding)
+    track => @course(track)
+      .ways_from(point.point(), @paths.spans[track].line.direction, track_margin)
   )
 }
 
 // The tracks that are within rounding of a point, or are headed there with nothing in the way.
 fn Growth.close_to(self, point: Lattice) -> List<Size> {
   @around(point).filter(track => {
-    @course(track).distance_to(point.point()) <= rounding
+    @course(track).distance_to(point.point()) <= track_margin
       and not (@way_to(track, point) is some(way) and @is_blocked(way))
   })
 }
@@ -91,7 +89,9 @@ fn Growth.close_to(self, point: Lattice) -> List<Size> {
 // The tracks that may be within rounding of a point, from the oldest up.
 fn Growth.around(self, point: Lattice) -> List<Size> {
   var tracks = [(-1.0, -1.0), (1.0, -1.0), (1.0, 1.0), (-1.0, 1.0)]
-    .flat_map(((x, y)) => @paths.near(Lattice.nearest(point.point() + Point { x, y } * rounding)))
+    .flat_map(
+      ((x, y)) => @paths.near(Lattice.nearest(point.point() + Point { x, y } * track_margin))
+    )
     .sorted()
   tracks.dedup()
   tracks
@@ -147,7 +147,7 @@ fn Growth.way_to(self, track: Size, point: Lattice) -> Span? {
   Span { line, to, .. } = @paths.spans[track]
   square = Line { anchor: point, direction: Lattice { x: -line.direction.y, y: line.direction.x } }
   goal = line.crossing(square) else panic("it's square to the line")
-  is_ahead = @paths.is_growing(track) and distance_along(line, to, goal) > rounding
+  is_ahead = @paths.is_growing(track) and distance_along(line, to, goal) > track_margin
   if is_ahead { Span { line, from: to, to: goal } } else { none }
 }
 
@@ -155,6 +155,8 @@ fn Growth.way_to(self, track: Size, point: Lattice) -> Span? {
 fn Growth.is_blocked(self, way: Span) -> Bool {
   @paths.spans.any(other => {
     at = way.line.crossing(other.line) else return false
-    way.meets(other) and way.from.is_before(at) and distance_along(way.line, at, way.to) > rounding
+    way.meets(other)
+      and way.from.is_before(at)
+      and distance_along(way.line, at, way.to) > track_margin
   })
 }

@@ -1,5 +1,7 @@
 // Decides which regions stay together, so that none is too small. One that's too small is a crumb.
 
+import ./geometry/allowances { area_shortfall }
+
 // An edge between a region and another one. `along` grows with its distance from its crack's start,
 // and so orders that crack's edges where their times have rounded to a tie.
 pub data Border { neighbor: Size, cracked_at: F64, crack: Size, along: F64 = 0.0 }
@@ -15,10 +17,7 @@ fn Waiting.describes(self, clump: Clump) -> Bool {
   @area == clump.area and @size == clump.members.size
 }
 
-// An area that's exactly the smallest may have been rounded down by this share.
-const rounding = 1e-11
-
-pub fn is_crumb(area: F64, smallest: F64) -> Bool { area < smallest * (1.0 - rounding) }
+pub fn is_crumb(area: F64, smallest: F64) -> Bool { area < smallest * (1.0 - area_shortfall) }
 
 // Attaches the smallest crumb across the last of its borders to crack, until none is left or
 // everything is in one clump. The borders have to connect all of the regions.

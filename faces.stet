@@ -1,7 +1,8 @@
 // The pieces that a mesh divides the material into.
 
+import ./geometry/allowances { bounds_margin }
 import ./geometry/exact { Span }
-import ./geometry/plane { Bounds, Side, slack }
+import ./geometry/plane { Bounds, Side }
 import ./mesh { Mesh }
 
 // Halves that follow each other, with the piece on their left.
@@ -148,7 +149,10 @@ fn innermost_around(mesh: Mesh, half: Size, faces: [Face], bounds: [Bounds]) -> 
   point = mesh.start_of(half)
   var innermost: Size? = none
   for index, face in faces {
-    if not bounds[index].holds(point, slack) or not surrounds(mesh, face.outer, half) { continue }
+    if not bounds[index].holds(point, bounds_margin) or not surrounds(mesh, face.outer, half) {
+      continue
+    }
+
     if innermost is some(best) and not surrounds(mesh, faces[best].outer, face.outer[0]) {
       continue
     }

@@ -9,13 +9,14 @@ part contact, rays
 
 import math { tau }
 
+import ./geometry/allowances { edge_margin, max_run_in, max_strides, track_margin }
 import ./geometry/exact { Lattice, Line, Point, Position, Span }
-import ./geometry/plane { Side, slack }
+import ./geometry/plane { Side }
 import ./mesh { Mesh }
 import ./outline { Outline }
 import ./paths { Paths }
 import ./route { CrackKind, Sprout }
-import ./target { Target, edge_margin, may_bend }
+import ./target { Target, may_bend }
 import ./turns { Time, Turns }
 
 // What's known of a crack, apart from where it runs.

@@ -1,12 +1,14 @@
 // Which shards share enough of their edges to be neighbors.
 
+import ./geometry/allowances { corner_share }
 import ./outline { Outline }
 import ./pattern { Edge, Shard }
 import ./promises { length_beside, rises, share_more_than }
 
-// Shards that share no more than this only meet at a corner, as far as rounding lets anyone tell.
-// Directions are rounded by under 1e-9, and cracks that aim for one point miss by a few times that.
-pub fn neighbor_limit(outline: Outline) -> F64 { 1e-8 * (outline.bounds.diagonal() * outline.step) }
+// The length that two shards have to share more than, in the caller's units.
+pub fn neighbor_limit(outline: Outline) -> F64 {
+  corner_share * (outline.bounds.diagonal() * outline.step)
+}
 
 // Each pair is measured once, so rounding can't make its two shards disagree.
 pub fn neighbors_of(shards: [Shard], limit: F64) -> List<List<Size>> {

@@ -1,8 +1,9 @@
 // The polygon that cracks, checked and placed on the lattice.
 
+import ./geometry/allowances { bounds_margin }
 import ./geometry/cells { Cells }
 import ./geometry/exact { Lattice, Line, Point, Position, Span }
-import ./geometry/plane { Bounds, Mass, Side, slack }
+import ./geometry/plane { Bounds, Mass, Side }
 
 // Beyond these, the areas of an outline and its shards wouldn't fit in floats.
 const largest_scale = 1e140
@@ -135,7 +136,7 @@ fn check_holes(outer: [Rim], holes: [List<Rim>]) fails OutlineError {
     probe = hole[0].line
     if not exact.surround(outer_spans, probe, Position.zero()) { fail :misplaced_hole(index) }
     for other, bounds in hole_bounds {
-      if bounds.holds(hole[0].side.from, slack)
+      if bounds.holds(hole[0].side.from, bounds_margin)
           and exact.surround(spans_of(holes[other]), probe, Position.zero()) {
         fail :misplaced_hole(index)
       }

@@ -76,7 +76,8 @@ fn Growth.crossing_between_ends(self, line: Line, edge: Size) -> Position? {
   if rim.from.is_before(at) and at.is_before(rim.to) { line.crossing(rim.line) } else { none }
 }
 
-// Lines from just outside an edge, for the directions that soon cross it.
+// Lines from just outside an edge, for the directions that soon cross it. One that takes longer is
+// running along the edge.
 fn Growth.lines_from_outside(
   self,
   edge: Size,
@@ -86,7 +87,7 @@ fn Growth.lines_from_outside(
   anchor = @just_right_of(@paths.spans[edge].line, center)
   directions.map(direction => Line { anchor, direction }).filter(line => {
     from = @crossing_between_ends(line, edge) else return false
-    0.0 <= distance_along(line, Position.zero(), from) <= slack
+    0.0 <= distance_along(line, Position.zero(), from) <= max_run_in
   })
 }
 
@@ -131,11 +132,11 @@ fn Growth.just_right_of(self, line: Line, point: Lattice) -> Lattice {
   places = [(1, 0), (0, 1), (1, 1), (1, -1)].filter_map(((x, y)) => {
     path = Line { anchor: point, direction: Lattice { x, y } }
     is_cracked = near.has(Lane.of(path)) or not @is_open(path)
-    (try line.first_not_left(point, path.direction, 4096), is_cracked)
+    (try line.first_not_left(point, path.direction, max_strides), is_cracked)
   })
 
   best = places.max_by(((place, is_cracked)) => (is_cracked, line.side_of(place)))
-  (best else panic("the point is within rounding of the line")).0
+  (best else panic("max_strides reach any track that an impact counts as on")).0
 }
 
 // A ray that has a vertex of its own, at a position on its line.

@@ -1,6 +1,6 @@
 // Turns a finished growth into the pattern that a caller gets.
 
-import ./geometry/plane { slack }
+import ./geometry/allowances { edge_drift, float_error }
 import ./growth { Growth, Scale }
 import ./neighbors { neighbors_of }
 import ./outline { Outline }
@@ -67,9 +67,9 @@ fn crack_on(growth: Growth, track: Size, scale: Scale) -> Crack {
 }
 
 // Whether the shards' areas add up to the outline's. Rounding can move each edge a little, and
-// each term of a long sum can add as much again as a float's last digit, which is under 256 steps.
+// each term of a long sum can add as much again as a float's last digit.
 pub fn areas_add_up(pattern: Pattern, outline: Outline) -> Bool {
-  drift = (slack + 256.0 * F64(outline.rims.size + pattern.cracks.size)) * outline.step
+  drift = (edge_drift + float_error * F64(outline.rims.size + pattern.cracks.size)) * outline.step
   length =
     outline.perimeter * outline.step + pattern.cracks.sum(crack => (crack.to - crack.from).length())
   area = outline.area * outline.step * outline.step

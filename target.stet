@@ -1,10 +1,8 @@
 // The outline that the blows land on, and where an impact lands on it. It's all in lattice steps.
 
+import ./geometry/allowances { edge_margin }
 import ./geometry/exact { Lattice, Line, Point, Position }
 import ./outline { Outline }
-
-// A point that was worked out to be on an edge can miss it by this many lattice steps.
-pub const edge_margin = 256.0
 
 pub type Target {
   pub readonly given: read Outline,

@@ -2,13 +2,13 @@
 //
 // A point's cell is worked out exactly, so two spans that meet always share one.
 
+import ./allowances { min_cell_side }
 import ./exact { Lattice, Line, Position, Span, floor_of }
 
-// A cell's side, in lattice steps. Cracks that are closer than the least are lost in rounding.
-const min_side = 1 << 20
 const max_side = 1 << 60
 
-pub type Side = Int where min_side <= it <= max_side
+// A cell's side, in lattice steps.
+pub type Side = Int where min_cell_side <= it <= max_side
 type Cell = (Int, Int)
 
 pub type Cells {
@@ -44,7 +44,9 @@ spec fn Grid.lists_along(self, id: Int, span: Span, side: Side) -> Bool {
 pub fn Cells.new(area: F64, perimeter: F64, count: F64) -> Cells {
   claim result.spans.is_empty()
 
-  Cells { side: max((area / count).sqrt(), perimeter / count).to_int_clamped(min_side, max_side) }
+  Cells {
+    side: max((area / count).sqrt(), perimeter / count).to_int_clamped(min_cell_side, max_side),
+  }
 }
 
 // Begins a span that has no length yet, and returns its id.

@@ -7,6 +7,8 @@
 
 import vectors { Vec2 }
 
+import ./allowances { along_angle }
+
 must only panic explicitly
 
 pub type Point = Vec2<F64>
@@ -44,9 +46,8 @@ pub fn Lattice.dot(self, other: Lattice) -> i128 { i128(@x) * other.x + i128(@y)
 
 pub fn Lattice.is_along(self, other: Lattice) -> Bool { @cross(other) == 0 and @dot(other) > 0 }
 
-// Whether two directions are within a millionth of a radian, which is far more than their rounding.
 pub fn Lattice.is_nearly_along(self, other: Lattice) -> Bool {
-  F64(@cross(other)).abs() <= 1e-6 * F64(@dot(other))
+  F64(@cross(other)).abs() <= along_angle * F64(@dot(other))
 }
 
 // The points anchor + t * direction.

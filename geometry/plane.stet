@@ -2,10 +2,6 @@
 
 import ./exact { Lattice, Point }
 
-// A distance on the lattice that's far more than a float's rounding there, which is a few hundred
-// at most. Bounds that are used to rule something out are widened by this much.
-pub const slack = F64(1 << 20)
-
 // The vector of length 1 at this angle, in radians from the x axis toward the y axis.
 pub fn heading(angle: F64) -> Point {
   Point { x: angle.cos_full_range(), y: angle.sin_full_range() }

@@ -3,6 +3,7 @@
 import math { pi }
 import random { Rng }
 
+import ../geometry/allowances { min_fork_gap }
 import ../geometry/plane
 import ../growth { Branch, Growth }
 import ./settings { GrowError, check, within }
@@ -21,16 +22,13 @@ pub const no_branching = Branching { rate: 0.0, angle: pi / 2.0, generations: 0 
 
 const fork_speed = 0.9
 
-// Forks that were fewer lattice steps apart than this would be lost in the rounding of floats.
-const min_gap = 4096.0
-
 // A style's branching, once it's checked and measured in lattice steps.
 pub type Forking { branching: Branching, mean_gap: F64, jitter: F64 }
 
 // The rate is per `length`.
 pub fn Forking.new(branching: Branching, length: F64, jitter: F64) -> Forking fails GrowError {
   mean_gap = if branching.rate == 0.0 { F64.infinity() } else { length / branching.rate }
-  check("branching.rate", branching.rate >= 0.0 and mean_gap >= min_gap)
+  check("branching.rate", branching.rate >= 0.0 and mean_gap >= min_fork_gap)
   check("branching.angle", 0.0 < branching.angle < pi)
   check("branching.generations", branching.generations >= 0)
   Forking { branching, mean_gap, jitter }

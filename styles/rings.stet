@@ -3,6 +3,7 @@
 import math { pi, tau }
 import random { Rng }
 
+import ../geometry/allowances { mirror_gap }
 import ../geometry/exact { Lattice, Point }
 import ../geometry/plane
 import ../growth { Branch, Growth }
@@ -51,9 +52,6 @@ pub fn Rings.plan(self, edit growth: Growth, track: Size, edit rng: Rng) -> List
   rings
 }
 
-// Two ring cracks that are this many lattice steps apart can't be rounded onto one line.
-const clearance = 2048.0
-
 // No ray lies beyond the outline, so the one that has it on its right sends its rings both ways.
 pub fn Rings.plan_mirrors(
   self,
@@ -74,7 +72,7 @@ pub fn Rings.plan_mirrors(
     if not is_in_line {
       growth.plan_branch(ray, ring.distance, mirror)
     } else if leaves(outline, from, mirror.heading, 2.0 * ring.distance * (gap / 2.0).sin()) {
-      growth.plan_branch(ray, ring.distance + clearance, mirror)
+      growth.plan_branch(ray, ring.distance + mirror_gap, mirror)
     }
   }
 }
