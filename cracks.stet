@@ -51,7 +51,8 @@ pub type Seam = patterns.Seam
 pub type Piece = patterns.Piece
 
 // Grows cracks until every one has stopped. `speed` is how far a tip goes in one unit of time. It
-// scales the times, and doesn't change the pattern.
+// scales the times, and moves no crack or shard. But the times then round differently, so shards
+// that come free together may be numbered in another order.
 //
 // A shard that would be under `smallest_area` stays attached to a neighbor, and they're returned as
 // one. The cracks are just what they'd be without it.

@@ -4,7 +4,7 @@ import ./geometry/allowances { area_shortfall }
 
 // An edge between a region and another one. `along` grows with its distance from its crack's start,
 // and so orders that crack's edges where their times have rounded to a tie.
-pub data Border { neighbor: Size, cracked_at: F64, crack: Size, along: F64 = 0.0 }
+pub data Border { neighbor: Size, cracked_at: F64, crack: Size, along: F64 }
 
 // Regions that stay together, by their indexes.
 pub data Clump { members: List<Size>, area: F64 }

@@ -3,8 +3,8 @@
 fn gathered(areas: [F64], times: [F64], smallest: F64) -> List<List<Int>> {
   var borders = List.filled(areas.size, List<Border>())
   for crack, cracked_at in times {
-    borders[crack].push(Border { neighbor: crack + 1, cracked_at, crack })
-    borders[crack + 1].push(Border { neighbor: crack, cracked_at, crack })
+    borders[crack].push(Border { neighbor: crack + 1, cracked_at, crack, along: 0.0 })
+    borders[crack + 1].push(Border { neighbor: crack, cracked_at, crack, along: 0.0 })
   }
 
   gather(areas, borders, smallest).map(clump => clump.members.map(member => Int(member)).sorted())

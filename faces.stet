@@ -1,11 +1,11 @@
-// The pieces that a mesh divides the material into.
+// The faces that a mesh divides the material into.
 
 import ./geometry/allowances { bounds_margin }
 import ./geometry/exact { Span }
 import ./geometry/plane { Bounds, Side }
 import ./mesh { Mesh }
 
-// Halves that follow each other, with the piece on their left.
+// Halves that follow each other, with the face on their left.
 pub type Loop = List<Size>
 
 pub data Face { outer: Loop, holes: List<Loop> }
@@ -171,7 +171,7 @@ fn surrounds(mesh: Mesh, outer: Loop, half: Size) -> Bool {
 
 fn spans_of(mesh: Mesh, halves: [Size]) -> List<Span> { halves.map(half => mesh.span(half)) }
 
-// A crack that reaches a hole may have the same piece on both sides. This takes such slits out of
+// A crack that reaches a hole may have the same face on both sides. This takes such slits out of
 // a face's loops, so that the hole is a hole again and the outer loop is a plain polygon.
 pub fn Face.without_slits(take self, mesh: Mesh) -> Face {
   proved require @is_closed(mesh)

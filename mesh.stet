@@ -2,7 +2,7 @@
 //
 // A track is a straight run of edges: an edge of the outline, or a crack as far as its last
 // junction. The outline's tracks come first. Each edge is a pair of halves that run in opposite
-// directions, and each half belongs to the region on its left.
+// directions, and each half belongs to the face on its left.
 
 import ./geometry/exact { Lattice, Line, Point, Position, Span }
 import ./geometry/plane { Side }
@@ -175,7 +175,7 @@ pub fn Mesh.halves_since(self, track: Size) -> List<Size> {
 
 pub fn Mesh.twin(self, half: Size) -> Size { @twins.of[half] }
 
-// The half that follows this one around the region on its left.
+// The half that follows this one around the face on its left.
 pub fn Mesh.next(self, half: Size) -> Size {
   claim @tail_of(result) == @head_of(half)
 

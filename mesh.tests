@@ -2,7 +2,7 @@ import ./shapes { point, polygon, rectangle }
 
 fn square() -> Outline { Outline(rectangle(0, 0, 4, 4)) }
 
-// The corners of the region on a half's left, starting with the half's own.
+// The corners of the face on a half's left, starting with the half's own.
 fn corners_from(mesh: Mesh, first: Size) -> List<Point> {
   var corners = List<Point>(), half = first
   loop {
@@ -29,7 +29,7 @@ test "a new mesh has the outline's inside on the left" {
   expect mesh.borders_material(inside) and not mesh.borders_material(mesh.twin(inside))
 }
 
-test "a cut makes two regions, and a later cut that ends on it adds a corner to both" {
+test "a cut makes two faces, and a later cut that ends on it adds a corner to both" {
   var mesh = Mesh(square())
   middle = Position.new(1, 2)
   upright = mesh.cut((0, middle), (2, middle))

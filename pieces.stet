@@ -2,8 +2,8 @@
 
 part of pattern
 
-// The pieces at a time, listed by their lowest shards. Two shards are in the same one if an edge
-// that they share hasn't finished cracking by then, and so on through their neighbors.
+// The pieces at a time, listed by their lowest shards. Two shards are in the same one if a chain of
+// seams that haven't finished cracking joins them, even seams that are too short to make neighbors.
 pub fn Pattern.pieces_at(self, time: F64) -> List<Piece> {
   claim hold_each_once(result, @shards.size)
   claim every seam in @seams {

@@ -40,7 +40,7 @@ type Schedule {
   queue: Heap<Due> = Heap(),
   // The splits that have begun and not ended. They wait for the tips, and not for a time.
   splits: Deque<Due> = Deque(),
-  pieces: Ranking = Ranking(),
+  ranking: Ranking = Ranking(),
   // How many blows have begun, and about how many cracks they'll make.
   begun: Size = 0,
   expected_cracks: F64 = 0.0,
@@ -149,7 +149,7 @@ fn Schedule.start(edit self, edit growth: Growth, due: Due, edit rng: Rng) fails
     } else if not split.cut_largest(
       chosen,
       edit growth,
-      edit @pieces,
+      edit @ranking,
       due.time,
       due.blow,
       edit rng,

@@ -41,15 +41,15 @@ pub fn expected_cracks(split: Split) -> F64 { 2.0 * F64(split.pieces) }
 pub fn cut_largest(
   split: Split,
   edit growth: Growth,
-  edit pieces: Ranking,
+  edit ranking: Ranking,
   time: F64,
   blow: Size,
   edit rng: Rng,
 ) -> Bool fails GrowError {
-  pieces.catch_up(growth.mesh)
-  if pieces.count >= split.pieces { return false }
+  ranking.catch_up(growth.mesh)
+  if ranking.count >= split.pieces { return false }
 
-  cut = choose_cut(pieces.take_largest(growth.mesh), growth, split.jitter, edit rng)
+  cut = choose_cut(ranking.take_largest(growth.mesh), growth, split.jitter, edit rng)
   _ = growth.start(cut.anchor, time, [cut.direction, cut.direction.reversed()], blow)
   true
 }
