@@ -29,15 +29,16 @@ pub fn Contact.new(growth: Growth, target: Target, center: Lattice, aim: Point) 
   hit = close.filter(track => growth.will_hold(track, center))
   is_tangled = hit != close and growth.counts_misses(close, center, Lattice.nearest(aim))
 
-  hits_outline = hit.any(track => track < growth.paths.rim_count)
-  missed_edge = if hits_outline { none } else { target.edge_near(aim) }
-  is_on_outline = hits_outline or missed_edge is not none
+  // Looking among the close tracks first spares most impacts a search of the whole outline.
+  close_edges = close.filter(track => track < growth.paths.rim_count)
+  hits_edge = close_edges.any(edge => hit.has(edge))
+  just_misses_edge = not hits_edge and not close_edges.is_empty() and target.is_near_edge(aim)
 
   Contact {
     center,
-    opening: if is_on_outline { Opening.at(center.point(), target.given) } else { none },
+    opening: if hits_edge or just_misses_edge { Opening.at(center, target.given) } else { none },
     ways: growth.ways_from(center, if is_tangled { close } else { hit }),
-    missed_edge,
+    missed_edge: if just_misses_edge { target.nearest_edge(aim) } else { none },
     tangle: if is_tangled { close } else { [] },
   }
 }
@@ -50,7 +51,8 @@ fn Growth.counts_misses(self, close: [Size], center: Lattice, aim: Lattice) -> B
   aimed_at.any(crack => not @will_hold(crack, center) or @seems_to_end_at(crack, aim))
 }
 
-fn Opening.at(point: Point, given: Outline) -> Opening {
+fn Opening.at(center: Lattice, given: Outline) -> Opening {
+  point = center.point()
   arriving = given.rims.min_by(rim => (rim.side.to - point).length()) else panic("there are edges")
   leaving = if (arriving.side.to - point).length() <= edge_margin {
     given.rims[arriving.next]

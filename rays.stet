@@ -157,9 +157,12 @@ fn Growth.make_starts(
     if not @heads_inward(contact, line, from) { continue }
 
     // This brings a growing crack's span up to the start. Nothing else is due by then.
-    @paths.watch(track, at)
-    reschedule(edit @turns, @paths, @trails, [track])
-    @run(time)
+    if @paths.is_growing(track) {
+      @paths.watch(track, at)
+      reschedule(edit @turns, @paths, @trails, [track])
+      @run(time)
+    }
+
     vertex = @mesh.vertex_on(track, at)
     if @can_leave(vertex, line) { starts.push(RayStart { vertex, line, from }) }
   }

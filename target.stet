@@ -29,9 +29,9 @@ pub fn Target.place(edit self, aim: Point, blow: Size) -> Lattice? {
 
   // A slanted edge passes through few of the lattice's points, so it's the edge that moves, if it
   // may.
-  if @edge_near(aim) is some(edge) {
+  if @is_near_edge(aim) {
     if not may_bend(blow) { return center }
-    if @outline.bent(edge, through: aim) is some(bent) {
+    if @outline.bent(@nearest_edge(aim), through: aim) is some(bent) {
       @outline = bent
       return center
     }
@@ -41,9 +41,12 @@ pub fn Target.place(edit self, aim: Point, blow: Size) -> Lattice? {
   if exact.surround(@outline.spans(), probe, Position.zero()) { center } else { none }
 }
 
-// The nearest edge, if a point is within rounding of the outline. That goes by the outline as it
-// was given, since a bend may have moved the edge away.
-pub fn Target.edge_near(self, point: Point) -> Size? {
-  if not @given.rims.any(rim => rim.side.distance_to(point) <= edge_margin) { return none }
-  @outline.rims.find_min_by(rim => rim.side.distance_to(point))
+// Whether a point is within rounding of an edge. That goes by the outline as it was given, since a
+// bend may have moved the edge away.
+pub fn Target.is_near_edge(self, point: Point) -> Bool {
+  @given.rims.any(rim => rim.side.distance_to(point) <= edge_margin)
+}
+
+pub fn Target.nearest_edge(self, point: Point) -> Size {
+  @outline.rims.find_min_by(rim => rim.side.distance_to(point)) else panic("there are edges")
 }

@@ -13,8 +13,8 @@ pub const edge_margin = float_error
 // An impact on a crack, as that's returned, counts as on the tracks that are this near to it.
 pub const track_margin = 2048.0
 
-// It has to reach those tracks even if the impact has been moved to a corner, an edge has been
-// bent, and both the crack's end and its distance have been rounded.
+// No track is looked for beyond it. So it has to reach any that an impact counts as on, even if the
+// impact has been moved to a corner, an edge has been bent, and the measuring is rounded twice.
 claim track_margin > 2.0 * edge_margin + 2.0 * float_error
 
 // How many strides an impact may be moved, to get to one side of a track that it counts as on.
