@@ -52,10 +52,3 @@ These are the rules that neither SPEC.md nor README.md gives.
 - A shard keeps a corner wherever a crack meets its edge, even a crack that has that shard on both sides.
 - Where a shard touches itself at a point, its outline or its hole passes through that point twice.
 - An edge that's too short to make two shards neighbors still counts toward `freed_at`.
-
-### Limits of floats
-- An outline's largest coordinate has to be between 1e-140 and 1e140, so that areas fit in floats.
-- If the material is too thin for floats to find a point in it, scattering or splitting fails with `too_thin`.
-- An impact counts as on an edge or a corner if it's within about 1e-15 of the outline's largest coordinate. At a sharp corner, no ray may head inward.
-- The later a blow is, the coarser its races: tips that arrive within about 2e-16 of the time are in a dead heat.
-- Directions are rounded to about a billionth of a radian. So in a regular pattern, cracks that would meet at one point may miss by that much, and leave a tiny edge or shard. Its length or area may round to 0, and then its `center` is only known to be within its bounds.
